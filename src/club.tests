@@ -11,3 +11,17 @@ pub fn sign_up(name: Str) -> TestClient {
 // A white grid of 6 by 3, with 100 cards each of white, red and blue.
 pub const derby = `{"title":"Derby","width":6,"height":3,"background":"W","palette":{`
   + `"W":{"name":"white","stock":100},"R":{"name":"red","stock":100},"B":{"name":"blue","stock":100}}}`
+
+// Dee directs a new mosaic, Ann and Bo are its artists, and Cy is the captain of "north".
+pub data Club { home: Text, dee: TestClient, ann: TestClient, bo: TestClient, cy: TestClient }
+
+pub fn with_club(scene: fn(Club)) {
+  with_server(() => {
+    (dee, ann, bo, cy) = (sign_up("dee"), sign_up("ann"), sign_up("bo"), sign_up("cy"))
+    home = "/mosaics/{dee.post("/mosaics", derby).text_at("id")}"
+    expect dee.put("{home}/crew/ann", `{"role":"artist"}`).status() == 204
+    expect dee.put("{home}/crew/bo", `{"role":"artist"}`).status() == 204
+    expect dee.put("{home}/crew/cy", `{"role":"captain","sections":["north"]}`).status() == 204
+    scene(Club { home, dee, ann, bo, cy })
+  })
+}

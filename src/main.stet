@@ -7,14 +7,22 @@ import server/auth
 import server/config
 import server/http
 import server/members
+import server/private_rows
 import server/saved_state
+import ./access
 import ./accounts
+import ./crew_routes
 import ./mosaic_routes
 import ./state { database }
+
+// A mosaic's rows can only be read for a member of its crew. That takes this claim, and those on
+// the two functions that it names.
+claim never uses private_rows.read_as except [access.viewer_for, access.writer_for]
 
 fn add_routes(edit router: http.Router<Text>) {
   accounts.add_routes(edit router)
   mosaic_routes.add_routes(edit router)
+  crew_routes.add_routes(edit router)
   router.health("/healthz", () => true)
 }
 

@@ -5,14 +5,31 @@ import server/scenarios
 import ./club { derby, sign_up, with_server }
 
 fn set_up_club(name: Str) -> Customer {
-  director = sign_up(name)
-  expect director.post("/mosaics", derby.replace("Derby", name)).status() == 201
-  Customer { people: [director] }
+  (director, artist, captain) = (sign_up(name), sign_up("{name}-art"), sign_up("{name}-cap"))
+  spare = sign_up("{name}-spare")
+  home = "/mosaics/{director.post("/mosaics", derby.replace("Derby", name)).text_at("id")}"
+  for reply in [
+    director.put("{home}/crew/{name}-art", `{"role":"artist"}`),
+    director.put("{home}/crew/{name}-cap", `{"role":"captain","sections":["north"]}`),
+    director.put("{home}/crew/{name}-spare", `{"role":"director"}`),
+    director.put("{home}/palette/G", `{"name":"green","stock":2}`),
+  ] {
+    expect reply.status() < 300
+  }
+
+  Customer {
+    people: [director, artist, captain],
+    leavers: [(spare, director.new_request("DELETE", "{home}/crew/{name}-spare", ""))],
+  }
 }
 
 test "each route keeps clubs apart" with scenarios {
   set_time_limit(5m)
-  access_test.run(with_server, set_up_club)
+
+  // Accounts don't belong to a club, so a director may appoint any member by name.
+  access_test.run(with_server, set_up_club, [
+    :shared_input("PUT /mosaics/:id/crew/:member", "member"),
+  ])
 }
 
 test "no sequence of requests breaks a rule" (seed: request_search.Seed) with scenarios {

@@ -1,4 +1,5 @@
 // A mosaic's fixed grid, and the colors that the club has cards in.
+import json { Json }
 import ./color { Color }
 
 pub type Title = Text where 1 <= it.char_count() <= 100
@@ -7,7 +8,7 @@ pub type Height = Int where 1 <= it <= 200
 pub type CardCount = Int where 0 <= it <= 100_000_000
 
 // `stock` is all of the club's cards of this color, including those that are already in bags.
-pub data Swatch { name: Title, stock: CardCount }
+pub data Swatch is Json { name: Title, stock: CardCount }
 
 pub data Mosaic {
   title: Title,

@@ -1,14 +1,20 @@
-// The routes that start a mosaic.
+// The routes that start a mosaic, show it and keep its palette.
 import error
 import json { Json }
 import server/http { Created, Reply, Request, Response, SignedIn }
 import server/private_rows { Private }
 import server/verbs { Verbs }
+import ./access
 import ./color { Color }
 import ./mosaic { Height, Mosaic, Swatch, Title, Width }
 import ./state { database }
 
-pub fn add_routes(edit router: http.Router<Text>) { router.write("POST /mosaics", create) }
+pub fn add_routes(edit router: http.Router<Text>) {
+  router.write("POST /mosaics", create)
+  router.read("GET /mosaics", list)
+  router.read("GET /mosaics/:id", show)
+  router.write("PUT /mosaics/:id/palette/:color", set_swatch)
+}
 
 data NewMosaic is Json {
   title: Title,
@@ -37,8 +43,45 @@ fn create(caller: SignedIn<Text>, request: Request, new: NewMosaic) -> Response 
   error.check(palette.has(background), "the background isn't in the palette", code: "unknown_color")
   row = Mosaic { title, width, height, background, palette }
   database.write(request, caller, (state, tx) => {
-    id = tx.new_id()
-    state.mosaics.insert((tx.user_id, id), Private(tx.user_id, row))
+    id = state.start_mosaic(edit tx, row)
     Created(view(id, row)).respond()
+  })
+}
+
+data Wanted is http.Query { from: Text = "" }
+data Listed { id: Text, title: Text }
+data Listing is Json { mosaics: List<Listed>, next: Text? }
+
+fn list(caller: SignedIn<Text>, request: Request, wanted: Wanted) -> Listing {
+  database.read(request, state => {
+    page = state.mosaics_of(caller.id, wanted.from)
+    mosaics = page.items.map(id => Listed {
+      id,
+      title: access.viewer_for(state, caller, id).mosaic(state).title,
+    })
+
+    Listing { mosaics, next: page.next }
+  })
+}
+
+fn show(caller: SignedIn<Text>, request: Request, id: Str) -> MosaicView {
+  database.read(request, state => view(id, access.viewer_for(state, caller, id).mosaic(state)))
+}
+
+// A color is never removed, since an offline artist or a packed bag may still have it.
+fn set_swatch(
+  caller: SignedIn<Text>,
+  request: Request,
+  id: Str,
+  color: Color,
+  swatch: Swatch,
+) -> Response {
+  database.write(request, caller, (state, tx) => {
+    writer = access.writer_for(state, tx, id)
+    writer.permit(:direct)
+    var row = writer.mosaic(state)
+    row.palette[color] = swatch
+    state.mosaics.put(id, Private(id, row))
+    http.empty(204)
   })
 }

@@ -1,5 +1,5 @@
 import server/scenarios { anonymous }
-import ./club { derby, sign_up, with_server }
+import ./club { derby, sign_up, with_club, with_server }
 
 with scenarios
 
@@ -25,5 +25,26 @@ test "a mosaic needs a grid within the limits, and a background from its palette
     ] {
       expect dee.post("/mosaics", derby.replace(good, bad)).status() == 400
     }
+  })
+}
+
+test "only its crew sees a mosaic" {
+  with_club(club => {
+    expect club.cy.get(club.home).text_at("title") == "Derby"
+    expect club.cy.get("/mosaics").text_at("mosaics.0.title") == "Derby"
+
+    rival = sign_up("rival")
+    expect rival.get(club.home).status() == 404
+    expect rival.get("/mosaics").int_at("mosaics.size") == 0
+  })
+}
+
+test "a director adds a color and restocks another" {
+  with_club(club => {
+    expect club.ann.put("{club.home}/palette/G", `{"name":"green","stock":7}`).status() == 403
+    expect club.dee.put("{club.home}/palette/G", `{"name":"green","stock":7}`).status() == 204
+    expect club.dee.put("{club.home}/palette/R", `{"name":"red","stock":0}`).status() == 204
+    shown = club.ann.get(club.home)
+    expect shown.int_at("palette.G.stock") == 7 and shown.int_at("palette.R.stock") == 0
   })
 }

@@ -1,26 +1,103 @@
-// The stored data, and the rules that every change to it has to pass.
-import server/private_rows { Private }
+// The stored data, and the rules that every change to it has to pass. Each key begins with the id
+// of a mosaic, which is also the owner of its `Private` rows.
+import server/private_rows { Private, Reader }
 import server/saved_state { Tx }
 import server/store
+import ./crew { Action, Post }
 import ./mosaic { Mosaic }
 
 pub type State {
-  // By founder and id.
-  pub mosaics: store.Table<(Text, Text), Private<Mosaic>> = store.Table(),
+  pub mosaics: store.Table<Text, Private<Mosaic>> = store.Table(),
+
+  // By mosaic and member.
+  crew: store.Table<(Text, Text), Post, store.InMemory, CrewIndexes> = store.Table(),
+
+  // How many mosaics each member has started.
+  started: store.Table<Text, Int> = store.Table(),
 }
 
 pub State is store.Tables
 
 pub const database = saved_state.Database<State>.new()
 
+data CrewIndexes { member: store.Index<Text>, directed: store.Index<Text> }
+
+CrewIndexes is store.Indexes<(Text, Text), Post> {
+  fn add_keys(edit self, key: (Text, Text), post: Post) {
+    @member.add(key.1)
+    if post.role is :director { @directed.add(key.0) }
+  }
+}
+
+// Saves a new mosaic, which the member who is making this change directs, and returns its id.
+pub fn State.start_mosaic(edit self, edit tx: Tx, take row: Mosaic) -> Text {
+  founder = tx.members.get(tx.user_id) else panic("accounts are never removed")
+  id = tx.new_id()
+  @mosaics.insert(id, Private(id, row))
+  @crew.insert((id, tx.user_id), Post { name: founder.name, role: :director })
+  @started.put(tx.user_id, (@started.get(tx.user_id) else 0) + 1)
+  id
+}
+
+pub fn State.post(self, id: Str, member: Str) -> Post? { @crew.get((id, member)) }
+
+pub fn State.set_post(edit self, id: Str, member: Str, take post: Post) {
+  @crew.put((id, member), post)
+}
+
+pub fn State.remove_post(edit self, id: Str, member: Str) { @crew.remove((id, member)) }
+
+pub fn State.crew_of(self, reader: Reader) -> List<Post> {
+  @crew.all().under(reader.owner).values()
+}
+
+// Returns a page of the ids of the mosaics that a member works on.
+pub fn State.mosaics_of(self, member: Str, cursor: Str) -> store.Page<Text> {
+  @crew.all_with_key(it => it.member, member).page(cursor, 100, ((id, _), _) => id)
+}
+
+fn State.allows(self, member: Str, id: Str, action: Action) -> Bool {
+  @post(id, member) is some(post) and post.may(action)
+}
+
 pub State is saved_state.Stored {
   keeps_members = true
 
   fn rules(before: State, after: State, edit tx: Tx) {
     // A new table won't compile until it's listed here.
-    State { mosaics } = after
+    State { mosaics, crew, started } = after
+    user = tx.user_id
 
-    by_founder = mosaics.all_changes(before.mosaics, ((founder, _), _, _) => founder == tx.user_id)
-    tx.guard_rule("only its founder changes a mosaic", by_founder)
+    by_director = mosaics.all_changes(before.mosaics, (id, old_row, _) => {
+      old_row is none or before.allows(user, id, :direct)
+    })
+
+    tx.guard_rule("only a director changes a mosaic", by_director)
+
+    crew_by_director = crew.all_changes(before.crew, ((id, member), _, post) => {
+      before.allows(user, id, :direct)
+        or (member == user and (post is none or not before.mosaics.has(id)))
+    })
+
+    tx.guard_rule("only a director changes a crew, though anyone may leave", crew_by_director)
+
+    // A request may break the rules that have a message, and then gets 409.
+    tx.guard_rule(
+      "a mosaic has a director",
+      crew.all_changes(before.crew, ((id, _), _, _) => crew.count_by(it => it.directed, id) > 0),
+      message: "A mosaic needs a director, so appoint another first.",
+    )
+
+    tx.guard_rule(
+      "a crew has at most 2,000 members",
+      crew.all_changes(before.crew, ((id, _), _, _) => crew.count_under(id) <= 2_000),
+      message: "A crew has at most 2,000 members.",
+    )
+
+    tx.guard_rule(
+      "a member starts at most 200 mosaics",
+      started.all_new_values(before.started, count => count, count => count <= 200),
+      message: "A member can start at most 200 mosaics.",
+    )
   }
 }

@@ -1,23 +1,59 @@
 // These tests break each rule in `State.rules` on purpose. The routes never do, so nothing else
 // would notice if a rule were weakened or removed.
 import ./color { Ink }
+import ./crew { Role }
 
-fn add_mosaic(edit state: State, founder: Str) {
-  background = Ink { symbol: 'W' }
-  row = Mosaic { title: "Derby", width: 4, height: 2, background, palette: Map() }
-  state.mosaics.put((founder, "m"), Private(founder, row))
+fn put_mosaic(edit state: State, title: Str) {
+  row = Mosaic { title, width: 4, height: 2, background: Ink { symbol: 'W' }, palette: Map() }
+  state.mosaics.put("m", Private("m", row))
 }
 
-// Returns whether the rules let `user_id` make this edit.
-fn is_allowed(user_id: Str, make_edit: fn(edit State)) -> Bool {
-  before = State {}
-  var after = copy before, tx = saved_state.fake_tx(user_id, Moment.epoch())
+fn appoint(edit state: State, name: Str, role: Role) {
+  state.set_post("m", name, Post {
+    name,
+    role,
+    sections: if role is :captain { ["north"] } else { [] },
+  })
+}
+
+// Returns whether the rules let `user` make this edit to a mosaic that Dee directs, with Ann as an
+// artist and Cy as the captain of "north".
+fn is_allowed(user: Str, make_edit: fn(edit State)) -> Bool {
+  var before = State {}
+  put_mosaic(edit before, "Derby")
+  appoint(edit before, "dee", :director)
+  appoint(edit before, "ann", :artist)
+  appoint(edit before, "cy", :captain)
+
+  var after = copy before, tx = saved_state.fake_tx(user, Moment.epoch())
   make_edit(edit after)
   saved_state.run_rules(before, after, edit tx)
   tx.broken_rule is none
 }
 
-test "only its founder changes a mosaic" {
-  expect is_allowed("dee", state => add_mosaic(edit state, "dee"))
-  expect not is_allowed("bo", state => add_mosaic(edit state, "dee"))
+// Returns who may make this edit, among that crew and a rival.
+fn allowed(make_edit: fn(edit State)) -> Text {
+  ["dee", "ann", "cy", "rival"].filter(user => is_allowed(user, make_edit)).join(" ")
+}
+
+test "only a director changes a mosaic" {
+  expect allowed(state => put_mosaic(edit state, "Final")) == "dee"
+}
+
+test "only a director changes a crew, though anyone may leave" {
+  expect allowed(state => appoint(edit state, "rival", :artist)) == "dee"
+  expect allowed(state => appoint(edit state, "ann", :director)) == "dee"
+  expect allowed(state => state.remove_post("m", "ann")) == "dee ann"
+}
+
+test "a mosaic has a director" { expect allowed(state => state.remove_post("m", "dee")) == "" }
+
+test "a crew has at most 2,000 members" {
+  expect is_allowed("dee", state => for i in 3..2_000 { appoint(edit state, "{i}", :artist) })
+  expect not is_allowed("dee", state => for i in 3..2_001 { appoint(edit state, "{i}", :artist) })
+}
+
+test "a member starts at most 200 mosaics" {
+  expect is_allowed("dee", state => state.started.put("dee", 200))
+  expect not is_allowed("dee", state => state.started.put("dee", 201))
 }

@@ -1,0 +1,48 @@
+// Who may do what. Handlers look inside a mosaic's rows only through a Viewer.
+import error
+import server/http
+import server/private_rows { Private, Reader }
+import server/saved_state { Tx }
+import ./crew { Action, Post }
+import ./mosaic { Mosaic }
+import ./state { State }
+
+// A member of one mosaic's crew, who may see all of that mosaic.
+pub check Viewer { reader: Reader, post: Post }
+
+// To anyone outside its crew, a mosaic doesn't exist.
+pub fn viewer_for(state: State, caller: http.SignedIn<Text>, id: Str) -> Viewer {
+  claim if succeeds { state.post(result.reader.owner, caller.id) is not none }
+
+  post = error.found(state.post(id, caller.id))
+  Viewer { reader: private_rows.read_as(id), post }
+}
+
+// The same inside a change, for whoever is making it.
+pub fn writer_for(state: State, tx: Tx, id: Str) -> Viewer {
+  claim if succeeds { state.post(result.reader.owner, tx.user_id) is not none }
+
+  post = error.found(state.post(id, tx.user_id))
+  Viewer { reader: private_rows.read_as(id), post }
+}
+
+pub fn Viewer.permit(self, action: Action) {
+  if not @post.may(action) {
+    fail error.forbidden("that isn't your job", code: "not_allowed")
+  }
+}
+
+// Anyone may leave a crew, and a director may remove anyone.
+pub fn Viewer.permit_removing(self, tx: Tx, member: Str) {
+  if member != tx.user_id { @permit(:direct) }
+}
+
+pub fn Viewer.open<T: Copy + Owned>(self, stored: Private<T>) -> T {
+  stored.read(@reader) else panic("a row belongs to the mosaic in its key")
+}
+
+pub fn Viewer.mosaic(self, state: State) -> Mosaic {
+  @open(state.mosaics.get(@reader.owner) else panic("a crew has a mosaic"))
+}
+
+pub fn Viewer.crew(self, state: State) -> List<Post> { state.crew_of(@reader) }

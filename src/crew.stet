@@ -1,0 +1,17 @@
+// The people who work on a mosaic, and what each of them may do.
+import ./names { Name }
+
+pub type Role = director | artist | captain
+
+// One member's job on one mosaic. Whatever their role, they're the captain of these sections.
+pub data Post { name: Text, role: Role, sections: List<Name> = [] }
+
+pub type Action = direct | paint | look_after(Text)
+
+pub fn Post.may(self, action: Action) -> Bool {
+  match action {
+    :direct => @role is :director
+    :paint => @role is :director | :artist
+    :look_after(section) => @role is :director or @sections.has(section)
+  }
+}
