@@ -1,0 +1,97 @@
+// What one layer shows, and the three tools that change it: paint, fill and shift.
+import ./color { Ink, clear }
+import ./mosaic { Height, Width }
+
+// x counts from the left and y from the top, both from 0.
+pub data Square { x: Int, y: Int }
+
+// The ink is on a sheet that slides over the grid, and wraps around at its edges. A shift only
+// moves the sheet, so a *spot* on the sheet is the same part of the picture in every copy of a
+// layer, whichever *square* of the grid it lies on.
+pub type Drawing {
+  pub readonly width: Width,
+  pub readonly height: Height,
+  pub readonly sheet: List<List<Ink>>,  // by y, and then by x
+  pub readonly offset: Square,          // the square that the sheet's first spot lies on
+}
+  claim @sheet.size == @height and every line in @sheet { line.size == @width }
+  claim 0 <= @offset.x < @width and 0 <= @offset.y < @height
+
+pub fn Drawing.blank(width: Width, height: Height) -> Drawing {
+  sheet = List.filled(height, List.filled(width, clear))
+  Drawing { width, height, sheet, offset: Square { x: 0, y: 0 } }
+}
+
+pub fn Drawing.has(self, square: Square) -> Bool {
+  0 <= square.x < @width and 0 <= square.y < @height
+}
+
+// Brings a position that's less than one lap outside 0..size back inside.
+fn wrapped(position: Int, size: Int) -> Int {
+  if position < 0 { position + size } else if position >= size { position - size } else { position }
+}
+
+pub fn Drawing.spot_on(self, square: Square) -> Square {
+  require @has(square)
+
+  Square { x: wrapped(square.x - @offset.x, @width), y: wrapped(square.y - @offset.y, @height) }
+}
+
+pub fn Drawing.ink_of(self, spot: Square) -> Ink { @sheet[spot.y][spot.x] }
+
+pub fn Drawing.at(self, square: Square) -> Ink { @ink_of(@spot_on(square)) }
+
+pub fn Drawing.set_spot(edit self, spot: Square, ink: Ink) { @sheet[spot.y][spot.x] = ink }
+
+pub fn Drawing.paint(edit self, squares: [Square], ink: Ink) {
+  for square in squares { @set_spot(@spot_on(square), ink) }
+}
+
+// Inks the patch of one color that `start` is in, and returns its squares.
+pub fn Drawing.fill(edit self, start: Square, ink: Ink) -> List<Square> {
+  squares = @patch(start)
+  @paint(squares, ink)
+  squares
+}
+
+// A patch spreads across the sides of squares, but not across corners or the edge of the grid.
+fn Drawing.patch(self, start: Square) -> List<Square> {
+  ink = @at(start)
+  var found: List<Square> = [start], is_found = List.filled(@height, List.filled(@width, false))
+  is_found[start.y][start.x] = true
+  var done = 0
+  while done < found.size {
+    for next in neighbors(found[done]) {
+      if @has(next) and not is_found[next.y][next.x] and @at(next) == ink {
+        is_found[next.y][next.x] = true
+        found.push(next)
+      }
+    }
+
+    done += 1
+  }
+
+  found
+}
+
+fn neighbors(square: Square) -> [Square; 4] {
+  Square { x, y } = square
+  [Square { x: x - 1, y }, Square { x: x + 1, y }, Square { x, y: y - 1 }, Square { x, y: y + 1 }]
+}
+
+// Moves the picture right and down, or left and up for negative distances.
+pub fn Drawing.shift(edit self, right: Int, down: Int) {
+  @offset = Square {
+    x: wrapped(@offset.x + right.floor_mod(@width), @width),
+    y: wrapped(@offset.y + down.floor_mod(@height), @height),
+  }
+}
+
+// The grid from top to bottom, with a character for each square.
+pub fn Drawing.lines(self) -> List<Text> {
+  List.filled_by(@height, y => {
+    var line = ""
+    for x in 0..@width { line.push(@at(Square { x, y }).symbol) }
+    line
+  })
+}
