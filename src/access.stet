@@ -4,7 +4,10 @@ import server/http
 import server/private_rows { Private, Reader }
 import server/saved_state { Tx }
 import ./crew { Action, Post }
+import ./drawing { Drawing }
+import ./layer { Layer }
 import ./mosaic { Mosaic }
+import ./picture { Picture }
 import ./state { State }
 
 // A member of one mosaic's crew, who may see all of that mosaic.
@@ -37,7 +40,7 @@ pub fn Viewer.permit_removing(self, tx: Tx, member: Str) {
   if member != tx.user_id { @permit(:direct) }
 }
 
-pub fn Viewer.open<T: Copy + Owned>(self, stored: Private<T>) -> T {
+fn Viewer.open<T: Copy + Owned>(self, stored: Private<T>) -> T {
   stored.read(@reader) else panic("a row belongs to the mosaic in its key")
 }
 
@@ -46,3 +49,30 @@ pub fn Viewer.mosaic(self, state: State) -> Mosaic {
 }
 
 pub fn Viewer.crew(self, state: State) -> List<Post> { state.crew_of(@reader) }
+
+pub fn Viewer.layer(self, state: State, name: Str) -> Layer {
+  @open(error.found(state.layers.get((@reader.owner, name))))
+}
+
+// The layers and their names, from the bottom up.
+pub fn Viewer.stack(self, state: State) -> List<(Text, Layer)> {
+  named = state.layers.all().under(@reader.owner).map(row => (row.key().1, @open(row.value())))
+  named.sorted_by(((_, row)) => row.position)
+}
+
+pub fn Viewer.drawing(self, state: State, name: Str, revision: Int) -> Drawing? {
+  @open(try state.revisions.get((@reader.owner, name, revision))).restored()
+}
+
+pub fn Viewer.current_drawing(self, state: State, name: Str) -> Drawing {
+  @drawing(state, name, @layer(state, name).revision) else panic("a layer's revision is saved")
+}
+
+pub fn Viewer.picture(self, state: State) -> Picture {
+  var whole = Picture.blank(@mosaic(state))
+  for (name, row) in @stack(state) {
+    if not row.is_hidden { whole.cover(@current_drawing(state, name)) }
+  }
+
+  whole
+}

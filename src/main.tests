@@ -1,4 +1,5 @@
 // Tests that find every route by themselves.
+import json
 import server/access_test { Customer }
 import server/request_search
 import server/scenarios
@@ -13,6 +14,9 @@ fn set_up_club(name: Str) -> Customer {
     director.put("{home}/crew/{name}-cap", `{"role":"captain","sections":["north"]}`),
     director.put("{home}/crew/{name}-spare", `{"role":"director"}`),
     director.put("{home}/palette/G", `{"name":"green","stock":2}`),
+    artist.post("{home}/layers", `{"name":"flag"}`),
+    artist.post("{home}/layers", json.object().put("name", name).finish()),
+    director.patch("{home}/layers/flag", `{"position":0,"hidden":false}`),
   ] {
     expect reply.status() < 300
   }

@@ -4,10 +4,16 @@ import server/private_rows { Private, Reader }
 import server/saved_state { Tx }
 import server/store
 import ./crew { Action, Post }
+import ./layer { Layer }
 import ./mosaic { Mosaic }
+import ./snapshot { Snapshot }
 
 pub type State {
   pub mosaics: store.Table<Text, Private<Mosaic>> = store.Table(),
+
+  // By mosaic and the layer's name, and then by revision.
+  pub layers: store.Table<(Text, Text), Private<Layer>> = store.Table(),
+  pub revisions: store.Table<(Text, Text, Int), Private<Snapshot>, store.OnDisk> = store.Table(),
 
   // By mosaic and member.
   crew: store.Table<(Text, Text), Post, store.InMemory, CrewIndexes> = store.Table(),
@@ -65,7 +71,7 @@ pub State is saved_state.Stored {
 
   fn rules(before: State, after: State, edit tx: Tx) {
     // A new table won't compile until it's listed here.
-    State { mosaics, crew, started } = after
+    State { mosaics, layers, revisions, crew, started } = after
     user = tx.user_id
 
     by_director = mosaics.all_changes(before.mosaics, (id, old_row, _) => {
@@ -81,6 +87,19 @@ pub State is saved_state.Stored {
 
     tx.guard_rule("only a director changes a crew, though anyone may leave", crew_by_director)
 
+    by_artist = layers.all_changes(
+      before.layers,
+      ((id, _), _, _) => before.allows(user, id, :paint),
+    )
+      and revisions.all_changes(
+        before.revisions,
+        ((id, _, _), _, _) => before.allows(user, id, :paint),
+      )
+    tx.guard_rule("only an artist or a director changes a layer", by_artist)
+
+    // An offline artist's copy is rebuilt from one of these.
+    tx.guard_rule("a revision never changes", revisions.all_old_rows(before.revisions, _ => false))
+
     // A request may break the rules that have a message, and then gets 409.
     tx.guard_rule(
       "a mosaic has a director",
@@ -92,6 +111,12 @@ pub State is saved_state.Stored {
       "a crew has at most 2,000 members",
       crew.all_changes(before.crew, ((id, _), _, _) => crew.count_under(id) <= 2_000),
       message: "A crew has at most 2,000 members.",
+    )
+
+    tx.guard_rule(
+      "a mosaic has at most 32 layers",
+      layers.all_changes(before.layers, ((id, _), _, _) => layers.count_under(id) <= 32),
+      message: "A mosaic has at most 32 layers.",
     )
 
     tx.guard_rule(

@@ -2,6 +2,7 @@
 // would notice if a rule were weakened or removed.
 import ./color { Ink }
 import ./crew { Role }
+import ./sketches { drawn }
 
 fn put_mosaic(edit state: State, title: Str) {
   row = Mosaic { title, width: 4, height: 2, background: Ink { symbol: 'W' }, palette: Map() }
@@ -16,6 +17,14 @@ fn appoint(edit state: State, name: Str, role: Role) {
   })
 }
 
+fn put_layer(edit state: State, name: Str) {
+  state.layers.put(("m", name), Private("m", Layer { position: 0 }))
+}
+
+fn put_revision(edit state: State, revision: Int, lines: Str) {
+  state.revisions.put(("m", "flag", revision), Private("m", Snapshot.of(drawn(lines))))
+}
+
 // Returns whether the rules let `user` make this edit to a mosaic that Dee directs, with Ann as an
 // artist and Cy as the captain of "north".
 fn is_allowed(user: Str, make_edit: fn(edit State)) -> Bool {
@@ -24,6 +33,8 @@ fn is_allowed(user: Str, make_edit: fn(edit State)) -> Bool {
   appoint(edit before, "dee", :director)
   appoint(edit before, "ann", :artist)
   appoint(edit before, "cy", :captain)
+  put_layer(edit before, "flag")
+  put_revision(edit before, 0, ".")
 
   var after = copy before, tx = saved_state.fake_tx(user, Moment.epoch())
   make_edit(edit after)
@@ -44,6 +55,21 @@ test "only a director changes a crew, though anyone may leave" {
   expect allowed(state => appoint(edit state, "rival", :artist)) == "dee"
   expect allowed(state => appoint(edit state, "ann", :director)) == "dee"
   expect allowed(state => state.remove_post("m", "ann")) == "dee ann"
+}
+
+test "only an artist or a director changes a layer" {
+  expect allowed(state => put_layer(edit state, "crest")) == "dee ann"
+  expect allowed(state => put_revision(edit state, 1, "R")) == "dee ann"
+}
+
+test "a revision never changes" {
+  expect allowed(state => put_revision(edit state, 0, "R")) == ""
+  expect allowed(state => state.revisions.remove(("m", "flag", 0))) == ""
+}
+
+test "a mosaic has at most 32 layers" {
+  expect is_allowed("ann", state => for i in 1..32 { put_layer(edit state, "{i}") })
+  expect not is_allowed("ann", state => for i in 1..33 { put_layer(edit state, "{i}") })
 }
 
 test "a mosaic has a director" { expect allowed(state => state.remove_post("m", "dee")) == "" }

@@ -1,0 +1,7 @@
+// A layer's place in its mosaic. What it shows is in its revisions.
+
+pub data Layer {
+  position: Int,  // in the stack, from 0 at the bottom
+  is_hidden: Bool = false,
+  revision: Int = 0,  // the one that it shows now
+}

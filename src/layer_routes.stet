@@ -1,0 +1,97 @@
+// The routes that add, stack and show layers.
+import error
+import json { Json }
+import server/http { Created, Reply, Request, Response, SignedIn }
+import server/private_rows { Private }
+import server/verbs { Verbs }
+import ./access
+import ./drawing { Drawing }
+import ./layer { Layer }
+import ./names { Name }
+import ./snapshot { Snapshot }
+import ./state { database }
+
+pub fn add_routes(edit router: http.Router<Text>) {
+  router.write("POST /mosaics/:id/layers", add)
+  router.read("GET /mosaics/:id/layers", list)
+  router.read("GET /mosaics/:id/layers/:name", show)
+  router.write("PATCH /mosaics/:id/layers/:name", arrange)
+  router.read("GET /mosaics/:id/picture", show_picture)
+}
+
+data NewLayer is Json { name: Name }
+data LayerView is Json { name: Text, position: Int, hidden: Bool, revision: Int }
+
+fn view(name: Str, row: Layer) -> LayerView {
+  LayerView { name, position: row.position, hidden: row.is_hidden, revision: row.revision }
+}
+
+fn add(caller: SignedIn<Text>, request: Request, id: Str, new: NewLayer) -> Response {
+  database.write(request, caller, (state, tx) => {
+    writer = access.writer_for(state, tx, id)
+    writer.permit(:paint)
+    if state.layers.has((id, new.name)) {
+      fail error.conflict("a layer has that name", code: "name_taken")
+    }
+
+    grid = writer.mosaic(state)
+    row = Layer { position: state.layers.count_under(id) }
+    blank = Snapshot.of(Drawing.blank(grid.width, grid.height))
+    state.layers.insert((id, new.name), Private(id, row))
+    state.revisions.insert((id, new.name, row.revision), Private(id, blank))
+    Created(view(new.name, row)).respond()
+  })
+}
+
+data StackView is Json { layers: List<LayerView> }
+
+fn list(caller: SignedIn<Text>, request: Request, id: Str) -> StackView {
+  stack = database.read(request, state => access.viewer_for(state, caller, id).stack(state))
+  StackView { layers: stack.map(((name, row)) => view(name, row)) }
+}
+
+data Wanted is http.Query { revision: Int? = none }
+data CopyView is Json { revision: Int, lines: List<Text> }
+
+fn show(caller: SignedIn<Text>, request: Request, id: Str, name: Name, wanted: Wanted) -> CopyView {
+  database.read(request, state => {
+    viewer = access.viewer_for(state, caller, id)
+    revision = wanted.revision else viewer.layer(state, name).revision
+    CopyView { revision, lines: error.found(viewer.drawing(state, name, revision)).lines() }
+  })
+}
+
+data Arrangement is Json { position: Int? = none, hidden: Bool? = none }
+
+fn arrange(
+  caller: SignedIn<Text>,
+  request: Request,
+  id: Str,
+  name: Name,
+  change: Arrangement,
+) -> Response {
+  database.write(request, caller, (state, tx) => {
+    writer = access.writer_for(state, tx, id)
+    writer.permit(:direct)
+    var moved = writer.layer(state, name), stack = writer.stack(state)
+    target = change.position else moved.position
+    error.check(0 <= target < stack.size, "the stack has no such position", code: "bad_position")
+
+    moved.is_hidden = change.hidden else moved.is_hidden
+    _ = stack.remove(moved.position)
+    stack.insert(target, (name, moved))
+    for position, (each_name, row) in stack {
+      state.layers.put((id, each_name), Private(id, Layer { ..row, position }))
+    }
+
+    http.empty(204)
+  })
+}
+
+data PictureView is Json { lines: List<Text> }
+
+fn show_picture(caller: SignedIn<Text>, request: Request, id: Str) -> PictureView {
+  database.read(request, state => PictureView {
+    lines: access.viewer_for(state, caller, id).picture(state).lines(),
+  })
+}
