@@ -3,6 +3,7 @@ import error
 import server/http
 import server/private_rows { Private, Reader }
 import server/saved_state { Tx }
+import ./contests { Contests }
 import ./crew { Action, Post }
 import ./drawing { Drawing }
 import ./layer { Layer }
@@ -40,6 +41,8 @@ pub fn Viewer.permit_removing(self, tx: Tx, member: Str) {
   if member != tx.user_id { @permit(:direct) }
 }
 
+pub fn Viewer.name(self) -> Text { @post.name }
+
 fn Viewer.open<T: Copy + Owned>(self, stored: Private<T>) -> T {
   stored.read(@reader) else panic("a row belongs to the mosaic in its key")
 }
@@ -62,6 +65,18 @@ pub fn Viewer.stack(self, state: State) -> List<(Text, Layer)> {
 
 pub fn Viewer.drawing(self, state: State, name: Str, revision: Int) -> Drawing? {
   @open(try state.revisions.get((@reader.owner, name, revision))).restored()
+}
+
+// The revision that a request says it was working from.
+pub fn Viewer.base_drawing(self, state: State, name: Str, revision: Int) -> Drawing {
+  _ = @layer(state, name)
+  @drawing(state, name, revision)
+    else fail error.bad_request("the layer has no such revision", code: "unknown_base")
+}
+
+pub fn Viewer.contests(self, state: State, name: Str) -> Contests {
+  rows = state.proposals.all().under((@reader.owner, name))
+  Contests { proposals: rows.map(row => (row.key().2, @open(row.value()))) }
 }
 
 pub fn Viewer.current_drawing(self, state: State, name: Str) -> Drawing {

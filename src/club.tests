@@ -1,5 +1,6 @@
 // What the tests of the routes share. They run the real server on a simulated network and disk.
-import server/scenarios { TestClient, anonymous, as_user }
+import json
+import server/scenarios { Reply, TestClient, anonymous, as_user }
 import ./main
 
 pub fn with_server(scene: fn()) { scenarios.run(main.main, scene) }
@@ -24,4 +25,40 @@ pub fn with_club(scene: fn(Club)) {
     expect dee.put("{home}/crew/cy", `{"role":"captain","sections":["north"]}`).status() == 204
     scene(Club { home, dee, ann, bo, cy })
   })
+}
+
+// The same club, with a clear layer named "flag".
+pub fn with_flag(scene: fn(Club)) {
+  with_club(club => {
+    expect club.ann.post("{club.home}/layers", `{"name":"flag"}`).status() == 201
+    scene(club)
+  })
+}
+
+pub fn at(x: Int, y: Int) -> Text { "\{\"x\":{x},\"y\":{y}}" }
+
+pub fn paint(color: Str, x: Int, y: Int) -> Text {
+  "\{\"tool\":\"paint\",\"color\":\"{color}\",\"squares\":[{at(x, y)}]}"
+}
+
+pub fn fill(color: Str, x: Int, y: Int) -> Text {
+  "\{\"tool\":\"fill\",\"color\":\"{color}\",\"at\":{at(x, y)}}"
+}
+
+pub fn shift(right: Int, down: Int) -> Text {
+  json.object().put("tool", "shift").put("right", right).put("down", down).finish()
+}
+
+pub fn upload(base: Int, strokes: [Text]) -> Text {
+  "\{\"base\":{base},\"strokes\":[{strokes.join(",")}]}"
+}
+
+pub fn Club.draw(self, artist: TestClient, base: Int, strokes: [Text]) -> Reply {
+  artist.post("{@home}/layers/flag/strokes", upload(base, strokes))
+}
+
+// The lines of the picture or a layer, with spaces between them.
+pub fn Club.lines(self, path: Str) -> Text {
+  reply = @cy.get("{@home}/{path}")
+  List.filled_by(reply.int_at("lines.size"), y => reply.text_at("lines.{y}")).join(" ")
 }

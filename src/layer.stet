@@ -3,5 +3,8 @@
 pub data Layer {
   position: Int,  // in the stack, from 0 at the bottom
   is_hidden: Bool = false,
-  revision: Int = 0,  // the one that it shows now
+  revision: Int = 0,      // the one that it shows now
+  history_size: Int = 0,  // roughly how many bytes its revisions take
 }
+
+pub const max_history_size = 1 << 30

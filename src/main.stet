@@ -16,6 +16,7 @@ import ./crew_routes
 import ./layer_routes
 import ./mosaic_routes
 import ./state { database }
+import ./stroke_routes
 
 // A mosaic's rows can only be read for a member of its crew. That takes this claim, and those on
 // the two functions that it names.
@@ -26,6 +27,7 @@ fn add_routes(edit router: http.Router<Text>) {
   mosaic_routes.add_routes(edit router)
   crew_routes.add_routes(edit router)
   layer_routes.add_routes(edit router)
+  stroke_routes.add_routes(edit router)
   router.health("/healthz", () => true)
 }
 
@@ -43,7 +45,10 @@ fn main() {
 
   // Check the settings first, since opening the data may upgrade it, and that can't be undone.
   http_config.validate(host)
-  with saved_state.Store = saved_state_disk.open(database) {
+
+  // An artist who lost a reply may be offline for weeks before they retry.
+  options = saved_state.Options { idempotency_key_ttl: 30 * 24h }
+  with saved_state.Store = saved_state_disk.open(database, options) {
     // Up to four cores serve requests. They share what's provided above, and each has its own
     // copy of anything that's created inside this call.
     cores.each(config.core_count(port), _ => {

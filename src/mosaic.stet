@@ -1,6 +1,7 @@
 // A mosaic's fixed grid, and the colors that the club has cards in.
+import error
 import json { Json }
-import ./color { Color }
+import ./color { Color, Ink, clear }
 
 pub type Title = Text where 1 <= it.char_count() <= 100
 pub type Width = Int where 1 <= it <= 1_000
@@ -16,4 +17,12 @@ pub data Mosaic {
   height: Height,
   background: Color,  // what a seat holds up where no layer has a color
   palette: Map<Color, Swatch>,
+}
+
+pub fn Mosaic.check_ink(self, ink: Ink) {
+  error.check(
+    ink == clear or @palette.has(ink),
+    "a color isn't in the palette",
+    code: "unknown_color",
+  )
 }

@@ -40,3 +40,6 @@ pub fn Snapshot.restored(self) -> Drawing {
   restored.shift(@offset.x, @offset.y)
   restored
 }
+
+// Roughly how many bytes it takes to store.
+pub fn Snapshot.stored_size(self) -> Int { 100 + 4 * @runs.size }

@@ -1,10 +1,13 @@
 // The stored data, and the rules that every change to it has to pass. Each key begins with the id
 // of a mosaic, which is also the owner of its `Private` rows.
+import error
 import server/private_rows { Private, Reader }
 import server/saved_state { Tx }
 import server/store
+import ./contests { Proposal }
 import ./crew { Action, Post }
-import ./layer { Layer }
+import ./drawing { Drawing }
+import ./layer { Layer, max_history_size }
 import ./mosaic { Mosaic }
 import ./snapshot { Snapshot }
 
@@ -14,6 +17,7 @@ pub type State {
   // By mosaic and the layer's name, and then by revision.
   pub layers: store.Table<(Text, Text), Private<Layer>> = store.Table(),
   pub revisions: store.Table<(Text, Text, Int), Private<Snapshot>, store.OnDisk> = store.Table(),
+  pub proposals: store.Table<(Text, Text, Int), Private<Proposal>> = store.Table(),
 
   // By mosaic and member.
   crew: store.Table<(Text, Text), Post, store.InMemory, CrewIndexes> = store.Table(),
@@ -45,6 +49,20 @@ pub fn State.start_mosaic(edit self, edit tx: Tx, take row: Mosaic) -> Text {
   id
 }
 
+// Saves what a layer shows from now on, and returns the new revision's number.
+pub fn State.add_revision(edit self, id: Str, name: Str, edit row: Layer, shown: Drawing) -> Int {
+  saved = Snapshot.of(shown)
+  row.revision += 1
+  row.history_size += saved.stored_size()
+  if row.history_size > max_history_size {
+    fail error.conflict("this layer's history is full, so go on in a new one", code: "history_full")
+  }
+
+  @revisions.insert((id, name, row.revision), Private(id, saved))
+  @layers.put((id, name), Private(id, row))
+  row.revision
+}
+
 pub fn State.post(self, id: Str, member: Str) -> Post? { @crew.get((id, member)) }
 
 pub fn State.set_post(edit self, id: Str, member: Str, take post: Post) {
@@ -71,7 +89,7 @@ pub State is saved_state.Stored {
 
   fn rules(before: State, after: State, edit tx: Tx) {
     // A new table won't compile until it's listed here.
-    State { mosaics, layers, revisions, crew, started } = after
+    State { mosaics, layers, revisions, proposals, crew, started } = after
     user = tx.user_id
 
     by_director = mosaics.all_changes(before.mosaics, (id, old_row, _) => {
@@ -99,6 +117,12 @@ pub State is saved_state.Stored {
 
     // An offline artist's copy is rebuilt from one of these.
     tx.guard_rule("a revision never changes", revisions.all_old_rows(before.revisions, _ => false))
+
+    ruled_by_director = proposals.all_changes(before.proposals, ((id, _, _), old_row, _) => {
+      before.allows(user, id, if old_row is none { :paint } else { :direct })
+    })
+
+    tx.guard_rule("an artist makes a proposal, and only a director settles it", ruled_by_director)
 
     // A request may break the rules that have a message, and then gets 409.
     tx.guard_rule(

@@ -25,6 +25,13 @@ fn put_revision(edit state: State, revision: Int, lines: Str) {
   state.revisions.put(("m", "flag", revision), Private("m", Snapshot.of(drawn(lines))))
 }
 
+fn put_proposal(edit state: State, revision: Int) {
+  state.proposals.put(("m", "flag", revision), Private("m", Proposal {
+    artist: "ann",
+    inks: Map(),
+  }))
+}
+
 // Returns whether the rules let `user` make this edit to a mosaic that Dee directs, with Ann as an
 // artist and Cy as the captain of "north".
 fn is_allowed(user: Str, make_edit: fn(edit State)) -> Bool {
@@ -35,6 +42,7 @@ fn is_allowed(user: Str, make_edit: fn(edit State)) -> Bool {
   appoint(edit before, "cy", :captain)
   put_layer(edit before, "flag")
   put_revision(edit before, 0, ".")
+  put_proposal(edit before, 0)
 
   var after = copy before, tx = saved_state.fake_tx(user, Moment.epoch())
   make_edit(edit after)
@@ -65,6 +73,17 @@ test "only an artist or a director changes a layer" {
 test "a revision never changes" {
   expect allowed(state => put_revision(edit state, 0, "R")) == ""
   expect allowed(state => state.revisions.remove(("m", "flag", 0))) == ""
+}
+
+test "an artist makes a proposal, and only a director settles it" {
+  expect allowed(state => put_proposal(edit state, 1)) == "dee ann"
+  expect allowed(state => state.proposals.remove(("m", "flag", 0))) == "dee"
+}
+
+test "a layer's history is limited" {
+  var state = State {}, row = Layer { position: 0, history_size: max_history_size - 104 }
+  expect state.add_revision("m", "flag", edit row, drawn("R")) == 1
+  expect state.add_revision("m", "flag", edit row, drawn("R")) fails error.Error { status: 409, .. }
 }
 
 test "a mosaic has at most 32 layers" {

@@ -1,0 +1,85 @@
+import tasks
+import server/scenarios { day, kill, start, wait }
+import ./club { fill, paint, shift, upload, with_flag }
+
+with scenarios
+
+fn wall(color: Str, x: Int) -> List<Text> { List.filled_by(3, y => paint(color, x, y)) }
+
+test "strokes show in the picture, by the order of the layers that aren't hidden" {
+  with_flag(club => {
+    expect club.draw(club.ann, 0, wall("R", 2) + [fill("B", 0, 0), shift(1, 0)]).body
+      == `{"revision":1,"own_copy":1,"contested":0}`
+    expect club.lines("picture") == "WBBRWW WBBRWW WBBRWW"
+
+    expect club.bo.post("{club.home}/layers", `{"name":"top"}`).status() == 201
+    expect club.bo.post("{club.home}/layers/top/strokes", upload(0, wall("R", 1))).status() == 200
+    expect club.lines("picture") == "WRBRWW WRBRWW WRBRWW"
+    expect club.dee.patch("{club.home}/layers/top", `{"position":0}`).status() == 204
+    expect club.lines("picture") == "WBBRWW WBBRWW WBBRWW"
+    expect club.dee.patch("{club.home}/layers/flag", `{"hidden":true}`).status() == 204
+    expect club.lines("picture") == "WRWWWW WRWWWW WRWWWW"
+  })
+}
+
+test "an offline fill stays behind the wall on its artist's copy, even after a restart" {
+  with_flag(club => {
+    expect club.draw(club.ann, 0, wall("R", 2)).int_at("revision") == 1
+    expect club.draw(club.ann, 1, wall(".", 2) + [paint("W", 0, 0), shift(1, 0)]).status() == 200
+    kill()
+    start([])
+    expect club.draw(club.bo, 1, [fill("B", 1, 1)]).int_at("contested") == 1
+    expect club.lines("layers/flag") == ".WB... .BB... .BB..."
+  })
+}
+
+test "an artist goes on from their own copy without fetching the layer" {
+  with_flag(club => {
+    expect club.draw(club.ann, 0, [paint("W", 5, 2), shift(0, 1)]).status() == 200
+    own_copy = club.draw(club.bo, 0, wall("R", 1) + [shift(1, 0)]).int_at("own_copy")
+    expect club.lines("layers/flag?revision={own_copy}") == "..R... ..R... ..R..."
+    expect club.draw(club.bo, own_copy, [fill("B", 2, 0)]).int_at("contested") == 0
+    expect club.lines("layers/flag") == "W.B... ..B... ..B..."
+  })
+}
+
+test "an upload with any fault changes nothing" {
+  with_flag(club => {
+    good = paint("R", 0, 0)
+    expect club.draw(club.cy, 0, [good]).status() == 403
+    expect club.draw(club.ann, 1, [good]).text_at("error") == "unknown_base"
+    expect club.draw(club.ann, 0, [good, paint("R", 6, 0)]).text_at("error") == "off_grid"
+    expect club.draw(club.ann, 0, [good, fill("G", 1, 0)]).text_at("error") == "unknown_color"
+    expect club.draw(club.ann, 0, []).status() == 400
+    expect club.ann.post("{club.home}/layers/other/strokes", upload(0, [good])).status() == 404
+    expect club.ann.get("{club.home}/layers/flag").int_at("revision") == 0
+  })
+}
+
+test "when two artists upload at once, both land, apart from the square that they share" {
+  with_flag(club => {
+    contested = simulate(
+      only: [],
+      () => tasks.map([(club.ann, "R", 1), (club.bo, "B", 2)], ((artist, color, x)) => {
+        club.draw(artist, 0, [paint(color, 0, 0), paint(color, x, 0)]).int_at("contested")
+      }),
+    )
+
+    first = if contested[0] == 0 { "R" } else { "B" }
+    expect contested.sorted() == [0, 1]
+    expect club.lines("layers/flag") == "{first}RB... ...... ......"
+  })
+}
+
+test "whatever fails, a shift that's acknowledged is kept, and a late retry doesn't repeat it" {
+  with_flag(club => {
+    ann = club.ann.with_header("idempotency-key", "k")
+    strokes = [paint("R", 0, 0), shift(1, 0)]
+    reply = simulate(() => club.draw(ann, 0, strokes))
+    if reply.end is :status(200) { expect club.lines("layers/flag") == ".R.... ...... ......" }
+
+    wait(3 * day)
+    expect club.draw(ann, 0, strokes).status() == 200
+    expect club.lines("layers/flag") == ".R.... ...... ......"
+  })
+}
