@@ -53,6 +53,10 @@ pub fn upload(base: Int, strokes: [Text]) -> Text {
   "\{\"base\":{base},\"strokes\":[{strokes.join(",")}]}"
 }
 
+pub fn ruling(base: Int, color: Str, squares: [Text]) -> Text {
+  "\{\"base\":{base},\"color\":\"{color}\",\"squares\":[{squares.join(",")}]}"
+}
+
 pub fn Club.draw(self, artist: TestClient, base: Int, strokes: [Text]) -> Reply {
   artist.post("{@home}/layers/flag/strokes", upload(base, strokes))
 }

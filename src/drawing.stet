@@ -37,6 +37,12 @@ pub fn Drawing.spot_on(self, square: Square) -> Square {
   Square { x: wrapped(square.x - @offset.x, @width), y: wrapped(square.y - @offset.y, @height) }
 }
 
+pub fn Drawing.square_under(self, spot: Square) -> Square {
+  require @has(spot)
+
+  Square { x: wrapped(spot.x + @offset.x, @width), y: wrapped(spot.y + @offset.y, @height) }
+}
+
 pub fn Drawing.ink_of(self, spot: Square) -> Ink { @sheet[spot.y][spot.x] }
 
 pub fn Drawing.at(self, square: Square) -> Ink { @ink_of(@spot_on(square)) }

@@ -12,6 +12,7 @@ import server/saved_state
 import server/saved_state_disk
 import ./access
 import ./accounts
+import ./contest_routes
 import ./crew_routes
 import ./layer_routes
 import ./mosaic_routes
@@ -28,6 +29,7 @@ fn add_routes(edit router: http.Router<Text>) {
   crew_routes.add_routes(edit router)
   layer_routes.add_routes(edit router)
   stroke_routes.add_routes(edit router)
+  contest_routes.add_routes(edit router)
   router.health("/healthz", () => true)
 }
 

@@ -3,7 +3,7 @@ import json
 import server/access_test { Customer }
 import server/request_search
 import server/scenarios
-import ./club { derby, fill, paint, shift, sign_up, upload, with_server }
+import ./club { at, derby, fill, paint, ruling, shift, sign_up, upload, with_server }
 
 fn set_up_club(name: Str) -> Customer {
   (director, artist, captain) = (sign_up(name), sign_up("{name}-art"), sign_up("{name}-cap"))
@@ -17,8 +17,13 @@ fn set_up_club(name: Str) -> Customer {
     artist.post("{home}/layers", `{"name":"flag"}`),
     artist.post("{home}/layers", json.object().put("name", name).finish()),
     director.patch("{home}/layers/flag", `{"position":0,"hidden":false}`),
-    artist.post("{home}/layers/flag/strokes", upload(0, [paint("R", 0, 0), shift(1, 0)])),
+    artist.post("{home}/layers/flag/strokes", upload(0, [
+      paint("R", 0, 0),
+      paint("R", 0, 1),
+      shift(1, 0),
+    ])),
     director.post("{home}/layers/flag/strokes", upload(0, [fill("B", 0, 0)])),
+    director.post("{home}/layers/flag/rulings", ruling(3, "R", [at(1, 0)])),
   ] {
     expect reply.status() < 300
   }

@@ -1,0 +1,86 @@
+import tasks
+import server/scenarios { Reply, TestClient }
+import ./club { Club, at, paint, ruling, shift, with_flag }
+
+with scenarios
+
+// Ann's red is on (0, 0) and (1, 1), and Bo has proposed blue for both. The layer is at revision 3.
+fn with_contests(scene: fn(Club)) {
+  with_flag(club => {
+    expect club.draw(club.ann, 0, [paint("R", 0, 0), paint("R", 1, 1)]).status() == 200
+    expect club.draw(club.bo, 0, [paint("B", 0, 0), paint("B", 1, 1)]).body
+      == `{"revision":3,"own_copy":2,"contested":2}`
+    scene(club)
+  })
+}
+
+fn listed(club: Club, query: Str = "") -> Reply {
+  club.dee.get("{club.home}/layers/flag/contests{query}")
+}
+
+fn decide(club: Club, by: TestClient, base: Int, color: Str, squares: [Text]) -> Reply {
+  by.post("{club.home}/layers/flag/rulings", ruling(base, color, squares))
+}
+
+test "contests are listed a page at a time, with each side's color" {
+  with_contests(club => {
+    first = listed(club, "?limit=1")
+    expect first.int_at("total") == 2 and first.int_at("contests.size") == 1
+    expect first.json_at("contests.0")
+      == `{"x":0,"y":0,"current":"R","proposals":[{"artist":"bo","color":"B"}]}`
+
+    second = listed(club, "?from={first.int_at("next")}")
+    expect second.int_at("contests.0.y") == 1 and not second.contains(`"next"`)
+  })
+}
+
+test "a ruling settles just its own squares, which can then be painted again" {
+  with_contests(club => {
+    expect decide(club, club.dee, 3, "B", [at(0, 0)]).int_at("revision") == 4
+    expect club.lines("layers/flag") == "B..... .R.... ......"
+    expect listed(club).int_at("total") == 1
+
+    expect club.draw(club.ann, 4, [paint("W", 0, 0), paint("W", 1, 1)]).int_at("contested") == 1
+    expect club.lines("layers/flag") == "W..... .R.... ......"
+    expect listed(club).int_at("contests.0.proposals.size") == 2
+  })
+}
+
+test "a contest and its ruling follow a shift" {
+  with_contests(club => {
+    expect club.draw(club.ann, 3, [shift(2, 1)]).status() == 200
+    expect listed(club).int_at("contests.0.x") == 2 and listed(club).int_at("contests.0.y") == 1
+    expect decide(club, club.dee, 3, "B", [at(0, 0)]).status() == 200
+    expect club.lines("layers/flag") == "...... ..B... ...R.."
+  })
+}
+
+test "a ruling can't close a proposal that the director hasn't seen" {
+  with_contests(club => {
+    expect club.draw(club.ann, 3, [paint("W", 0, 0)]).int_at("contested") == 1
+    expect decide(club, club.dee, 3, "B", [at(0, 0)]).text_at("error") == "unseen_proposal"
+    expect decide(club, club.dee, 3, "B", [at(1, 1)]).status() == 200
+  })
+}
+
+test "a ruling with any fault changes nothing" {
+  with_contests(club => {
+    expect decide(club, club.bo, 3, "B", [at(0, 0)]).status() == 403
+    expect decide(club, club.dee, 9, "B", [at(0, 0)]).text_at("error") == "unknown_base"
+    expect decide(club, club.dee, 3, "G", [at(0, 0)]).text_at("error") == "unknown_color"
+    expect decide(club, club.dee, 3, "B", [at(0, 0), at(0, 3)]).text_at("error") == "off_grid"
+    expect decide(club, club.dee, 3, "B", [at(0, 0), at(5, 0)]).text_at("error") == "not_contested"
+    expect listed(club).int_at("revision") == 3 and listed(club).int_at("total") == 2
+  })
+}
+
+test "of two rulings on one square at once, only one stands" {
+  with_contests(club => {
+    statuses = simulate(only: [], () => tasks.map(["B", "W"], color => {
+      decide(club, club.dee, 3, color, [at(0, 0)]).status()
+    }))
+
+    expect statuses.sorted() == [200, 409]
+    expect club.lines("layers/flag").starts_with(if statuses[0] == 200 { "B" } else { "W" })
+  })
+}
