@@ -9,6 +9,7 @@ import ./drawing { Drawing }
 import ./layer { Layer }
 import ./mosaic { Mosaic }
 import ./picture { Picture }
+import ./seating { Section }
 import ./state { State }
 
 // A member of one mosaic's crew, who may see all of that mosaic.
@@ -90,4 +91,13 @@ pub fn Viewer.picture(self, state: State) -> Picture {
   }
 
   whole
+}
+
+pub fn Viewer.section(self, state: State, name: Str) -> Section {
+  @open(error.found(state.sections.get((@reader.owner, name))))
+}
+
+// The sections and their names, in the order of those.
+pub fn Viewer.sections(self, state: State) -> List<(Text, Section)> {
+  state.sections.all().under(@reader.owner).map(row => (row.key().1, @open(row.value())))
 }

@@ -66,3 +66,27 @@ pub fn Club.lines(self, path: Str) -> Text {
   reply = @cy.get("{@home}/{path}")
   List.filled_by(reply.int_at("lines.size"), y => reply.text_at("lines.{y}")).join(" ")
 }
+
+// A section that shows the whole grid, with rows of 12, 6 and 3 places from the top down.
+pub const north = `{"area":{"x":0,"y":0,"width":6,"height":3},"rows":[`
+  + `{"name":"C","places":12},{"name":"B","places":6},{"name":"A","places":3}]}`
+
+// The club with its flag, and that section.
+pub fn with_north(scene: fn(Club)) {
+  with_flag(club => {
+    expect club.dee.put("{club.home}/sections/north", north).status() == 204
+    scene(club)
+  })
+}
+
+pub fn marks(ranges: [(Str, Int, Int, Str)]) -> Text {
+  each_mark = ranges.map(((row, first, last, kind)) => {
+    json.object().put("row", row).put("first", first).put("last", last).put("kind", kind).finish()
+  })
+
+  "\{\"marks\":[{each_mark.join(",")}]}"
+}
+
+pub fn Club.mark(self, by: TestClient, ranges: [(Str, Int, Int, Str)]) -> Reply {
+  by.post("{@home}/sections/north/marks", marks(ranges))
+}

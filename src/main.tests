@@ -3,7 +3,7 @@ import json
 import server/access_test { Customer }
 import server/request_search
 import server/scenarios
-import ./club { at, derby, fill, paint, ruling, shift, sign_up, upload, with_server }
+import ./club { at, derby, fill, marks, north, paint, ruling, shift, sign_up, upload, with_server }
 
 fn set_up_club(name: Str) -> Customer {
   (director, artist, captain) = (sign_up(name), sign_up("{name}-art"), sign_up("{name}-cap"))
@@ -24,6 +24,9 @@ fn set_up_club(name: Str) -> Customer {
     ])),
     director.post("{home}/layers/flag/strokes", upload(0, [fill("B", 0, 0)])),
     director.post("{home}/layers/flag/rulings", ruling(3, "R", [at(1, 0)])),
+    director.put("{home}/sections/north", north.replace(`"C"`, json.quote(name))),
+    director.put("{home}/sections/{name}", north.replace(`"C"`, json.quote(name))),
+    captain.post("{home}/sections/north/marks", marks([("A", 2, 2, "aisle")])),
   ] {
     expect reply.status() < 300
   }
@@ -44,5 +47,6 @@ test "each route keeps clubs apart" with scenarios {
 }
 
 test "no sequence of requests breaks a rule" (seed: request_search.Seed) with scenarios {
+  set_time_limit(5m)
   request_search.run(with_server, seed, set_up_club)
 }

@@ -9,6 +9,7 @@ import ./crew { Action, Post }
 import ./drawing { Drawing }
 import ./layer { Layer, max_history_size }
 import ./mosaic { Mosaic }
+import ./seating { Section }
 import ./snapshot { Snapshot }
 
 pub type State {
@@ -18,6 +19,9 @@ pub type State {
   pub layers: store.Table<(Text, Text), Private<Layer>> = store.Table(),
   pub revisions: store.Table<(Text, Text, Int), Private<Snapshot>, store.OnDisk> = store.Table(),
   pub proposals: store.Table<(Text, Text, Int), Private<Proposal>> = store.Table(),
+
+  // By mosaic and the section's name.
+  pub sections: store.Table<(Text, Text), Private<Section>> = store.Table(),
 
   // By mosaic and member.
   crew: store.Table<(Text, Text), Post, store.InMemory, CrewIndexes> = store.Table(),
@@ -89,7 +93,7 @@ pub State is saved_state.Stored {
 
   fn rules(before: State, after: State, edit tx: Tx) {
     // A new table won't compile until it's listed here.
-    State { mosaics, layers, revisions, proposals, crew, started } = after
+    State { mosaics, layers, revisions, proposals, sections, crew, started } = after
     user = tx.user_id
 
     by_director = mosaics.all_changes(before.mosaics, (id, old_row, _) => {
@@ -123,6 +127,13 @@ pub State is saved_state.Stored {
     })
 
     tx.guard_rule("an artist makes a proposal, and only a director settles it", ruled_by_director)
+
+    by_captain = sections.all_changes(before.sections, ((id, name), old_row, new_row) => {
+      is_edit = old_row is not none and new_row is not none
+      before.allows(user, id, if is_edit { :look_after(name) } else { :direct })
+    })
+
+    tx.guard_rule("a director adds or removes a section, and its captain may edit it", by_captain)
 
     // A request may break the rules that have a message, and then gets 409.
     tx.guard_rule(

@@ -2,6 +2,7 @@
 // would notice if a rule were weakened or removed.
 import ./color { Ink }
 import ./crew { Role }
+import ./seating { Area }
 import ./sketches { drawn }
 
 fn put_mosaic(edit state: State, title: Str) {
@@ -32,6 +33,11 @@ fn put_proposal(edit state: State, revision: Int) {
   }))
 }
 
+fn put_section(edit state: State, name: Str, x: Int) {
+  section = Section { area: Area { x, y: 0, width: 1, height: 1 }, rows: [] }
+  state.sections.put(("m", name), Private("m", section))
+}
+
 // Returns whether the rules let `user` make this edit to a mosaic that Dee directs, with Ann as an
 // artist and Cy as the captain of "north".
 fn is_allowed(user: Str, make_edit: fn(edit State)) -> Bool {
@@ -43,6 +49,7 @@ fn is_allowed(user: Str, make_edit: fn(edit State)) -> Bool {
   put_layer(edit before, "flag")
   put_revision(edit before, 0, ".")
   put_proposal(edit before, 0)
+  for name in ["north", "south"] { put_section(edit before, name, 0) }
 
   var after = copy before, tx = saved_state.fake_tx(user, Moment.epoch())
   make_edit(edit after)
@@ -78,6 +85,13 @@ test "a revision never changes" {
 test "an artist makes a proposal, and only a director settles it" {
   expect allowed(state => put_proposal(edit state, 1)) == "dee ann"
   expect allowed(state => state.proposals.remove(("m", "flag", 0))) == "dee"
+}
+
+test "a director adds or removes a section, and its captain may edit it" {
+  expect allowed(state => put_section(edit state, "north", 1)) == "dee cy"
+  expect allowed(state => put_section(edit state, "south", 1)) == "dee"
+  expect allowed(state => put_section(edit state, "east", 1)) == "dee"
+  expect allowed(state => state.sections.remove(("m", "north"))) == "dee"
 }
 
 test "a layer's history is limited" {

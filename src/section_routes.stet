@@ -1,0 +1,96 @@
+// The routes by which a director lays out the stands, and a captain marks them.
+import error
+import json { Json }
+import server/http { Request, Response, SignedIn }
+import server/private_rows { Private }
+import server/verbs { Verbs }
+import ./access
+import ./names { Name }
+import ./seating { Area, Mark, RowPlan, Section }
+import ./state { database }
+
+pub fn add_routes(edit router: http.Router<Text>) {
+  router.read("GET /mosaics/:id/sections", list)
+  router.read("GET /mosaics/:id/sections/:name", show)
+  router.write("PUT /mosaics/:id/sections/:name", lay_out)
+  router.write("DELETE /mosaics/:id/sections/:name", remove)
+  router.write("POST /mosaics/:id/sections/:name/marks", mark)
+}
+
+data Listing is Json { sections: List<Listed> }
+data Listed { name: Text, area: Area }
+
+fn list(caller: SignedIn<Text>, request: Request, id: Str) -> Listing {
+  database.read(request, state => {
+    named = access.viewer_for(state, caller, id).sections(state)
+    Listing { sections: named.map(((name, section)) => Listed { name, area: section.area }) }
+  })
+}
+
+data RowView { name: Text, layout: Text }
+data SectionView is Json { area: Area, rows: List<RowView> }
+
+fn view(section: Section) -> SectionView {
+  rows = section.rows.map(row => RowView { name: row.name, layout: row.layout() })
+  SectionView { area: section.area, rows }
+}
+
+fn show(caller: SignedIn<Text>, request: Request, id: Str, name: Name) -> SectionView {
+  database.read(request, state => view(access.viewer_for(state, caller, id).section(state, name)))
+}
+
+type RowPlans = List<RowPlan> where 1 <= it.size <= 200, "must have 1 to 200 rows"
+data Plan is Json { area: Area, rows: RowPlans }
+
+fn lay_out(caller: SignedIn<Text>, request: Request, id: Str, name: Name, plan: Plan) -> Response {
+  row_names = Set.of(plan.rows.map(row => row.name))
+  error.check(row_names.size == plan.rows.size, "two rows have one name", code: "duplicate_row")
+  database.write(request, caller, (state, tx) => {
+    writer = access.writer_for(state, tx, id)
+    writer.permit(:direct)
+    error.check(plan.area.fits(writer.mosaic(state)), "the area is off the grid", code: "off_grid")
+
+    rows = if state.sections.has((id, name)) { writer.section(state, name).rows } else { [] }
+    var section = Section { area: plan.area, rows }
+    section.lay_out(plan.rows)
+    state.sections.put((id, name), Private(id, section))
+    if not seating.is_within_quota(writer.sections(state).map(named => named.1)) {
+      fail error.conflict(
+        "a mosaic has at most 500 sections, 20,000 rows and 500,000 places",
+        code: "too_many_seats",
+      )
+    }
+
+    http.empty(204)
+  })
+}
+
+fn remove(caller: SignedIn<Text>, request: Request, id: Str, name: Name) -> Response {
+  database.write(request, caller, (state, tx) => {
+    writer = access.writer_for(state, tx, id)
+    writer.permit(:direct)
+    _ = writer.section(state, name)
+    state.sections.remove((id, name))
+    http.empty(204)
+  })
+}
+
+data Marks is Json { marks: List<Mark> }
+
+fn mark(caller: SignedIn<Text>, request: Request, id: Str, name: Name, sent: Marks) -> Response {
+  database.write(request, caller, (state, tx) => {
+    writer = access.writer_for(state, tx, id)
+    writer.permit(:look_after(name))
+    var section = writer.section(state, name)
+    for at, each in sent.marks {
+      error.check(
+        section.mark(each),
+        "mark {at} names places that the section lacks",
+        code: "no_such_place",
+      )
+    }
+
+    state.sections.put((id, name), Private(id, section))
+    http.empty(204)
+  })
+}

@@ -1,0 +1,67 @@
+import tasks
+import server/scenarios
+import ./club { Club, marks, north, with_north }
+
+with scenarios
+
+fn layouts(club: Club) -> Text {
+  shown = club.ann.get("{club.home}/sections/north")
+  List.filled_by(shown.int_at("rows.size"), at => shown.text_at("rows.{at}.layout")).join(" ")
+}
+
+test "a director lays out a section inside the grid, and removes it" {
+  with_north(club => {
+    south = "{club.home}/sections/south"
+    expect layouts(club) == "oooooooooooo oooooo ooo"
+    expect club.cy.put("{club.home}/sections/north", north).status() == 403
+    expect club.dee.put(south, north.replace(`"x":0`, `"x":1`)).text_at("error") == "off_grid"
+    expect club.dee.put(south, north.replace(`"y":0`, `"y":1`)).text_at("error") == "off_grid"
+    expect club.dee.put(south, north.replace(`"A"`, `"B"`)).text_at("error") == "duplicate_row"
+    expect club.dee.put(south, north.replace("12", "0")).status() == 400
+
+    expect club.dee.put(south, north).status() == 204
+    expect club.cy.delete("{club.home}/sections/north").status() == 403
+    expect club.dee.delete("{club.home}/sections/north").status() == 204
+    listed = club.cy.get("{club.home}/sections")
+    expect listed.int_at("sections.size") == 1 and listed.text_at("sections.0.name") == "south"
+  })
+}
+
+test "a captain marks their own section, and no other" {
+  with_north(club => {
+    expect club.mark(club.cy, [("C", 5, 6, "aisle"), ("A", 3, 3, "unusable"), ("C", 6, 6, "seat")])
+        .status()
+      == 204
+    expect layouts(club) == "oooo_ooooooo oooooo oox"
+
+    expect club.mark(club.ann, [("A", 1, 1, "aisle")]).status() == 403
+    expect club.dee.put("{club.home}/sections/south", north).status() == 204
+    expect club.cy.post("{club.home}/sections/south/marks", marks([("A", 1, 1, "aisle")])).status()
+      == 403
+  })
+}
+
+test "if one mark is outside its row, none is made" {
+  with_north(club => {
+    for (row, first, last) in [("A", 0, 1), ("A", 3, 4), ("A", 2, 1), ("Z", 1, 1)] {
+      expect club.mark(club.cy, [("B", 1, 1, "aisle"), (row, first, last, "aisle")]).status() == 400
+    }
+
+    expect layouts(club) == "oooooooooooo oooooo ooo"
+  })
+}
+
+test "marks that are made at once all stay, even if the section is laid out again" {
+  with_north(club => {
+    statuses = simulate(only: [], () => tasks.map_index(3, i => match i {
+      0 => club.mark(club.cy, [("A", 1, 1, "aisle")]).status()
+      1 => club.mark(club.dee, [("A", 3, 3, "unusable"), ("C", 2, 2, "aisle")]).status()
+      else => club.dee.put(
+        "{club.home}/sections/north",
+        north.replace(`12`, `2`).replace(`"places":3`, `"places":4`),
+      ).status()
+    }))
+
+    expect statuses == [204, 204, 204] and layouts(club) == "o_ oooooo _oxo"
+  })
+}
