@@ -16,6 +16,7 @@ import ./contest_routes
 import ./crew_routes
 import ./layer_routes
 import ./mosaic_routes
+import ./packing_routes
 import ./section_routes
 import ./state { database }
 import ./stroke_routes
@@ -32,6 +33,7 @@ fn add_routes(edit router: http.Router<Text>) {
   stroke_routes.add_routes(edit router)
   contest_routes.add_routes(edit router)
   section_routes.add_routes(edit router)
+  packing_routes.add_routes(edit router)
   router.health("/healthz", () => true)
 }
 
