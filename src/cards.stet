@@ -1,18 +1,27 @@
 // Counts of cards by color.
 import ./color { Color }
-import ./sampling { Card }
 
 // A color that isn't listed has no cards.
-pub type Tally = Map<Color, Int>
+pub type Tally = Map<Color, Size>
 
-pub fn count(tally: Tally, color: Color) -> Int { tally.get(color) else 0 }
+pub fn count(tally: Tally, color: Color) -> Size { tally.get(color) else 0 }
 
-pub fn tally_of(cards: [Card]) -> Tally {
-  var tally = Map<Color, Int>()
-  for card in cards { tally.increment(card.color) }
+pub fn tally_of(colors: [Color]) -> Tally {
+  var tally = Tally()
+  for color in colors { tally[color] = count(tally, color) + 1 }
   tally
 }
 
 pub fn add_to(edit total: Tally, part: Tally) {
   for color, amount in part { total[color] = count(total, color) + amount }
+}
+
+// The cards that `tally` has beyond those in `other`.
+pub fn excess(tally: Tally, other: Tally) -> Tally {
+  var extra = Tally()
+  for color, amount in tally {
+    if amount > count(other, color) { extra[color] = amount - count(other, color) }
+  }
+
+  extra
 }

@@ -24,9 +24,10 @@ fn set_up_club(name: Str) -> Customer {
     ])),
     director.post("{home}/layers/flag/strokes", upload(0, [fill("B", 0, 0)])),
     director.post("{home}/layers/flag/rulings", ruling(3, "R", [at(1, 0)])),
-    director.put("{home}/sections/north", north.replace(`"C"`, json.quote(name))),
-    director.put("{home}/sections/{name}", north.replace(`"C"`, json.quote(name))),
+    director.put("{home}/sections/north", north.replace(`"C"`, json.quote("row-of-{name}"))),
+    director.put("{home}/sections/{name}", north.replace(`"C"`, json.quote("row-of-{name}"))),
     captain.post("{home}/sections/north/marks", marks([("A", 2, 2, "aisle")])),
+    captain.put("{home}/sections/north/rows/A/bag", `{"packed":{"R":2}}`),
   ] {
     expect reply.status() < 300
   }

@@ -1,16 +1,24 @@
 // The routes for those who pack the cards.
 import error
-import server/http { Request, SignedIn }
+import json { Json }
+import server/http { Request, Response, SignedIn }
+import server/private_rows { Private }
+import server/saved_state { Tx }
 import server/verbs { Verbs }
 import ./access
+import ./cards { Tally }
+import ./color { Color }
+import ./mosaic { CardCount }
 import ./names { Name }
 import ./packing { PackingList, RowList }
 import ./seating { Section }
-import ./state { database }
+import ./state { State, database }
 
 pub fn add_routes(edit router: http.Router<Text>) {
   router.read("GET /mosaics/:id/sections/:name/packing", show_section)
   router.read("GET /mosaics/:id/sections/:name/rows/:row", show_row)
+  router.write("PUT /mosaics/:id/sections/:name/rows/:row/bag", pack)
+  router.write("DELETE /mosaics/:id/sections/:name/rows/:row/bag", unpack)
 }
 
 fn show_section(caller: SignedIn<Text>, request: Request, id: Str, name: Name) -> PackingList {
@@ -30,4 +38,47 @@ fn show_row(caller: SignedIn<Text>, request: Request, id: Str, name: Name, row: 
     section = viewer.section(state, name)
     packing.row_list(section, find_row(section, row), viewer.picture(state))
   })
+}
+
+// A captain says what's in the bag, and not just that it's done, because the row's needs may have
+// changed while they packed it.
+data Contents is Json { packed: Map<Color, CardCount> }
+
+fn pack(
+  caller: SignedIn<Text>,
+  request: Request,
+  id: Str,
+  name: Name,
+  row: Name,
+  sent: Contents,
+) -> Response {
+  var bag = Tally()
+  for color, amount in sent.packed {
+    if amount > 0 { bag[color] = amount }
+  }
+
+  database.write(request, caller, (state, tx) => {
+    set_bag(edit state, tx, id, name, row, bag)
+    http.empty(204)
+  })
+}
+
+fn unpack(caller: SignedIn<Text>, request: Request, id: Str, name: Name, row: Name) -> Response {
+  database.write(request, caller, (state, tx) => {
+    set_bag(edit state, tx, id, name, row, none)
+    http.empty(204)
+  })
+}
+
+fn set_bag(edit state: State, tx: Tx, id: Str, name: Str, row: Str, take bag: Tally?) {
+  writer = access.writer_for(state, tx, id)
+  writer.permit(:look_after(name))
+  if bag is some(packed) {
+    grid = writer.mosaic(state)
+    for color, _ in packed { grid.check_ink(color) }
+  }
+
+  var section = writer.section(state, name)
+  section.rows[find_row(section, row)].bag = bag
+  state.sections.put((id, name), Private(id, section))
 }

@@ -1,5 +1,6 @@
-import server/scenarios { Reply }
-import ./club { Club, fill, paint, with_north }
+import tasks
+import server/scenarios { Reply, TestClient, power_loss, start }
+import ./club { Club, fill, north, paint, with_north }
 
 with scenarios
 
@@ -17,5 +18,66 @@ test "a packing list follows the picture and the marks" {
     expect club.cy.get(list).json_at("needs") == `{"R":19,"B":1}`
     expect club.cy.get(list).json_at("rows.2") == row_a(club).body
     expect club.cy.get("{club.home}/sections/north/rows/Z").status() == 404
+  })
+}
+
+fn pack_a(club: Club, by: TestClient, counts: Str) -> Int {
+  by.put("{club.home}/sections/north/rows/A/bag", "\{\"packed\":{counts}}").status()
+}
+
+test "a packed bag is corrected against the row's needs now, however often they change" {
+  with_north(club => {
+    expect pack_a(club, club.cy, `{"W":3,"B":0}`) == 204
+    expect row_a(club).json_at("bag") == `{"packed":{"W":3},"add":{},"remove":{}}`
+
+    expect club.draw(club.ann, 0, [paint("R", 1, 2)]).status() == 200
+    expect row_a(club).json_at("bag") == `{"packed":{"W":3},"add":{"R":1},"remove":{"W":1}}`
+
+    expect club.draw(club.ann, 1, [paint("B", 1, 2)]).status() == 200
+    expect club.mark(club.cy, [("A", 3, 3, "aisle")]).status() == 204
+    power_loss()
+    start([])
+    expect row_a(club).json_at("bag") == `{"packed":{"W":3},"add":{"B":1},"remove":{"W":2}}`
+
+    expect pack_a(club, club.cy, `{"W":1,"B":1}`) == 204
+    expect row_a(club).json_at("bag") == `{"packed":{"W":1,"B":1},"add":{},"remove":{}}`
+  })
+}
+
+test "a stroke that lands while a bag is being packed shows as a correction" {
+  with_north(club => {
+    statuses = simulate(only: [], () => tasks.map_index(3, i => match i {
+      0 => pack_a(club, club.cy, `{"W":3}`)
+      1 => club.draw(club.ann, 0, [fill("R", 0, 0)]).status()
+      else => club.mark(club.dee, [("A", 1, 1, "unusable")]).status()
+    }))
+
+    expect statuses == [204, 200, 204]
+    expect row_a(club).json_at("bag") == `{"packed":{"W":3},"add":{"R":2},"remove":{"W":3}}`
+  })
+}
+
+test "only a section's captain or a director packs, and only real cards" {
+  with_north(club => {
+    expect pack_a(club, club.ann, `{"W":3}`) == 403
+    expect club.ann.delete("{club.home}/sections/north/rows/A/bag").status() == 403
+    for bad in [`{"G":1}`, `{".":1}`, `{"W":-1}`] { expect pack_a(club, club.cy, bad) == 400 }
+    expect not row_a(club).contains(`"bag"`)
+    expect pack_a(club, club.dee, `{}`) == 204
+    expect row_a(club).json_at("bag") == `{"packed":{},"add":{"W":3},"remove":{}}`
+  })
+}
+
+test "a bag outlasts a new layout, and its row can't go until it's unpacked" {
+  with_north(club => {
+    section = "{club.home}/sections/north"
+    expect pack_a(club, club.cy, `{"W":3}`) == 204
+    expect club.dee.put(section, north.replace(`"places":3`, `"places":5`)).status() == 204
+    expect row_a(club).json_at("bag.add") == `{"W":2}`
+
+    expect club.dee.put(section, north.replace(`"A"`, `"D"`)).text_at("error") == "bag_packed"
+    expect club.dee.delete(section).text_at("error") == "bag_packed"
+    expect club.cy.delete("{section}/rows/A/bag").status() == 204
+    expect club.dee.delete(section).status() == 204
   })
 }

@@ -1,4 +1,5 @@
 // The stands. Rows go from top to bottom and places from left to right, as seen from the pitch.
+import ./cards { Tally }
 import ./mosaic { Height, Mosaic, Width }
 import ./names { Name }
 
@@ -19,15 +20,21 @@ pub fn Area.fits(self, grid: Mosaic) -> Bool {
   @x + @width <= grid.width and @y + @height <= grid.height
 }
 
-pub data Row { name: Name, places: List<Place> }
+// `bag` is what a captain last said is in the row's bag, or none if it isn't packed.
+pub data Row { name: Name, places: List<Place>, bag: Tally? = none }
+
 pub data Section { area: Area, rows: List<Row> }
 
 pub type RowLength = Int where 1 <= it <= 1_000
 pub data RowPlan { name: Name, places: RowLength }
 
-// Gives the section these rows. One that it already has keeps its marks, and grows or shrinks at
-// its right end.
-pub fn Section.lay_out(edit self, plans: [RowPlan]) {
+// Gives the section these rows. One that it already has keeps its marks and its bag, and grows or
+// shrinks at its right end. Returns false if that would drop a row whose bag is packed.
+pub fn Section.lay_out(edit self, plans: [RowPlan]) -> Bool {
+  if @rows.any(row => row.bag is not none and not plans.any(plan => plan.name == row.name)) {
+    return false
+  }
+
   @rows = plans.map(plan => {
     var row = @rows.first_where(each => each.name == plan.name)
       else Row { name: plan.name, places: [] }
@@ -35,6 +42,8 @@ pub fn Section.lay_out(edit self, plans: [RowPlan]) {
     row.places.grow_to(plan.places, :seat)
     row
   })
+
+  true
 }
 
 // Places `first` to `last` of a row, counting from 1.

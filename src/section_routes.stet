@@ -52,7 +52,7 @@ fn lay_out(caller: SignedIn<Text>, request: Request, id: Str, name: Name, plan: 
 
     rows = if state.sections.has((id, name)) { writer.section(state, name).rows } else { [] }
     var section = Section { area: plan.area, rows }
-    section.lay_out(plan.rows)
+    if not section.lay_out(plan.rows) { fail still_packed() }
     state.sections.put((id, name), Private(id, section))
     if not seating.is_within_quota(writer.sections(state).map(named => named.1)) {
       fail error.conflict(
@@ -65,11 +65,15 @@ fn lay_out(caller: SignedIn<Text>, request: Request, id: Str, name: Name, plan: 
   })
 }
 
+fn still_packed() -> error.Error {
+  error.conflict("a row can't be removed while its bag is packed", code: "bag_packed")
+}
+
 fn remove(caller: SignedIn<Text>, request: Request, id: Str, name: Name) -> Response {
   database.write(request, caller, (state, tx) => {
     writer = access.writer_for(state, tx, id)
     writer.permit(:direct)
-    _ = writer.section(state, name)
+    if writer.section(state, name).rows.any(row => row.bag is not none) { fail still_packed() }
     state.sections.remove((id, name))
     http.empty(204)
   })
