@@ -2,6 +2,8 @@
 // stored, so they can't fall behind either.
 import json { Json }
 import ./cards { Tally }
+import ./color { Color }
+import ./mosaic { Swatch }
 import ./picture { Picture }
 import ./sampling { Card }
 import ./seating { Section }
@@ -30,4 +32,24 @@ pub fn section_list(section: Section, whole: Picture) -> PackingList {
   var needs = Tally()
   for row in rows { cards.add_to(edit needs, row.needs) }
   PackingList { needs, rows }
+}
+
+pub data Supply { color: Color, name: Text, needed: Int, stock: Int, short: Int }
+
+// Sets the whole stadium's needs against the club's stock. Cards in bags are part of the stock,
+// since one that's in the wrong bag can be moved to the right one.
+pub fn supplies(palette: Map<Color, Swatch>, sections: [Section], whole: Picture) -> List<Supply> {
+  var needs = Tally()
+  for section in sections { cards.add_to(edit needs, section_list(section, whole).needs) }
+
+  palette.map((color, swatch) => {
+    needed = cards.count(needs, color)
+    Supply {
+      color,
+      name: swatch.name,
+      needed,
+      stock: swatch.stock,
+      short: max(needed - swatch.stock, 0),
+    }
+  })
 }

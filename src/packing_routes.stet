@@ -10,7 +10,7 @@ import ./cards { Tally }
 import ./color { Color }
 import ./mosaic { CardCount }
 import ./names { Name }
-import ./packing { PackingList, RowList }
+import ./packing { PackingList, RowList, Supply }
 import ./seating { Section }
 import ./state { State, database }
 
@@ -19,6 +19,7 @@ pub fn add_routes(edit router: http.Router<Text>) {
   router.read("GET /mosaics/:id/sections/:name/rows/:row", show_row)
   router.write("PUT /mosaics/:id/sections/:name/rows/:row/bag", pack)
   router.write("DELETE /mosaics/:id/sections/:name/rows/:row/bag", unpack)
+  router.read("GET /mosaics/:id/shortages", show_shortages)
 }
 
 fn show_section(caller: SignedIn<Text>, request: Request, id: Str, name: Name) -> PackingList {
@@ -81,4 +82,16 @@ fn set_bag(edit state: State, tx: Tx, id: Str, name: Str, row: Str, take bag: Ta
   var section = writer.section(state, name)
   section.rows[find_row(section, row)].bag = bag
   state.sections.put((id, name), Private(id, section))
+}
+
+data Shortages is Json { colors: List<Supply> }
+
+fn show_shortages(caller: SignedIn<Text>, request: Request, id: Str) -> Shortages {
+  database.read(request, state => {
+    viewer = access.viewer_for(state, caller, id)
+    sections = viewer.sections(state).map(named => named.1)
+    Shortages {
+      colors: packing.supplies(viewer.mosaic(state).palette, sections, viewer.picture(state)),
+    }
+  })
 }

@@ -81,3 +81,21 @@ test "a bag outlasts a new layout, and its row can't go until it's unpacked" {
     expect club.dee.delete(section).status() == 204
   })
 }
+
+test "a color is short by what all the sections need beyond its stock, packed or not" {
+  with_north(club => {
+    shortages = "{club.home}/shortages"
+    expect club.dee.put("{club.home}/sections/south", north).status() == 204
+    expect club.draw(club.ann, 0, [fill("R", 0, 0)]).status() == 200
+    expect pack_a(club, club.cy, `{"R":9}`) == 204
+
+    for (stock, short) in [(43, 0), (42, 0), (41, 1), (0, 42)] {
+      swatch = json.object().put("name", "red").put("stock", stock).finish()
+      expect club.dee.put("{club.home}/palette/R", swatch).status() == 204
+      expect club.cy.get(shortages).int_at("colors.1.short") == short
+    }
+
+    expect club.cy.get(shortages).json_at("colors.0")
+      == `{"color":"W","name":"white","needed":0,"stock":100,"short":0}`
+  })
+}
