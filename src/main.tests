@@ -13,7 +13,10 @@ fn set_up_club(name: Str) -> Customer {
     director.put("{home}/crew/{name}-art", `{"role":"artist"}`),
     director.put("{home}/crew/{name}-cap", `{"role":"captain","sections":["north"]}`),
     director.put("{home}/crew/{name}-spare", `{"role":"director"}`),
-    director.put("{home}/palette/G", `{"name":"green","stock":2}`),
+    director.put(
+      "{home}/palette/G",
+      json.object().put("name", "{name} green").put("stock", 2).finish(),
+    ),
     artist.post("{home}/layers", `{"name":"flag"}`),
     artist.post("{home}/layers", json.object().put("name", name).finish()),
     director.patch("{home}/layers/flag", `{"position":0,"hidden":false}`),
