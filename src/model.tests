@@ -1,5 +1,6 @@
 // Runs generated steps on the server and on a slow, plain model, which uses none of its code.
 import json
+import random
 import server/scenarios
 import ./club { Club, at, fill, paint, ruling, shift, with_north }
 
@@ -178,13 +179,26 @@ fn Model.expect_same(self, club: Club) {
   expect bag.sorted() == @cards().sorted()
 }
 
-test "the server agrees with a plain model" (rounds: [[Step; 8]; 5]) with scenarios {
+fn any_step(edit rng: random.Rng) -> Step {
+  (artist, n, color) = (rng.below(2), rng.below(18), Paint.all[rng.below(3)])
+  match rng.below(20) {
+    0..=4 => :dab(artist, n, color)
+    5 | 6 => :pour(artist, n, color)
+    7 => :slide(artist, rng.below(15) - 7, rng.below(15) - 7)
+    8..=10 => :send(artist, rng.below(2) == 0)
+    11..=17 => :rule(n, color)
+    18 => :toggle(rng.below(3))
+    else => :pack
+  }
+}
+
+// A session has to be long for contests to open, meet later strokes, and close again.
+test "the server agrees with a plain model" (seed: u32) with scenarios {
   set_time_limit(5m)
   with_north(club => {
-    var model = Model {}
-    for round, steps in rounds {
-      for step in steps { model.step(club, step) }
-      model.send(club, round % 2, true)
+    var model = Model {}, rng = random.new(seed)
+    for _ in 0..40 {
+      for _ in 0..8 { model.step(club, any_step(edit rng)) }
       model.expect_same(club)
     }
   })
