@@ -23,7 +23,7 @@ pub type Refusal = off_grid(stroke: Int) | too_much_filling(stroke: Int)
 
 // Returns the artist's copy: `base`, which is the layer as they last saw it, with their strokes
 // made in order. Nothing that others have done since comes into it, so it can't steer a fill.
-pub fn replay(take base: Drawing, strokes: [Stroke], max_filled: Size = 20_000_000) -> Drawing {
+pub fn replay(take base: Drawing, strokes: [Stroke], max_filled: Size = 5_000_000) -> Drawing {
   var filled = 0
   for at, stroke in strokes {
     match stroke {
