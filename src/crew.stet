@@ -12,6 +12,6 @@ pub fn Post.may(self, action: Action) -> Bool {
   match action {
     :direct => @role is :director
     :paint => @role is :director | :artist
-    :look_after(section) => @role is :director or @sections.has(section)
+    :look_after(section) => @role is :director or @sections.any(each => each == section)
   }
 }

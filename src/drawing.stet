@@ -47,27 +47,97 @@ pub fn Drawing.ink_of(self, spot: Square) -> Ink { @sheet[spot.y][spot.x] }
 
 pub fn Drawing.at(self, square: Square) -> Ink { @ink_of(@spot_on(square)) }
 
-pub fn Drawing.set_spot(edit self, spot: Square, ink: Ink) { @sheet[spot.y][spot.x] = ink }
+pub spec fn Drawing.is_size_of(self, other: Drawing) -> Bool {
+  @width == other.width and @height == other.height
+}
+
+pub fn Drawing.set_spot(edit self, spot: Square, ink: Ink) {
+  require @has(spot)
+  claim @is_size_of(old self) and @offset == old @offset
+  claim every other: Square {
+    if @has(other) {
+      @ink_of(other) == if other == spot { ink } else { (old self).ink_of(other) }
+    }
+  }
+
+  @sheet[spot.y][spot.x] = ink
+}
+
+// Whether this is `before` with these squares inked, and nothing else changed.
+pub spec fn Drawing.is_inked(self, before: Drawing, squares: [Square], ink: Ink) -> Bool {
+  @is_size_of(before) and @offset == before.offset and every square: Square {
+    if @has(square) {
+      @at(square) == if squares.has(square) { ink } else { before.at(square) }
+    }
+  }
+}
 
 pub fn Drawing.paint(edit self, squares: [Square], ink: Ink) {
-  for square in squares { @set_spot(@spot_on(square), ink) }
+  claim @is_inked(old self, squares, ink)
+
+  for done, square in squares {
+    invariant @is_inked(old self, squares[..done], ink)
+
+    @set_spot(@spot_on(square), ink)
+  }
 }
 
 // Inks the patch of one color that `start` is in, and returns its squares.
 pub fn Drawing.fill(edit self, start: Square, ink: Ink) -> List<Square> {
+  claim (old self).is_patch(start, result) and @is_inked(old self, result, ink)
+
   squares = @patch(start)
   @paint(squares, ink)
   squares
 }
 
 // A patch spreads across the sides of squares, but not across corners or the edge of the grid.
+spec fn touch(a: Square, b: Square) -> Bool { (a.x - b.x).abs() + (a.y - b.y).abs() == 1 }
+
+// Whether these squares all have the ink of `start`, and each is joined to it through the others.
+spec fn Drawing.is_joined(self, start: Square, squares: [Square]) -> Bool {
+  squares.size > 0
+    and squares[0] == start
+    and every square in squares { @has(square) and @at(square) == @at(start) }
+    and every i in 1..squares.size {
+      any j in 0..i { touch(squares[j], squares[i]) }
+    }
+}
+
+// Whether `squares` has each neighbor of `square` that holds this ink.
+spec fn Drawing.surrounds(self, squares: [Square], square: Square, ink: Ink) -> Bool {
+  every next: Square {
+    if @has(next) and touch(square, next) and @at(next) == ink { squares.has(next) }
+  }
+}
+
+pub spec fn Drawing.is_patch(self, start: Square, squares: [Square]) -> Bool {
+  @has(start)
+    and @is_joined(start, squares)
+    and every square in squares { @surrounds(squares, square, @at(start)) }
+}
+
 fn Drawing.patch(self, start: Square) -> List<Square> {
+  claim @is_patch(start, result)
+
   ink = @at(start)
   var found: List<Square> = [start], is_found = List.filled(@height, List.filled(@width, false))
   is_found[start.y][start.x] = true
   var done = 0
   while done < found.size {
-    for next in neighbors(found[done]) {
+    invariant 0 <= done <= found.size and @is_joined(start, found) and @is_index_of(is_found, found)
+    invariant every i in 0..done { @surrounds(found, found[i], ink) }
+
+    square = found[done]
+    around = neighbors(square)
+    for side, next in around {
+      invariant done < found.size and found[done] == square
+      invariant @is_joined(start, found) and @is_index_of(is_found, found)
+      invariant every i in 0..done { @surrounds(found, found[i], ink) }
+      invariant every i in 0..side {
+        if @has(around[i]) and @at(around[i]) == ink { found.has(around[i]) }
+      }
+
       if @has(next) and not is_found[next.y][next.x] and @at(next) == ink {
         is_found[next.y][next.x] = true
         found.push(next)
@@ -80,6 +150,12 @@ fn Drawing.patch(self, start: Square) -> List<Square> {
   found
 }
 
+spec fn Drawing.is_index_of(self, flags: [List<Bool>], squares: [Square]) -> Bool {
+  flags.size == @height and every line in flags { line.size == @width } and every square: Square {
+    if @has(square) and flags[square.y][square.x] { squares.has(square) }
+  }
+}
+
 fn neighbors(square: Square) -> [Square; 4] {
   Square { x, y } = square
   [Square { x: x - 1, y }, Square { x: x + 1, y }, Square { x, y: y - 1 }, Square { x, y: y + 1 }]
@@ -87,6 +163,10 @@ fn neighbors(square: Square) -> [Square; 4] {
 
 // Moves the picture right and down, or left and up for negative distances.
 pub fn Drawing.shift(edit self, right: Int, down: Int) {
+  claim @is_size_of(old self) and @sheet == old @sheet
+  claim @offset.x == (old @offset.x + right).floor_mod(@width)
+  claim @offset.y == (old @offset.y + down).floor_mod(@height)
+
   @offset = Square {
     x: wrapped(@offset.x + right.floor_mod(@width), @width),
     y: wrapped(@offset.y + down.floor_mod(@height), @height),
