@@ -6,15 +6,37 @@ import ./color { Color }
 import ./mosaic { Swatch }
 import ./picture { Picture }
 import ./sampling { Card }
-import ./seating { Section }
+import ./seating { Row, Section }
 
 // A packed bag, and what has to go into it and come out of it.
 pub data Bag { packed: Tally, add: Tally, remove: Tally }
 
+// The corrections give the bag what's needed, never take out a card that isn't in it, and never
+// have a color go both in and out.
+spec fn Bag.is_corrected_to(self, needs: Tally, color: Color) -> Bool {
+  (packed, added, removed) =
+    (cards.count(@packed, color), cards.count(@add, color), cards.count(@remove, color))
+  packed + added - removed == cards.count(needs, color)
+    and removed <= packed
+    and (added == 0 or removed == 0)
+}
+
 pub data RowList is Json { name: Text, cards: List<Card>, needs: Tally, bag: Bag? }
 pub data PackingList is Json { needs: Tally, rows: List<RowList> }
 
+spec fn RowList.is_right_for(self, row: Row) -> Bool {
+  @name == row.name
+    and sampling.is_one_each(@cards, row.places)
+    and @bag?.packed == row.bag
+    and every color: Color {
+      cards.count(@needs, color) == @cards.count(card => card.color == color)
+        and if @bag is some(bag) { bag.is_corrected_to(@needs, color) }
+    }
+}
+
 pub fn row_list(section: Section, index: Int, whole: Picture) -> RowList {
+  claim result.is_right_for(section.rows[index])
+
   row = section.rows[index]
   in_order = sampling.cards_for(section, index, whole)
   needs = cards.tally_of(in_order.map(card => card.color))
@@ -28,17 +50,42 @@ pub fn row_list(section: Section, index: Int, whole: Picture) -> RowList {
 }
 
 pub fn section_list(section: Section, whole: Picture) -> PackingList {
-  rows = List.filled_by(section.rows.size, index => row_list(section, index, whole))
-  var needs = Tally()
-  for row in rows { cards.add_to(edit needs, row.needs) }
+  claim result.rows.size == section.rows.size
+  claim every index, row in result.rows { row.is_right_for(section.rows[index]) }
+  claim every color: Color {
+    cards.count(result.needs, color) == result.rows.sum(row => cards.count(row.needs, color))
+  }
+
+  var rows = List<RowList>(), needs = Tally()
+  for index in 0..section.rows.size {
+    invariant rows.size == index and every i in 0..index { rows[i].is_right_for(section.rows[i]) }
+    invariant every color: Color {
+      cards.count(needs, color) == rows.sum(row => cards.count(row.needs, color))
+    }
+
+    row = row_list(section, index, whole)
+    cards.add_to(edit needs, row.needs)
+    rows.push(row)
+  }
+
   PackingList { needs, rows }
 }
 
 pub data Supply { color: Color, name: Text, needed: Int, stock: Int, short: Int }
 
+// Buying what's short is enough, and leaves none of those cards over.
+spec fn Supply.is_exact(self) -> Bool {
+  @short >= 0 and @stock + @short >= @needed and (@short == 0 or @stock + @short == @needed)
+}
+
 // Sets the whole stadium's needs against the club's stock. Cards in bags are part of the stock,
 // since one that's in the wrong bag can be moved to the right one.
 pub fn supplies(palette: Map<Color, Swatch>, sections: [Section], whole: Picture) -> List<Supply> {
+  claim result.size == palette.size
+  claim every supply in result {
+    palette.get(supply.color) is some(swatch) and swatch.stock == supply.stock and supply.is_exact()
+  }
+
   var needs = Tally()
   for section in sections { cards.add_to(edit needs, section_list(section, whole).needs) }
 
