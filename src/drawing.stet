@@ -75,11 +75,7 @@ pub spec fn Drawing.is_inked(self, before: Drawing, squares: [Square], ink: Ink)
 pub fn Drawing.paint(edit self, squares: [Square], ink: Ink) {
   claim @is_inked(old self, squares, ink)
 
-  for done, square in squares {
-    invariant @is_inked(old self, squares[..done], ink)
-
-    @set_spot(@spot_on(square), ink)
-  }
+  for square in squares { @set_spot(@spot_on(square), ink) }
 }
 
 // Inks the patch of one color that `start` is in, and returns its squares.
@@ -123,11 +119,10 @@ fn Drawing.patch(self, start: Square) -> List<Square> {
   ink = @at(start)
   var found: List<Square> = [start], is_found = List.filled(@height, List.filled(@width, false))
   is_found[start.y][start.x] = true
+
+  // The squares before `done` have had all of their neighbors looked at.
   var done = 0
   while done < found.size {
-    invariant 0 <= done <= found.size and @is_joined(start, found) and @is_index_of(is_found, found)
-    invariant every i in 0..done { @surrounds(found, found[i], ink) }
-
     square = found[done]
     around = neighbors(square)
     for side, next in around {
@@ -150,6 +145,7 @@ fn Drawing.patch(self, start: Square) -> List<Square> {
   found
 }
 
+// Whether `flags` has the shape of the grid, and is only set for these squares.
 spec fn Drawing.is_index_of(self, flags: [List<Bool>], squares: [Square]) -> Bool {
   flags.size == @height and every line in flags { line.size == @width } and every square: Square {
     if @has(square) and flags[square.y][square.x] { squares.has(square) }

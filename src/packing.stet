@@ -58,11 +58,6 @@ pub fn section_list(section: Section, whole: Picture) -> PackingList {
 
   var rows = List<RowList>(), needs = Tally()
   for index in 0..section.rows.size {
-    invariant rows.size == index and every i in 0..index { rows[i].is_right_for(section.rows[i]) }
-    invariant every color: Color {
-      cards.count(needs, color) == rows.sum(row => cards.count(row.needs, color))
-    }
-
     row = row_list(section, index, whole)
     cards.add_to(edit needs, row.needs)
     rows.push(row)

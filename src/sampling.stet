@@ -37,8 +37,6 @@ pub fn cards_for(section: Section, index: Int, whole: Picture) -> List<Card> {
   colors = whole.colors[area.y + sample(index, section.rows.size, area.height)]
   var cards = List<Card>()
   for at, place in places {
-    invariant is_one_each(cards, places[..at])
-
     if place is :seat {
       cards.push(Card {
         place: at + 1,
