@@ -7,8 +7,12 @@
   a layer right by 2 move it by 4.
 - **May artists paint over a contested square?** No. It keeps its color until a director rules, and
   further strokes on it become proposals too.
+- **Where do offline strokes land if the layer was shifted meanwhile?** They move with it, so they
+  stay on the same part of the drawing. Contests and rulings do too.
 - **Is a bag ordered?** No, it's a count of each color. If two seats of a row swap colors, the row's
   cards change order and its bag needs no correction.
+- **Can anything be deleted?** The spec doesn't ask for it, so accounts, mosaics, colors and layers
+  can't be. A layer can be hidden.
 
 ## Rules that must always hold
 1. My offline fill affects only the squares that it would have filled on my copy.
@@ -19,3 +23,24 @@
 5. A color is reported short by exactly the cards that the club lacks.
 6. Only a mosaic's crew can see it. Only its artists and directors paint, only a director rules on
    a contested square, and a captain changes only their own sections.
+
+## Other rules
+- A fill looks only at its own layer. It spreads across sides, not corners or the grid's edge.
+- An upload counts by its result: a square that ends up as it was in the base isn't touched.
+- A square is contested if the artist changed it, and someone else has since given it a different
+  color. Erasing counts as a color. Different layers never conflict.
+- An upload, a ruling or a list of marks with any fault is refused whole.
+- A ruling gets 409 if a square isn't contested, or has a proposal that's newer than its `base`.
+- Proposals stay after their artist has left, and show in no picture until a director picks them.
+- A mosaic always has a director. A director may appoint any member without asking them, and may
+  name a captain's section before it exists. Anyone outside the crew gets 404.
+- A mosaic's title, size and background are fixed. Sections may overlap, or leave squares unused.
+- A seat whose middle is on a border takes the square to the right, or below.
+- When a section is laid out again, a row that keeps its name keeps its marks and its bag, and grows
+  or shrinks at its right end. A row or a section can't be removed while a bag of it is packed.
+- Stock includes the cards in bags, so packing never changes a shortage, and isn't refused for one.
+- A grid is at most 1,000 wide and 200 high. A section has at most 200 rows of 1,000 places.
+- An upload has at most 8 MB and 10,000 strokes, and gets 422 if they fill over 5 million squares.
+- These quotas get 409: 200 mosaics started by one member; 2,000 crew, 32 layers, 500 sections,
+  20,000 rows and 500,000 places in a mosaic; and for a layer, about 1 GB of revisions, and open
+  proposals from 5,000 uploads or for 600,000 squares.
