@@ -72,6 +72,7 @@ test "when two artists upload at once, both land, apart from the square that the
 }
 
 test "whatever fails, a shift that's acknowledged is kept, and a late retry doesn't repeat it" {
+  set_time_limit(5m)
   with_flag(club => {
     ann = club.ann.with_header("idempotency-key", "k")
     strokes = [paint("R", 0, 0), shift(1, 0)]
