@@ -7,6 +7,10 @@
   a layer right by 2 move it by 4.
 - **May artists paint over a contested square?** No. It keeps its color until a director rules, and
   further strokes on it become proposals too.
+- **What counts as work that an artist hasn't seen?** Any stroke that landed on the square, and any
+  ruling on it, since they last fetched the layer, even if it left the color as it was. So if two
+  artists happen to give a square one color, anyone who then repaints it without fetching the layer
+  makes a proposal. That sends the director more squares, but overwrites nobody.
 - **Where do offline strokes land if the layer was shifted meanwhile?** They move with it, so they
   stay on the same part of the drawing. Contests and rulings do too.
 - **Is a bag ordered?** No, it's a count of each color. If two seats of a row swap colors, the row's
@@ -27,8 +31,9 @@
 ## Other rules
 - A fill looks only at its own layer. It spreads across sides, not corners or the grid's edge.
 - An upload counts by its result: a square that ends up as it was in the base isn't touched.
-- A square is contested if the artist changed it, and someone else has since given it a different
-  color. Erasing counts as a color. Different layers never conflict.
+- A square is contested if the artist changed it, it has work that they haven't seen, and its color
+  isn't the one that they want. Erasing counts as a color. Different layers never conflict. Work
+  that was saved before squares had stamps (src/edition.stet) only counts if it changed the color.
 - An upload, a ruling or a list of marks with any fault is refused whole.
 - A ruling gets 409 if a square isn't contested, or has a proposal that's newer than its `base`.
 - Proposals stay after their artist has left, and show in no picture until a director picks them.

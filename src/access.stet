@@ -6,10 +6,12 @@ import server/saved_state { Tx }
 import ./contests { Contests }
 import ./crew { Action, Post }
 import ./drawing { Drawing }
+import ./edition { Edition }
 import ./layer { Layer }
 import ./mosaic { Mosaic }
 import ./picture { Picture }
 import ./seating { Section }
+import ./snapshot { Snapshot }
 import ./state { State }
 
 // A member of one mosaic's crew, who may see all of that mosaic.
@@ -64,15 +66,27 @@ pub fn Viewer.stack(self, state: State) -> List<(Text, Layer)> {
   named.sorted_by(((_, row)) => row.position)
 }
 
+fn Viewer.snapshot(self, state: State, name: Str, revision: Int) -> Snapshot? {
+  @open(try state.revisions.get((@reader.owner, name, revision)))
+}
+
 pub fn Viewer.drawing(self, state: State, name: Str, revision: Int) -> Drawing? {
-  @open(try state.revisions.get((@reader.owner, name, revision))).restored()
+  (try @snapshot(state, name, revision)).drawing()
+}
+
+fn Viewer.edition(self, state: State, name: Str, revision: Int) -> Edition? {
+  (try @snapshot(state, name, revision)).restored(revision)
 }
 
 // The revision that a request says it was working from.
-pub fn Viewer.base_drawing(self, state: State, name: Str, revision: Int) -> Drawing {
+pub fn Viewer.base_edition(self, state: State, name: Str, revision: Int) -> Edition {
   _ = @layer(state, name)
-  @drawing(state, name, revision)
+  @edition(state, name, revision)
     else fail error.bad_request("the layer has no such revision", code: "unknown_base")
+}
+
+pub fn Viewer.current_edition(self, state: State, name: Str) -> Edition {
+  @edition(state, name, @layer(state, name).revision) else panic("a layer's revision is saved")
 }
 
 pub fn Viewer.contests(self, state: State, name: Str) -> Contests {

@@ -54,7 +54,7 @@ fn rule(caller: SignedIn<Text>, request: Request, id: Str, name: Name, ruling: R
   database.write(request, caller, (state, tx) => {
     writer = access.writer_for(state, tx, id)
     writer.permit(:direct)
-    seen = writer.base_drawing(state, name, ruling.base)
+    seen = writer.base_edition(state, name, ruling.base).drawing
     writer.mosaic(state).check_ink(ruling.color)
     error.check(
       ruling.squares.all(square => seen.has(square)),
@@ -65,9 +65,13 @@ fn rule(caller: SignedIn<Text>, request: Request, id: Str, name: Name, ruling: R
     spots = Set.of(ruling.squares.map(square => seen.spot_on(square)))
     close(edit state, id, name, writer.contests(state, name), spots, ruling.base)
 
-    var layer = writer.current_drawing(state, name), row = writer.layer(state, name)
-    for spot in spots { layer.set_spot(spot, ruling.color) }
-    http.json_of(200, Ruled { revision: state.add_revision(id, name, edit row, layer) })
+    // A spot is stamped even if it keeps its color, so that no older copy can paint over the
+    // ruling.
+    var row = writer.layer(state, name)
+    var layer = writer.current_edition(state, name).renumbered(row.revision + 1)
+    for spot in spots { layer.set_spot(spot, ruling.color, layer.revision) }
+    state.add_revision(id, name, edit row, layer)
+    http.json_of(200, Ruled { revision: row.revision })
   })
 }
 

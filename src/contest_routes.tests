@@ -84,3 +84,12 @@ test "of two rulings on one square at once, only one stands" {
     expect club.lines("layers/flag").starts_with(if statuses[0] == 200 { "B" } else { "W" })
   })
 }
+
+test "an upload can't paint over a ruling that its artist hasn't seen, whatever color that gave" {
+  (base, color) = (each(0, 1, 2, 3), each(".", "R", "B"))
+  with_contests(club => {
+    expect decide(club, club.dee, 3, color, [at(0, 0)]).int_at("revision") == 4
+    expect club.draw(club.ann, base, [paint("W", 0, 0)]).int_at("contested") == 1
+    expect club.lines("layers/flag") == "{color}..... .R.... ......"
+  })
+}

@@ -17,6 +17,18 @@ pub type Drawing {
   claim @sheet.size == @height and every line in @sheet { line.size == @width }
   claim 0 <= @offset.x < @width and 0 <= @offset.y < @height
 
+pub fn Drawing.new(
+  width: Width,
+  height: Height,
+  take sheet: List<List<Ink>>,
+  offset: Square,
+) -> Drawing {
+  require sheet.size == height and sheet.all(line => line.size == width)
+  require 0 <= offset.x < width and 0 <= offset.y < height
+
+  Drawing { width, height, sheet, offset }
+}
+
 pub fn Drawing.blank(width: Width, height: Height) -> Drawing {
   sheet = List.filled(height, List.filled(width, clear))
   Drawing { width, height, sheet, offset: Square { x: 0, y: 0 } }

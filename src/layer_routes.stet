@@ -6,6 +6,7 @@ import server/private_rows { Private }
 import server/verbs { Verbs }
 import ./access
 import ./drawing { Drawing }
+import ./edition { Edition }
 import ./layer { Layer }
 import ./names { Name }
 import ./snapshot { Snapshot }
@@ -40,7 +41,7 @@ fn add(caller: SignedIn<Text>, request: Request, id: Str, new: NewLayer) -> Resp
 
     grid = writer.mosaic(state)
     row = Layer { position: state.layers.count_under(id) }
-    blank = Snapshot.of(Drawing.blank(grid.width, grid.height))
+    blank = Snapshot.of(Edition.first(Drawing.blank(grid.width, grid.height)))
     state.layers.insert((id, new.name), Private(id, row))
     state.revisions.insert((id, new.name, row.revision), Private(id, blank))
     Created(view(new.name, row)).respond()

@@ -1,94 +1,132 @@
 // Merges an artist's copy of a layer into the shared one, which others may have changed since.
 import ./color { Ink }
 import ./drawing { Drawing, Square }
+import ./edition { Edition }
 
 pub data Merged {
-  layer: Drawing,
+  own_copy: Edition,           // the artist's, with a new stamp on what they changed
+  layer: Edition,              // the shared layer, in the revision after that
   proposed: Map<Square, Ink>,  // by spot: what the artist wanted where it's contested
 }
 
 // `base` is what the artist started from, `mine` is their copy now, and `theirs` is the shared
 // layer. `held` is the spots that are already contested, which only a director may change.
-pub fn merge(base: Drawing, mine: Drawing, theirs: Drawing, held: Set<Square>) -> Merged {
-  require base.width == mine.width == theirs.width and base.height == mine.height == theirs.height
-  claim result.layer.is_size_of(base)
-  claim result.layer.offset.x
-    == (theirs.offset.x + mine.offset.x - base.offset.x).floor_mod(base.width)
-  claim result.layer.offset.y
-    == (theirs.offset.y + mine.offset.y - base.offset.y).floor_mod(base.height)
+pub fn merge(base: Edition, mine: Drawing, theirs: Edition, held: Set<Square>) -> Merged {
+  require base.drawing.width == mine.width == theirs.drawing.width
+  require base.drawing.height == mine.height == theirs.drawing.height
+  require base.revision <= theirs.revision
+  claim result.own_copy.revision == theirs.revision + 1
+  claim result.layer.revision == theirs.revision + 2
+  claim result.own_copy.drawing.is_size_of(mine) and result.own_copy.drawing.offset == mine.offset
+  claim result.layer.drawing.is_size_of(mine)
+  claim result.layer.drawing.offset.x
+    == (theirs.drawing.offset.x + mine.offset.x - base.drawing.offset.x).floor_mod(mine.width)
+  claim result.layer.drawing.offset.y
+    == (theirs.drawing.offset.y + mine.offset.y - base.drawing.offset.y).floor_mod(mine.height)
   claim every spot: Square {
-    if base.has(spot) {
-      is_fair(base, mine, theirs, held, result.layer, result.proposed, spot)
-    }
+    if mine.has(spot) { result.is_fair(base, mine, theirs, held, spot) }
   }
 
-  claim every spot, _ in result.proposed { base.has(spot) }
+  claim every spot, _ in result.proposed { mine.has(spot) }
 
-  var layer = copy theirs, proposed = Map<Square, Ink>()
-  for y in 0..base.height {
-    invariant is_done_before(base, mine, theirs, held, layer, proposed, 0, y)
+  var merged = Merged {
+    own_copy: base.renumbered(theirs.revision + 1),
+    layer: theirs.renumbered(theirs.revision + 2),
+    proposed: Map(),
+  }
 
-    for x in 0..base.width {
-      invariant is_done_before(base, mine, theirs, held, layer, proposed, x, y)
+  for y in 0..mine.height {
+    invariant merged.is_done_before(base, mine, theirs, held, 0, y)
+
+    for x in 0..mine.width {
+      invariant merged.is_done_before(base, mine, theirs, held, x, y)
 
       spot = Square { x, y }
       (seen, wanted, current) = (base.ink_of(spot), mine.ink_of(spot), theirs.ink_of(spot))
       if wanted == seen { continue }
-      if (current == seen or current == wanted) and not held.has(spot) {
-        layer.set_spot(spot, wanted)
+      is_seen = current == seen and theirs.stamp_of(spot) == base.stamp_of(spot)
+      merged.own_copy.set_spot(spot, wanted, merged.own_copy.revision)
+      if held.has(spot) or not (is_seen or current == wanted) {
+        merged.proposed[spot] = wanted
       } else {
-        proposed[spot] = wanted
+        // If they only happen to agree, the spot holds work that's in neither artist's copy.
+        stamp = if is_seen { merged.own_copy.revision } else { merged.layer.revision }
+        merged.layer.set_spot(spot, wanted, stamp)
       }
     }
   }
 
-  layer.shift(mine.offset.x - base.offset.x, mine.offset.y - base.offset.y)
-  Merged { layer, proposed }
+  (right, down) = (mine.offset.x - base.drawing.offset.x, mine.offset.y - base.drawing.offset.y)
+  merged.own_copy.shift(right, down)
+  merged.layer.shift(right, down)
+  merged
 }
 
-// What each person is promised about one spot, where `layer` and `proposed` are the outcome.
-spec fn is_fair(
-  base: Drawing,
+// What each person is promised about one spot.
+pub spec fn Merged.is_fair(
+  self,
+  base: Edition,
   mine: Drawing,
-  theirs: Drawing,
+  theirs: Edition,
   held: Set<Square>,
-  layer: Drawing,
-  proposed: Map<Square, Ink>,
   spot: Square,
 ) -> Bool {
   (seen, wanted, current) = (base.ink_of(spot), mine.ink_of(spot), theirs.ink_of(spot))
-  outcome = layer.ink_of(spot)
-  is_disputed = held.has(spot) or (current != seen and current != wanted)
+  (outcome, stamp) = (@layer.ink_of(spot), @layer.stamp_of(spot))
+  has_unseen_work = current != seen or theirs.stamp_of(spot) != base.stamp_of(spot)
+  is_disputed = held.has(spot) or (has_unseen_work and current != wanted)
+  is_landed = wanted != seen and not @proposed.has(spot)
 
-  leaves_the_rest = if wanted == seen { outcome == current and not proposed.has(spot) }
-  overwrites_nothing_unseen = if current != seen or held.has(spot) { outcome == current }
-  loses_no_stroke = if wanted != seen { outcome == wanted or proposed.get(spot) == some(wanted) }
-  contests_only_disputes = proposed.has(spot) == (wanted != seen and is_disputed)
-  leaves_the_rest and overwrites_nothing_unseen and loses_no_stroke and contests_only_disputes
+  leaves_the_rest = if not is_landed { outcome == current and stamp == theirs.stamp_of(spot) }
+  overwrites_nothing_unseen = if has_unseen_work or held.has(spot) { outcome == current }
+  loses_no_stroke = if wanted != seen { outcome == wanted or @proposed.get(spot) == some(wanted) }
+  contests_only_disputes = @proposed.has(spot) == (wanted != seen and is_disputed)
+
+  // No earlier copy passes for having seen what lands, and the artist's new one passes for being
+  // up to date only if their stroke is all that it lacked.
+  stamps_what_lands = if is_landed {
+    stamp > theirs.revision and (stamp == @own_copy.revision) == not has_unseen_work
+  }
+
+  keeps_their_copy = @own_copy.ink_of(spot) == wanted
+    and @own_copy.stamp_of(spot)
+      == if wanted == seen { base.stamp_of(spot) } else { @own_copy.revision }
+
+  leaves_the_rest
+    and overwrites_nothing_unseen
+    and loses_no_stroke
+    and contests_only_disputes
+    and stamps_what_lands
+    and keeps_their_copy
 }
 
 // The spots before (x, y) in reading order are merged, and the others are as they were.
-spec fn is_done_before(
-  base: Drawing,
+spec fn Merged.is_done_before(
+  self,
+  base: Edition,
   mine: Drawing,
-  theirs: Drawing,
+  theirs: Edition,
   held: Set<Square>,
-  layer: Drawing,
-  proposed: Map<Square, Ink>,
   x: Int,
   y: Int,
 ) -> Bool {
-  layer.is_size_of(base)
-    and mine.is_size_of(base)
-    and theirs.is_size_of(base)
-    and layer.offset == theirs.offset
+  base.drawing.is_size_of(mine)
+    and theirs.drawing.is_size_of(mine)
+    and @own_copy.drawing.is_size_of(mine)
+    and @layer.drawing.is_size_of(mine)
+    and @own_copy.revision == theirs.revision + 1
+    and @layer.revision == theirs.revision + 2
+    and @own_copy.drawing.offset == base.drawing.offset
+    and @layer.drawing.offset == theirs.drawing.offset
     and every spot: Square {
-      if not base.has(spot) {
-        not proposed.has(spot)
+      if not mine.has(spot) {
+        not @proposed.has(spot)
       } else if spot.y < y or (spot.y == y and spot.x < x) {
-        is_fair(base, mine, theirs, held, layer, proposed, spot)
+        @is_fair(base, mine, theirs, held, spot)
       } else {
-        layer.ink_of(spot) == theirs.ink_of(spot) and not proposed.has(spot)
+        @own_copy.agrees_with(base, spot)
+          and @layer.agrees_with(theirs, spot)
+          and not @proposed.has(spot)
       }
     }
 }
@@ -96,21 +134,21 @@ spec fn is_done_before(
 // Whatever others have done meanwhile, a fill that's made on `base` and then merged neither changes
 // nor contests anything outside the patch that it covers on `base`. Nothing calls this.
 pub fn offline_fill_stays_in_its_patch(
-  base: Drawing,
+  base: Edition,
   start: Square,
   ink: Ink,
-  theirs: Drawing,
+  theirs: Edition,
   held: Set<Square>,
 ) -> ProofOnly<Bool> {
   claim result
 
-  var mine = copy base
+  var mine = copy base.drawing
   patch = mine.fill(start, ink)
-  Merged { layer, proposed } = merge(base, mine, theirs, held)
+  Merged { layer, proposed, .. } = merge(base, mine, theirs, held)
   proof_only(
-    base.is_patch(start, patch) and every square: Square {
-      if base.has(square) and not patch.has(square) {
-        spot = base.spot_on(square)
+    base.drawing.is_patch(start, patch) and every square: Square {
+      if base.drawing.has(square) and not patch.has(square) {
+        spot = base.drawing.spot_on(square)
         layer.ink_of(spot) == theirs.ink_of(spot) and not proposed.has(spot)
       }
     }

@@ -4,8 +4,9 @@ import random
 import server/scenarios
 import ./club { Club, at, fill, paint, ruling, shift, with_north }
 
-// A square of a layer. Its id goes with it through shifts.
-data Cell { id: Int, color: Text }
+// A square of a layer. Its id goes with it through shifts. `work` names each upload and ruling that
+// has gone into it.
+data Cell { id: Int, color: Text, work: List<Int> = [] }
 
 // 6 by 3, in reading order.
 type Grid = List<Cell>
@@ -71,18 +72,19 @@ type Step =
   | pack
 
 fn Model.send(edit self, club: Club, artist: Artist, fetches: Bool) {
-  device = copy @devices[artist]
+  var device = copy @devices[artist], contested = 0
   if device.strokes.is_empty() { return }
-  var contested = 0
-  for cell in device.grid {
-    seen = device.seen[position(device.seen, cell.id)].color
-    if cell.color == seen { continue }
+  for edit cell in device.grid {
+    if cell.color == device.seen[position(device.seen, cell.id)].color { continue }
     edit current = @layer[position(@layer, cell.id)]
-    if @proposals.has(cell.id) or (current.color != seen and current.color != cell.color) {
+    has_seen_all = current.work.all(each => cell.work.has(each))
+    cell.work.push(@revision)
+    if @proposals.has(cell.id) or (not has_seen_all and current.color != cell.color) {
       @proposals.get_or_insert(cell.id, []).push(cell.color)
       contested += 1
     } else {
       current.color = cell.color
+      current.work.push(@revision)
     }
   }
 
@@ -129,6 +131,7 @@ fn Model.step(edit self, club: Club, step: Step) {
         expect reply.status() == 409
       } else {
         @layer[n].color = color.symbol
+        @layer[n].work.push(@revision)
         @revision = reply.int_at("revision")
       }
     }

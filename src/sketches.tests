@@ -1,6 +1,7 @@
 // Short ways for tests to write drawings.
 import ./color { Ink }
 import ./drawing { Drawing, Square }
+import ./edition { Edition }
 
 pub fn ink(symbol: u8) -> Ink { Ink { symbol } }
 
@@ -16,5 +17,7 @@ pub fn drawn(text: Str) -> Drawing {
 
   sketch
 }
+
+pub fn first(text: Str) -> Edition { Edition.first(drawn(text)) }
 
 pub fn shown(sketch: Drawing) -> Text { sketch.lines().join(" ") }

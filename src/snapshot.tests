@@ -1,18 +1,23 @@
-import ./sketches { drawn, square }
+import ./sketches { drawn, first, square }
 
 type Side = Int where 1 <= it <= 5
 
-test "a drawing reads back the same" (
+test "an edition reads back the same" (
   width: Side,
   height: Side,
-  dabs: List<(u8, u8, Ink)>,
+  dabs: List<(u8, u8, Ink, u8)>,
   right: Int,
   down: Int,
 ) {
-  var sketch = Drawing.blank(width, height)
-  for (x, y, ink) in dabs { sketch.paint([square(x % width, y % height)], ink) }
+  var sketch = Edition.first(Drawing.blank(width, height)).renumbered(255)
+  for (x, y, ink, stamp) in dabs { sketch.set_spot(square(x % width, y % height), ink, stamp) }
   sketch.shift(right, down)
-  expect Snapshot.of(sketch).restored() == sketch
+  expect Snapshot.of(sketch).restored(255) == sketch
 }
 
-expect Snapshot.of(drawn("RR. ..B")).runs.map(run => run.length) == [2, 3, 1]
+expect Snapshot.of(first("RR. ..B")).runs.map(run => run.length) == [2, 3, 1]
+
+test "a revision that was saved without stamps reads as if nobody had worked on it" {
+  saved = Snapshot { ..Snapshot.of(first("RR. ..B")), stamps: [] }
+  expect saved.restored(7).is_like(first("RR. ..B"))
+}

@@ -6,7 +6,7 @@ import server/saved_state { Tx }
 import server/store
 import ./contests { Proposal }
 import ./crew { Action, Post }
-import ./drawing { Drawing }
+import ./edition { Edition }
 import ./layer { Layer, max_history_size }
 import ./mosaic { Mosaic }
 import ./seating { Section }
@@ -53,10 +53,12 @@ pub fn State.start_mosaic(edit self, edit tx: Tx, take row: Mosaic) -> Text {
   id
 }
 
-// Saves what a layer shows from now on, and returns the new revision's number.
-pub fn State.add_revision(edit self, id: Str, name: Str, edit row: Layer, shown: Drawing) -> Int {
+// Saves what a layer shows from now on, as its next revision.
+pub fn State.add_revision(edit self, id: Str, name: Str, edit row: Layer, shown: Edition) {
+  require shown.revision == row.revision + 1
+
   saved = Snapshot.of(shown)
-  row.revision += 1
+  row.revision = shown.revision
   row.history_size += saved.stored_size()
   if row.history_size > max_history_size {
     fail error.conflict("this layer's history is full, so go on in a new one", code: "history_full")
@@ -64,7 +66,6 @@ pub fn State.add_revision(edit self, id: Str, name: Str, edit row: Layer, shown:
 
   @revisions.insert((id, name, row.revision), Private(id, saved))
   @layers.put((id, name), Private(id, row))
-  row.revision
 }
 
 pub fn State.post(self, id: Str, member: Str) -> Post? { @crew.get((id, member)) }

@@ -3,7 +3,7 @@
 import ./color { Ink }
 import ./crew { Role }
 import ./seating { Area }
-import ./sketches { drawn }
+import ./sketches { first }
 
 fn put_mosaic(edit state: State, title: Str) {
   row = Mosaic { title, width: 4, height: 2, background: Ink { symbol: 'W' }, palette: Map() }
@@ -23,7 +23,7 @@ fn put_layer(edit state: State, name: Str) {
 }
 
 fn put_revision(edit state: State, revision: Int, lines: Str) {
-  state.revisions.put(("m", "flag", revision), Private("m", Snapshot.of(drawn(lines))))
+  state.revisions.put(("m", "flag", revision), Private("m", Snapshot.of(first(lines))))
 }
 
 fn put_proposal(edit state: State, revision: Int) {
@@ -95,9 +95,12 @@ test "a director adds or removes a section, and its captain may edit it" {
 }
 
 test "a layer's history is limited" {
-  var state = State {}, row = Layer { position: 0, history_size: max_history_size - 104 }
-  expect state.add_revision("m", "flag", edit row, drawn("R")) == 1
-  expect state.add_revision("m", "flag", edit row, drawn("R")) fails error.Error { status: 409, .. }
+  var state = State {}, row = Layer { position: 0, history_size: max_history_size - 108 }
+  expect state.add_revision("m", "flag", edit row, first("R").renumbered(1)) succeeds
+  expect state.add_revision("m", "flag", edit row, first("R").renumbered(2)) fails error.Error {
+    status: 409,
+    ..,
+  }
 }
 
 test "a mosaic has at most 32 layers" {

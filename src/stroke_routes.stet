@@ -8,6 +8,7 @@ import server/verbs { Verbs }
 import ./access
 import ./contests { Proposal }
 import ./drawing { Drawing }
+import ./edition { Edition }
 import ./merge
 import ./names { Name }
 import ./state { State, database }
@@ -41,13 +42,13 @@ fn receive(
   (base, mine) = database.read(request, state => {
     viewer = access.viewer_for(state, caller, id)
     viewer.permit(:paint)
-    seen = viewer.base_drawing(state, name, sent.base)
+    seen = viewer.base_edition(state, name, sent.base)
     grid = viewer.mosaic(state)
     for stroke in sent.strokes {
       if stroke.ink() is some(ink) { grid.check_ink(ink) }
     }
 
-    (seen, replayed(seen, sent.strokes))
+    (seen, replayed(seen.drawing, sent.strokes))
   })
 
   database.write(request, caller, (state, tx) => {
@@ -68,15 +69,18 @@ fn replayed(base: Drawing, made: [Stroke]) -> Drawing {
   }
 }
 
-fn land(edit state: State, tx: Tx, id: Str, name: Str, base: Drawing, mine: Drawing) -> Receipt {
+fn land(edit state: State, tx: Tx, id: Str, name: Str, base: Edition, mine: Drawing) -> Receipt {
   writer = access.writer_for(state, tx, id)
   writer.permit(:paint)
   open = writer.contests(state, name)
-  merged = merge.merge(base, mine, writer.current_drawing(state, name), open.spots())
+  merged = merge.merge(base, mine, writer.current_edition(state, name), open.spots())
 
   var row = writer.layer(state, name)
-  own_copy = state.add_revision(id, name, edit row, mine)
-  if merged.layer != mine { _ = state.add_revision(id, name, edit row, merged.layer) }
+  state.add_revision(id, name, edit row, merged.own_copy)
+  own_copy = row.revision
+  if not merged.layer.is_like(merged.own_copy) {
+    state.add_revision(id, name, edit row, merged.layer)
+  }
 
   if not merged.proposed.is_empty() {
     proposal = Proposal { artist: writer.name(), inks: merged.proposed }

@@ -43,6 +43,28 @@ test "an artist goes on from their own copy without fetching the layer" {
   })
 }
 
+test "a square that was painted and then erased is contested by an upload that saw neither" {
+  with_flag(club => {
+    expect club.draw(club.ann, 0, [paint("R", 0, 0)]).int_at("own_copy") == 1
+    expect club.draw(club.ann, 1, [paint(".", 0, 0)]).int_at("contested") == 0
+    kill()
+    start([])
+    expect club.draw(club.bo, 0, [paint("B", 0, 0), paint("B", 1, 0)]).int_at("contested") == 1
+    expect club.lines("layers/flag") == ".B.... ...... ......"
+  })
+}
+
+test "when two artists happen to agree, neither can repaint the square without fetching it" {
+  base = each(1, 2, 3)
+  with_flag(club => {
+    expect club.draw(club.ann, 0, [paint("R", 0, 0)]).int_at("own_copy") == 1
+    expect club.draw(club.bo, 0, [paint("R", 0, 0)]).body
+      == `{"revision":3,"own_copy":2,"contested":0}`
+    contested = club.draw(club.bo, base, [paint("B", 0, 0)]).int_at("contested")
+    expect contested == if base == 3 { 0 } else { 1 }
+  })
+}
+
 test "an upload with any fault changes nothing" {
   with_flag(club => {
     good = paint("R", 0, 0)
