@@ -4,31 +4,80 @@ import server/store
 pub data Run<T> { value: T, length: u32 }
 pub Run<T: store.Row> is store.Row { value as "ink" }
 
-// The runs cover the grid line by line, and may go on from one line to the next.
-pub fn encode<T: Plain + Equal>(lines: [List<T>]) -> List<Run<T>> {
+spec fn repeated<T: Plain + Equal>(value: T, count: Int) -> [T] {
+  decreases count
+  claim result.size == max(count, 0)
+  claim every i in 0..result.size { identical(result[i], value) }
+
+  if count <= 0 { [] } else { repeated(value, count - 1) + [value] }
+}
+
+// The values that the runs stand for, one after another.
+spec fn expanded<T: Plain + Equal>(runs: [Run<T>]) -> [T] {
+  runs.flat_map(run => repeated(run.value, run.length))
+}
+
+// What the runs hold at (x, y) of a grid. They cover it line by line, and may go on from one line
+// to the next. Whatever they don't reach is `blank`.
+pub spec fn value_at<T: Plain + Equal>(runs: [Run<T>], width: Int, x: Int, y: Int, blank: T) -> T {
+  opaque
+  expanded(runs).get(y * width + x) else blank
+}
+
+pub fn encode<T: Plain + Equal>(lines: [List<T>], width: Size) -> List<Run<T>> {
+  proved require every line in lines { line.size == width }
+  claim every blank: T {
+    every y in 0..lines.size {
+      every x in 0..width { value_at(result, width, x, y, blank) == lines[y][x] }
+    }
+  }
+
   var runs = List<Run<T>>()
-  for line in lines {
-    for value in line {
-      if runs.last()?.value == some(value) {
-        runs[runs.size - 1].length += 1
-      } else {
-        runs.push(Run { value, length: 1 })
-      }
+  for y, line in lines {
+    invariant expanded(runs).size == y * width
+    invariant every j in 0..y {
+      every i in 0..width { expanded(runs)[j * width + i] == lines[j][i] }
+    }
+
+    spec done = expanded(runs)
+    for x, value in line {
+      invariant expanded(runs) == done + line[..x]
+
+      append(edit runs, value)
     }
   }
 
   runs
 }
 
-// Whatever the runs don't reach is `blank`.
+fn append<T: Plain + Equal>(edit runs: List<Run<T>>, value: T) {
+  claim expanded(runs) == expanded(old runs) + [value]
+
+  if runs.last()?.value == some(value) {
+    runs[runs.size - 1].length += 1
+  } else {
+    runs.push(Run { value, length: 1 })
+  }
+}
+
 pub fn decode<T: Plain + Equal>(
   runs: [Run<T>],
   width: Size,
   height: Size,
   blank: T,
 ) -> List<List<T>> {
+  claim result.size == height and every line in result { line.size == width }
+  claim every y in 0..height {
+    every x in 0..width { result[y][x] == value_at(runs, width, x, y, blank) }
+  }
+
   var values = List<T>()
-  for run in runs { values.grow_by(run.length, run.value) }
+  for at, run in runs {
+    invariant values == expanded(runs[..at])
+
+    values.grow_by(run.length, run.value)
+  }
+
   values.grow_to(width * height, blank)
   List.filled_by(height, y => copy values[y * width..(y + 1) * width])
 }

@@ -14,23 +14,63 @@ pub data Snapshot {
   stamps: List<Run<Size>> = [],  // A revision from before there were stamps has none.
 }
 
+pub spec fn Snapshot.ink_of(self, spot: Square) -> Ink {
+  runs.value_at(@runs, @width, spot.x, spot.y, clear)
+}
+
+pub spec fn Snapshot.stamp_of(self, spot: Square) -> Int {
+  runs.value_at(@stamps, @width, spot.x, spot.y, Size(0))
+}
+
+pub spec fn Snapshot.shows(self, shown: Drawing) -> Bool {
+  @width == shown.width
+    and @height == shown.height
+    and @offset == shown.offset
+    and every spot: Square {
+      if shown.has(spot) { @ink_of(spot) == shown.ink_of(spot) }
+    }
+}
+
+pub spec fn Snapshot.holds(self, whole: Edition) -> Bool {
+  @shows(whole.drawing) and every spot: Square {
+    if whole.drawing.has(spot) { @stamp_of(spot) == whole.stamp_of(spot) }
+  }
+}
+
 pub fn Snapshot.of(source: Edition) -> Snapshot {
+  claim result.holds(source)
+
+  Drawing { width, height, offset, sheet } = source.drawing
   Snapshot {
-    width: source.drawing.width,
-    height: source.drawing.height,
-    offset: source.drawing.offset,
-    runs: runs.encode(source.drawing.sheet),
-    stamps: runs.encode(source.stamps),
+    width,
+    height,
+    offset,
+    runs: runs.encode(sheet, width),
+    stamps: runs.encode(source.stamps, width),
   }
 }
 
 // Just what it shows, which is quicker than restoring all of it.
 pub fn Snapshot.drawing(self) -> Drawing {
+  claim @shows(result)
+
   Drawing(@width, @height, runs.decode(@runs, @width, @height, clear), @offset)
 }
 
 pub fn Snapshot.restored(self, revision: Size) -> Edition {
+  claim @holds(result) and result.revision == revision
+
   Edition(revision, @drawing(), runs.decode(@stamps, @width, @height, Size(0)))
+}
+
+// What an artist fetched is what their strokes are replayed on.
+pub proof fn reads_back(saved: Edition, spot: Square) {
+  require saved.drawing.has(spot)
+  claim if Snapshot.of(saved).restored(saved.revision) returns restored {
+    restored.drawing.is_size_of(saved.drawing)
+      and restored.drawing.offset == saved.drawing.offset
+      and restored.agrees_with(saved, spot)
+  }
 }
 
 // Roughly how many bytes it takes to store.
