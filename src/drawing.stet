@@ -45,12 +45,15 @@ fn wrapped(position: Int, size: Int) -> Int {
 
 pub fn Drawing.spot_on(self, square: Square) -> Square {
   require @has(square)
+  claim result.x == (square.x - @offset.x).floor_mod(@width)
+  claim result.y == (square.y - @offset.y).floor_mod(@height)
 
   Square { x: wrapped(square.x - @offset.x, @width), y: wrapped(square.y - @offset.y, @height) }
 }
 
 pub fn Drawing.square_under(self, spot: Square) -> Square {
   require @has(spot)
+  claim @has(result) and @spot_on(result) == spot
 
   Square { x: wrapped(spot.x + @offset.x, @width), y: wrapped(spot.y + @offset.y, @height) }
 }
@@ -169,11 +172,16 @@ fn neighbors(square: Square) -> [Square; 4] {
   [Square { x: x - 1, y }, Square { x: x + 1, y }, Square { x, y: y - 1 }, Square { x, y: y + 1 }]
 }
 
+pub spec fn Drawing.is_shifted(self, before: Drawing, right: Int, down: Int) -> Bool {
+  @is_size_of(before)
+    and @sheet == before.sheet
+    and @offset.x == (before.offset.x + right).floor_mod(@width)
+    and @offset.y == (before.offset.y + down).floor_mod(@height)
+}
+
 // Moves the picture right and down, or left and up for negative distances.
 pub fn Drawing.shift(edit self, right: Int, down: Int) {
-  claim @is_size_of(old self) and @sheet == old @sheet
-  claim @offset.x == (old @offset.x + right).floor_mod(@width)
-  claim @offset.y == (old @offset.y + down).floor_mod(@height)
+  claim @is_shifted(old self, right, down)
 
   @offset = Square {
     x: wrapped(@offset.x + right.floor_mod(@width), @width),

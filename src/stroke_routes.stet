@@ -7,12 +7,11 @@ import server/saved_state { Tx }
 import server/verbs { Verbs }
 import ./access
 import ./contests { Proposal }
-import ./drawing { Drawing }
 import ./edition { Edition }
 import ./merge
 import ./names { Name }
 import ./state { State, database }
-import ./strokes { Stroke }
+import ./strokes { Replay, Stroke }
 
 pub fn add_routes(edit router: http.Router<Text>) {
   // One request may name every square of the largest grid.
@@ -39,7 +38,7 @@ fn receive(
 ) -> Response {
   // Filling can be slow, so it's done before the change. That's safe because a revision never
   // changes, and a color is never removed.
-  (base, mine) = database.read(request, state => {
+  mine = database.read(request, state => {
     viewer = access.viewer_for(state, caller, id)
     viewer.permit(:paint)
     seen = viewer.base_edition(state, name, sent.base)
@@ -48,15 +47,15 @@ fn receive(
       if stroke.ink() is some(ink) { grid.check_ink(ink) }
     }
 
-    (seen, replayed(seen.drawing, sent.strokes))
+    replayed(seen, sent.strokes)
   })
 
   database.write(request, caller, (state, tx) => {
-    http.json_of(200, land(edit state, tx, id, name, base, mine))
+    http.json_of(200, land(edit state, tx, id, name, mine))
   })
 }
 
-fn replayed(base: Drawing, made: [Stroke]) -> Drawing {
+fn replayed(take base: Edition, made: [Stroke]) -> Replay {
   strokes.replay(base, made) catch refusal {
     fail match refusal {
       :off_grid(at) => error.bad_request("stroke {at} is off the grid", code: "off_grid")
@@ -69,11 +68,11 @@ fn replayed(base: Drawing, made: [Stroke]) -> Drawing {
   }
 }
 
-fn land(edit state: State, tx: Tx, id: Str, name: Str, base: Edition, mine: Drawing) -> Receipt {
+fn land(edit state: State, tx: Tx, id: Str, name: Str, mine: Replay) -> Receipt {
   writer = access.writer_for(state, tx, id)
   writer.permit(:paint)
   open = writer.contests(state, name)
-  merged = merge.merge(base, mine, writer.current_edition(state, name), open.spots())
+  merged = merge.merge(mine.base, mine.drawing, writer.current_edition(state, name), open.spots())
 
   var row = writer.layer(state, name)
   state.add_revision(id, name, edit row, merged.own_copy)

@@ -1,4 +1,4 @@
-import ./sketches { drawn, ink, shown, square }
+import ./sketches { first, ink, shown, square }
 
 fn fill_at(x: Int, y: Int) -> Stroke { :fill(Fill { color: ink('B'), at: square(x, y) }) }
 
@@ -9,19 +9,19 @@ test "each stroke sees those before it" {
      \{"tool":"fill","color":"B","at":\{"x":0,"y":0}}]
     """)
 
-  expect shown(replay(drawn("...."), strokes)) == "BBR."
+  expect shown(replay(first("...."), strokes).drawing) == "BBR."
 }
 
 test "a stroke off the grid is refused" {
   for (x, y) in [(-1, 0), (2, 0), (0, -1), (0, 1), (Int.max_value(), Int.min_value())] {
     paint = Stroke.paint(Paint { color: ink('B'), squares: [square(0, 0), square(x, y)] })
-    expect replay(drawn(".."), [paint]) fails :off_grid(0)
-    expect replay(drawn(".."), [fill_at(0, 0), fill_at(x, y)]) fails :off_grid(1)
+    expect replay(first(".."), [paint]) fails :off_grid(0)
+    expect replay(first(".."), [fill_at(0, 0), fill_at(x, y)]) fails :off_grid(1)
   }
 }
 
 test "the squares that one list fills are limited" {
   strokes = [fill_at(0, 0), fill_at(0, 0)]
-  expect shown(replay(drawn("..."), strokes, max_filled: 6)) == "BBB"
-  expect replay(drawn("..."), strokes, max_filled: 5) fails :too_much_filling(1)
+  expect shown(replay(first("..."), strokes, max_filled: 6).drawing) == "BBB"
+  expect replay(first("..."), strokes, max_filled: 5) fails :too_much_filling(1)
 }
