@@ -12,7 +12,7 @@ import ./mosaic { Mosaic }
 import ./picture { Picture }
 import ./seating { Section }
 import ./snapshot { Snapshot }
-import ./state { State }
+import ./state { State, opened }
 
 // A member of one mosaic's crew, who may see all of that mosaic.
 pub check Viewer { reader: Reader, post: Post }
@@ -43,6 +43,8 @@ pub fn Viewer.permit(self, action: Action) {
 pub fn Viewer.permit_removing(self, tx: Tx, member: Str) {
   if member != tx.user_id { @permit(:direct) }
 }
+
+pub spec fn Viewer.mosaic_id(self) -> Text { @reader.owner }
 
 pub fn Viewer.name(self) -> Text { @post.name }
 
@@ -80,18 +82,40 @@ fn Viewer.edition(self, state: State, name: Str, revision: Int) -> Edition? {
 
 // The revision that a request says it was working from.
 pub fn Viewer.base_edition(self, state: State, name: Str, revision: Int) -> Edition {
+  claim if succeeds {
+    result.revision == revision
+      and state.saved(@mosaic_id(), name, revision) is some(saved)
+      and saved.holds(result)
+  }
+
   _ = @layer(state, name)
   @edition(state, name, revision)
     else fail error.bad_request("the layer has no such revision", code: "unknown_base")
 }
 
 pub fn Viewer.current_edition(self, state: State, name: Str) -> Edition {
+  claim if succeeds {
+    result.revision == state.revision_of(@mosaic_id(), name)
+      and state.latest(@mosaic_id(), name) is some(saved)
+      and saved.holds(result)
+  }
+
   @edition(state, name, @layer(state, name).revision) else panic("a layer's revision is saved")
 }
 
 pub fn Viewer.contests(self, state: State, name: Str) -> Contests {
-  rows = state.proposals.all().under((@reader.owner, name))
-  Contests { proposals: rows.map(row => (row.key().2, @open(row.value()))) }
+  claim every (revision, proposal) in result.proposals {
+    opened(state.proposals.row((@mosaic_id(), name, revision))) == some(proposal)
+  }
+
+  claim every revision: Int {
+    if state.proposals.row((@mosaic_id(), name, revision)) is not none {
+      any (listed, _) in result.proposals { listed == revision }
+    }
+  }
+
+  rows = state.proposals.all().under((@reader.owner, name)).to_list()
+  Contests { proposals: rows.map(((key, stored)) => (key.2, @open(stored))) }
 }
 
 pub fn Viewer.current_drawing(self, state: State, name: Str) -> Drawing {

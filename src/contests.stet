@@ -9,6 +9,10 @@ pub data Proposal { artist: Text, inks: Map<Square, Ink> }
 pub data Contests { proposals: List<(Int, Proposal)> }
 
 pub fn Contests.spots(self) -> Set<Square> {
+  claim every spot: Square {
+    result.has(spot) == any (_, proposal) in @proposals { proposal.inks.has(spot) }
+  }
+
   var spots = Set<Square>()
   for (_, proposal) in @proposals {
     for spot, _ in proposal.inks { spots.add(spot) }

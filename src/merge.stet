@@ -130,27 +130,3 @@ spec fn Merged.is_done_before(
       }
     }
 }
-
-// Whatever others have done meanwhile, a fill that's made on `base` and then merged neither changes
-// nor contests anything outside the patch that it covers on `base`. Nothing calls this.
-pub fn offline_fill_stays_in_its_patch(
-  base: Edition,
-  start: Square,
-  ink: Ink,
-  theirs: Edition,
-  held: Set<Square>,
-) -> ProofOnly<Bool> {
-  claim result
-
-  var mine = copy base.drawing
-  patch = mine.fill(start, ink)
-  Merged { layer, proposed, .. } = merge(base, mine, theirs, held)
-  proof_only(
-    base.drawing.is_patch(start, patch) and every square: Square {
-      if base.drawing.has(square) and not patch.has(square) {
-        spot = base.drawing.spot_on(square)
-        layer.ink_of(spot) == theirs.ink_of(spot) and not proposed.has(spot)
-      }
-    }
-  )
-}

@@ -4,8 +4,10 @@ import error
 import server/private_rows { Private, Reader }
 import server/saved_state { Tx }
 import server/store
+import ./color { Ink }
 import ./contests { Proposal }
 import ./crew { Action, Post }
+import ./drawing { Square }
 import ./edition { Edition }
 import ./layer { Layer, max_history_size }
 import ./mosaic { Mosaic }
@@ -43,6 +45,44 @@ CrewIndexes is store.Indexes<(Text, Text), Post> {
   }
 }
 
+// How claims read the saved rows.
+pub spec fn opened<T: Copy + Owned>(stored: Private<T>?) -> T? {
+  row = try stored
+  row.read(private_rows.read_as(row.owner))
+}
+
+pub spec fn State.saved(self, id: Str, name: Str, revision: Int) -> Snapshot? {
+  opened(@revisions.row((id, name, revision)))
+}
+
+// The number of the revision that a layer shows now, or -1 if there's no such layer.
+pub spec fn State.revision_of(self, id: Str, name: Str) -> Int {
+  opened(@layers.row((id, name)))?.revision else -1
+}
+
+pub spec fn State.latest(self, id: Str, name: Str) -> Snapshot? {
+  @saved(id, name, (try opened(@layers.row((id, name)))).revision)
+}
+
+// What the upload that made `revision` still proposes for a spot.
+pub spec fn State.proposed(self, id: Str, name: Str, revision: Int, spot: Square) -> Ink? {
+  (try opened(@proposals.row((id, name, revision)))).inks.get(spot)
+}
+
+pub spec fn State.is_contested(self, id: Str, name: Str, spot: Square) -> Bool {
+  any revision: Int { @proposed(id, name, revision, spot) is not none }
+}
+
+pub spec fn State.keeps_other_layers(self, before: State, id: Str, name: Str) -> Bool {
+  every key: (Text, Text, Int) {
+    if key.0 != id or key.1 != name {
+      @layers.row((key.0, key.1)) == before.layers.row((key.0, key.1))
+        and @revisions.row(key) == before.revisions.row(key)
+        and @proposals.row(key) == before.proposals.row(key)
+    }
+  }
+}
+
 // Saves a new mosaic, which the member who is making this change directs, and returns its id.
 pub fn State.start_mosaic(edit self, edit tx: Tx, take row: Mosaic) -> Text {
   founder = tx.members.get(tx.user_id) else panic("accounts are never removed")
@@ -56,6 +96,17 @@ pub fn State.start_mosaic(edit self, edit tx: Tx, take row: Mosaic) -> Text {
 // Saves what a layer shows from now on, as its next revision.
 pub fn State.add_revision(edit self, id: Str, name: Str, edit row: Layer, shown: Edition) {
   require shown.revision == row.revision + 1
+  claim if succeeds {
+    row.revision == shown.revision
+      and opened(@layers.row((id, name))) == some(row)
+      and @saved(id, name, shown.revision) is some(saved)
+      and saved.holds(shown)
+  }
+
+  claim if succeeds {
+    @layers.differs_only_at(old @layers, (id, name))
+      and @revisions.differs_only_at(old @revisions, (id, name, shown.revision))
+  }
 
   saved = Snapshot.of(shown)
   row.revision = shown.revision
@@ -66,6 +117,23 @@ pub fn State.add_revision(edit self, id: Str, name: Str, edit row: Layer, shown:
 
   @revisions.insert((id, name, row.revision), Private(id, saved))
   @layers.put((id, name), Private(id, row))
+}
+
+pub fn State.add_proposal(edit self, id: Str, name: Str, revision: Int, proposal: Proposal) {
+  claim @proposals.differs_only_at(old @proposals, (id, name, revision))
+  claim every spot: Square {
+    @proposed(id, name, revision, spot) == proposal.inks.get(spot)
+  }
+
+  claim every other: Int {
+    every spot: Square {
+      if (old self).proposed(id, name, other, spot) is not none or not proposal.inks.has(spot) {
+        @proposed(id, name, other, spot) == (old self).proposed(id, name, other, spot)
+      }
+    }
+  }
+
+  @proposals.insert((id, name, revision), Private(id, proposal))
 }
 
 pub fn State.post(self, id: Str, member: Str) -> Post? { @crew.get((id, member)) }
