@@ -104,15 +104,7 @@ pub fn Viewer.current_edition(self, state: State, name: Str) -> Edition {
 }
 
 pub fn Viewer.contests(self, state: State, name: Str) -> Contests {
-  claim every (revision, proposal) in result.proposals {
-    opened(state.proposals.row((@mosaic_id(), name, revision))) == some(proposal)
-  }
-
-  claim every revision: Int {
-    if state.proposals.row((@mosaic_id(), name, revision)) is not none {
-      any (listed, _) in result.proposals { listed == revision }
-    }
-  }
+  claim state.has_contests(@mosaic_id(), name, result)
 
   rows = state.proposals.all().under((@reader.owner, name)).to_list()
   Contests { proposals: rows.map(((key, stored)) => (key.2, @open(stored))) }

@@ -2,13 +2,15 @@
 import error
 import json { Json }
 import server/http { Request, Response, SignedIn }
-import server/private_rows { Private }
+import server/saved_state { Tx }
 import server/verbs { Verbs }
 import ./access
 import ./color { Ink }
-import ./contests { Contest, Contests, Proposal }
+import ./contests { Contest }
 import ./drawing { Square }
+import ./edition { Edition }
 import ./names { Name }
+import ./snapshot { Snapshot }
 import ./state { State, database }
 
 pub fn add_routes(edit router: http.Router<Text>) {
@@ -52,32 +54,81 @@ data Ruled is Json { revision: Int }
 
 fn rule(caller: SignedIn<Text>, request: Request, id: Str, name: Name, ruling: Ruling) -> Response {
   database.write(request, caller, (state, tx) => {
-    writer = access.writer_for(state, tx, id)
-    writer.permit(:direct)
-    seen = writer.base_edition(state, name, ruling.base).drawing
-    writer.mosaic(state).check_ink(ruling.color)
-    error.check(
-      ruling.squares.all(square => seen.has(square)),
-      "a square is off the grid",
-      code: "off_grid",
-    )
-
-    spots = Set.of(ruling.squares.map(square => seen.spot_on(square)))
-    close(edit state, id, name, writer.contests(state, name), spots, ruling.base)
-
-    // A spot is stamped even if it keeps its color, so that no older copy can paint over the
-    // ruling.
-    var row = writer.layer(state, name)
-    var layer = writer.current_edition(state, name).renumbered(row.revision + 1)
-    for spot in spots { layer.set_spot(spot, ruling.color, layer.revision) }
-    state.add_revision(id, name, edit row, layer)
-    http.json_of(200, Ruled { revision: row.revision })
+    http.json_of(200, Ruled { revision: settle(edit state, tx, id, name, ruling) })
   })
 }
 
-// Takes these spots out of every proposal, or fails if they can't be ruled on.
-fn close(edit state: State, id: Str, name: Str, open: Contests, spots: Set<Square>, seen: Int) {
-  if open.refusal(spots, seen) is some(refusal) {
+// Whether the ruling names this spot, where `seen` is the revision that the director was looking
+// at.
+spec fn Ruling.names(self, seen: Snapshot, spot: Square) -> Bool {
+  any square in @squares {
+    spot.x == (square.x - seen.offset.x).floor_mod(seen.width)
+      and spot.y == (square.y - seen.offset.y).floor_mod(seen.height)
+  }
+}
+
+// Returns the revision that the ruling makes.
+fn settle(edit state: State, tx: Tx, id: Str, name: Str, ruling: Ruling) -> Int {
+  // It colors and stamps its own spots, and no others.
+  claim if succeeds {
+    (old state).saved(id, name, ruling.base) is some(seen)
+      and (old state).latest(id, name) is some(was)
+      and state.latest(id, name) is some(now)
+      and now.offset == was.offset
+      and every spot: Square {
+        if 0 <= spot.x < was.width and 0 <= spot.y < was.height {
+          if ruling.names(seen, spot) {
+            now.ink_of(spot) == ruling.color
+              and now.stamp_of(spot) > (old state).revision_of(id, name)
+          } else {
+            now.ink_of(spot) == was.ink_of(spot) and now.stamp_of(spot) == was.stamp_of(spot)
+          }
+        }
+      }
+  }
+
+  // It closes every proposal for its own spots, and no other.
+  claim if succeeds {
+    (old state).saved(id, name, ruling.base) is some(seen) and every revision: Int {
+      every spot: Square {
+        state.proposed(id, name, revision, spot)
+          == if ruling.names(seen, spot) {
+            none
+          } else {
+            (old state).proposed(id, name, revision, spot)
+          }
+      }
+    }
+  }
+
+  // Its spots were all contested, and only by proposals that the director could have seen.
+  claim if succeeds {
+    (old state).saved(id, name, ruling.base) is some(seen) and every spot: Square {
+      if ruling.names(seen, spot) {
+        (old state).is_contested(id, name, spot) and every revision: Int {
+          if revision > ruling.base { (old state).proposed(id, name, revision, spot) is none }
+        }
+      }
+    }
+  }
+
+  claim if succeeds { state.keeps_other_layers(old state, id, name) }
+
+  writer = access.writer_for(state, tx, id)
+  writer.permit(:direct)
+  seen = writer.base_edition(state, name, ruling.base).drawing
+  writer.mosaic(state).check_ink(ruling.color)
+  error.check(
+    ruling.squares.all(square => seen.has(square)),
+    "a square is off the grid",
+    code: "off_grid",
+  )
+
+  spots = Set.of(ruling.squares.map(square => seen.spot_on(square)))
+  prove state.saved(id, name, ruling.base) is some(saved)
+    and every spot: Square { spots.has(spot) == ruling.names(saved, spot) }
+  open = writer.contests(state, name)
+  if open.refusal(spots, ruling.base) is some(refusal) {
     fail match refusal {
       :not_contested => error.conflict("a square isn't contested", code: "not_contested")
       :unseen_proposal =>
@@ -85,15 +136,30 @@ fn close(edit state: State, id: Str, name: Str, open: Contests, spots: Set<Squar
     }
   }
 
-  for (revision, proposal) in open.proposals {
-    inks = proposal.inks.filter((spot, _) => not spots.has(spot))
-    if inks.is_empty() {
-      state.proposals.remove((id, name, revision))
-    } else if inks.size < proposal.inks.size {
-      state.proposals.put((id, name, revision), Private(id, Proposal {
-        artist: proposal.artist,
-        inks,
-      }))
+  prove every spot in spots { state.is_contested(id, name, spot) }
+  var row = writer.layer(state, name)
+  layer = ruled(writer.current_edition(state, name), spots, ruling.color)
+  state.close_proposals(id, name, open, spots)
+  state.add_revision(id, name, edit row, layer)
+  row.revision
+}
+
+// A spot is stamped even if it keeps its color, so that no older copy can paint over the ruling.
+fn ruled(current: Edition, spots: Set<Square>, color: Ink) -> Edition {
+  claim result.revision == current.revision + 1
+  claim result.drawing.is_size_of(current.drawing)
+    and result.drawing.offset == current.drawing.offset
+  claim every spot: Square {
+    if current.drawing.has(spot) {
+      if spots.has(spot) {
+        result.ink_of(spot) == color and result.stamp_of(spot) == result.revision
+      } else {
+        result.agrees_with(current, spot)
+      }
     }
   }
+
+  var layer = current.renumbered(current.revision + 1)
+  for spot in spots { layer.set_spot(spot, color, layer.revision) }
+  layer
 }

@@ -5,6 +5,19 @@ import ./drawing { Drawing, Square }
 // The part of one upload that didn't land. It's by spot, so that it follows the layer's shifts.
 pub data Proposal { artist: Text, inks: Map<Square, Ink> }
 
+pub fn Proposal.without(self, spots: Set<Square>) -> Proposal {
+  claim result.artist == @artist
+  claim every spot: Square {
+    result.inks.get(spot) == if spots.has(spot) { none } else { @inks.get(spot) }
+  }
+
+  claim if result.inks.size >= @inks.size {
+    every spot, _ in @inks { not spots.has(spot) }
+  }
+
+  Proposal { artist: @artist, inks: @inks.filter((spot, _) => not spots.has(spot)) }
+}
+
 // A layer's open proposals, each under the revision that its upload made, oldest first.
 pub data Contests { proposals: List<(Int, Proposal)> }
 
@@ -31,6 +44,13 @@ pub type Refusal = not_contested | unseen_proposal
 // Returns why a director who last saw revision `seen` can't rule on these spots, if they can't.
 // A ruling closes every proposal for its spots, so it mustn't close one that came later.
 pub fn Contests.refusal(self, spots: Set<Square>, seen: Int) -> Refusal? {
+  claim (result is none) == every spot in spots {
+    any (_, proposal) in @proposals { proposal.inks.has(spot) }
+      and every (revision, proposal) in @proposals {
+        revision <= seen or not proposal.inks.has(spot)
+      }
+  }
+
   if not @spots().has_all(spots) { return :not_contested }
   for (revision, proposal) in @proposals {
     if revision > seen and proposal.inks.any((spot, _) => spots.has(spot)) {

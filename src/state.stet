@@ -5,7 +5,7 @@ import server/private_rows { Private, Reader }
 import server/saved_state { Tx }
 import server/store
 import ./color { Ink }
-import ./contests { Proposal }
+import ./contests { Contests, Proposal }
 import ./crew { Action, Post }
 import ./drawing { Square }
 import ./edition { Edition }
@@ -83,6 +83,18 @@ pub spec fn State.keeps_other_layers(self, before: State, id: Str, name: Str) ->
   }
 }
 
+// Whether `open` has all of a layer's proposals, and nothing else.
+pub spec fn State.has_contests(self, id: Str, name: Str, open: Contests) -> Bool {
+  every (revision, proposal) in open.proposals {
+    opened(@proposals.row((id, name, revision))) == some(proposal)
+  }
+    and every revision: Int {
+      if @proposals.row((id, name, revision)) is not none {
+        any (listed, _) in open.proposals { listed == revision }
+      }
+    }
+}
+
 // Saves a new mosaic, which the member who is making this change directs, and returns its id.
 pub fn State.start_mosaic(edit self, edit tx: Tx, take row: Mosaic) -> Text {
   founder = tx.members.get(tx.user_id) else panic("accounts are never removed")
@@ -134,6 +146,39 @@ pub fn State.add_proposal(edit self, id: Str, name: Str, revision: Int, proposal
   }
 
   @proposals.insert((id, name, revision), Private(id, proposal))
+}
+
+// Takes these spots out of each of a layer's proposals, which are in `open`.
+pub fn State.close_proposals(edit self, id: Str, name: Str, open: Contests, spots: Set<Square>) {
+  proved require @has_contests(id, name, open)
+  claim @keeps_other_layers(old self, id, name)
+  claim every revision: Int {
+    every spot: Square {
+      @proposed(id, name, revision, spot)
+        == if spots.has(spot) { none } else { (old self).proposed(id, name, revision, spot) }
+    }
+  }
+
+  for at, (revision, proposal) in open.proposals {
+    invariant @keeps_other_layers(old self, id, name)
+    invariant every other: Int {
+      every spot: Square {
+        @proposed(id, name, other, spot)
+          == if spots.has(spot) and any i in 0..at { open.proposals[i].0 == other } {
+            none
+          } else {
+            (old self).proposed(id, name, other, spot)
+          }
+      }
+    }
+
+    rest = proposal.without(spots)
+    if rest.inks.is_empty() {
+      @proposals.remove((id, name, revision))
+    } else if rest.inks.size < proposal.inks.size {
+      @proposals.put((id, name, revision), Private(id, rest))
+    }
+  }
 }
 
 pub fn State.post(self, id: Str, member: Str) -> Post? { @crew.get((id, member)) }
