@@ -214,14 +214,17 @@ pub State is saved_state.Stored {
       old_row is none or before.allows(user, id, :direct)
     })
 
-    tx.guard_rule("only a director changes a mosaic", by_director)
+    kept_by_director = tx.keeps_rule("only a director changes a mosaic", by_director)
+    proved require kept_by_director
 
     crew_by_director = crew.all_changes(before.crew, ((id, member), _, post) => {
       before.allows(user, id, :direct)
         or (member == user and (post is none or not before.mosaics.has(id)))
     })
 
-    tx.guard_rule("only a director changes a crew, though anyone may leave", crew_by_director)
+    kept_crew_by_director =
+      tx.keeps_rule("only a director changes a crew, though anyone may leave", crew_by_director)
+    proved require kept_crew_by_director
 
     by_artist = layers.all_changes(
       before.layers,
@@ -231,23 +234,30 @@ pub State is saved_state.Stored {
         before.revisions,
         ((id, _, _), _, _) => before.allows(user, id, :paint),
       )
-    tx.guard_rule("only an artist or a director changes a layer", by_artist)
+    kept_by_artist = tx.keeps_rule("only an artist or a director changes a layer", by_artist)
+    proved require kept_by_artist
 
     // An offline artist's copy is rebuilt from one of these.
-    tx.guard_rule("a revision never changes", revisions.all_old_rows(before.revisions, _ => false))
+    history_is_fixed = revisions.all_old_rows(before.revisions, _ => false)
+    kept_history_is_fixed = tx.keeps_rule("a revision never changes", history_is_fixed)
+    proved require kept_history_is_fixed
 
     ruled_by_director = proposals.all_changes(before.proposals, ((id, _, _), old_row, _) => {
       before.allows(user, id, if old_row is none { :paint } else { :direct })
     })
 
-    tx.guard_rule("an artist makes a proposal, and only a director settles it", ruled_by_director)
+    kept_ruled_by_director =
+      tx.keeps_rule("an artist makes a proposal, and only a director settles it", ruled_by_director)
+    proved require kept_ruled_by_director
 
     by_captain = sections.all_changes(before.sections, ((id, name), old_row, new_row) => {
       is_edit = old_row is not none and new_row is not none
       before.allows(user, id, if is_edit { :look_after(name) } else { :direct })
     })
 
-    tx.guard_rule("a director adds or removes a section, and its captain may edit it", by_captain)
+    kept_by_captain =
+      tx.keeps_rule("a director adds or removes a section, and its captain may edit it", by_captain)
+    proved require kept_by_captain
 
     // A request may break the rules that have a message, and then gets 409.
     tx.guard_rule(
