@@ -22,8 +22,12 @@ import ./state { database }
 import ./stroke_routes
 
 // A mosaic's rows can only be read for a member of its crew. That takes this claim, and those on
-// the two functions that it names.
-claim never uses private_rows.read_as except [access.viewer_for, access.writer_for]
+// the two functions of `access` that it names. The rules read rows too, but can't show them.
+claim never uses private_rows.read_as except [
+  access.viewer_for,
+  access.writer_for,
+  state.State.rules,
+]
 
 fn add_routes(edit router: http.Router<Text>) {
   accounts.add_routes(edit router)

@@ -12,7 +12,7 @@ import ./mosaic { CardCount }
 import ./names { Name }
 import ./packing { PackingList, RowList, Supply }
 import ./seating { Section }
-import ./state { State, database }
+import ./state { State, database, opened }
 
 pub fn add_routes(edit router: http.Router<Text>) {
   router.write("PUT /mosaics/:id/sections/:name/rows/:row/bag", pack)
@@ -76,6 +76,17 @@ fn unpack(caller: SignedIn<Text>, request: Request, id: Str, name: Name, row: Na
 }
 
 fn set_bag(edit state: State, tx: Tx, id: Str, name: Str, row: Str, take bag: Tally?) {
+  // It sets this row's bag, and changes nothing else.
+  claim if succeeds {
+    opened((old state).sections.row((id, name))) is some(was)
+      and opened(state.sections.row((id, name))) is some(now)
+      and now.has_seats_of(was)
+      and now.row(row) is some(packed)
+      and packed.bag == old bag
+      and every at, other in now.rows { other.name == row or other.bag == was.rows[at].bag }
+      and state.sections.differs_only_at((old state).sections, (id, name))
+  }
+
   writer = access.writer_for(state, tx, id)
   writer.permit(:look_after(name))
   if bag is some(packed) {

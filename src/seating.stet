@@ -25,19 +25,75 @@ pub data Row { name: Name, places: List<Place>, bag: Tally? = none }
 
 pub data Section { area: Area, rows: List<Row> }
 
+pub fn Section.row(self, name: Str) -> read Row? { @rows.first_where(row => row.name == name) }
+
+// The next four are for the rules in src/state.stet.
+pub fn Section.has_distinct_rows(self) -> Bool {
+  every j in 0..@rows.size {
+    every i in 0..j { @rows[i].name != @rows[j].name }
+  }
+}
+
+// Whether they differ only in their marks and bags.
+pub fn Section.has_layout_of(self, other: Section) -> Bool {
+  @area == other.area and @rows.size == other.rows.size and every at, row in @rows {
+    row.name == other.rows[at].name and row.places.size == other.rows[at].places.size
+  }
+}
+
+// Whether they differ only in their bags.
+pub fn Section.has_seats_of(self, other: Section) -> Bool {
+  @has_layout_of(other) and every at, row in @rows { row.places == other.rows[at].places }
+}
+
+// Whether each bag that's packed in `other` is here too, in a row of the same name.
+pub fn Section.has_bags_of(self, other: Section) -> Bool {
+  other.rows.all(theirs => {
+    theirs.bag is none or @rows.any(row => row.name == theirs.name and row.bag == theirs.bag)
+  })
+}
+
 pub type RowLength = Int where 1 <= it <= 1_000
 pub data RowPlan { name: Name, places: RowLength }
+
+// Whether this is the row that `plan` asks for, where `earlier` is the one that had its name.
+spec fn Row.follows(self, plan: RowPlan, earlier: Row?) -> Bool {
+  @name == plan.name
+    and @places.size == plan.places
+    and @bag == earlier?.bag
+    and every at, place in @places {
+      place
+        == if earlier is some(row) and at < row.places.size { row.places[at] } else { Place.seat }
+    }
+}
 
 // Gives the section these rows. One that it already has keeps its marks and its bag, and grows or
 // shrinks at its right end. Returns false if that would drop a row whose bag is packed.
 pub fn Section.lay_out(edit self, plans: [RowPlan]) -> Bool {
+  require every j in 0..plans.size {
+    every i in 0..j { plans[i].name != plans[j].name }
+  }
+
+  claim result == every row in old @rows {
+    row.bag is none or any plan in plans { plan.name == row.name }
+  }
+
+  claim @area == old @area and if not result { identical(@rows, old @rows) }
+  claim if result {
+    @rows.size == plans.size
+      and every at, plan in plans { @rows[at].follows(plan, (old self).row(plan.name)) }
+  }
+
+  claim if result and (old self).has_distinct_rows() {
+    @has_bags_of(old self) and (old self).has_bags_of(self)
+  }
+
   if @rows.any(row => row.bag is not none and not plans.any(plan => plan.name == row.name)) {
     return false
   }
 
   @rows = plans.map(plan => {
-    var row = @rows.first_where(each => each.name == plan.name)
-      else Row { name: plan.name, places: [] }
+    var row = @row(plan.name) else Row { name: plan.name, places: [] }
     row.places.truncate(plan.places)
     row.places.grow_to(plan.places, :seat)
     row
@@ -51,6 +107,24 @@ pub data Mark { row: Name, first: Int, last: Int, kind: Place }
 
 // Returns false if the section has no such places.
 pub fn Section.mark(edit self, mark: Mark) -> Bool {
+  claim result
+    == ((old self).row(mark.row) is some(named)
+      and 1 <= mark.first <= mark.last <= named.places.size)
+  claim @has_layout_of(old self)
+    and every at, row in @rows { identical(row.bag, old @rows[at].bag) }
+  claim if (old self).has_distinct_rows() {
+    every at, row in @rows {
+      every i, place in row.places {
+        place
+          == if result and row.name == mark.row and mark.first <= i + 1 <= mark.last {
+            mark.kind
+          } else {
+            old @rows[at].places[i]
+          }
+      }
+    }
+  }
+
   edit row = @rows.first_where(each => each.name == mark.row) else return false
   if not (1 <= mark.first <= mark.last <= row.places.size) { return false }
   for at in mark.first - 1..mark.last { row.places[at] = mark.kind }

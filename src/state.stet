@@ -259,6 +259,35 @@ pub State is saved_state.Stored {
       tx.keeps_rule("a director adds or removes a section, and its captain may edit it", by_captain)
     proved require kept_by_captain
 
+    layout_by_director = sections.all_changes(before.sections, ((id, _), old_row, new_row) => {
+      before.allows(user, id, :direct)
+        or (inside(old_row) is some(was)
+          and inside(new_row) is some(now)
+          and now.has_layout_of(was))
+    })
+
+    kept_layout_by_director =
+      tx.keeps_rule("only a director changes a section's area or rows", layout_by_director)
+    proved require kept_layout_by_director
+
+    // A bag is found by its row's name.
+    rows_are_distinct = sections.all_changes(before.sections, (_, old_row, new_row) => {
+      inside(old_row)?.has_distinct_rows() == some(false)
+        or inside(new_row)?.has_distinct_rows() != some(false)
+    })
+
+    kept_rows_are_distinct =
+      tx.keeps_rule("a section's rows have different names", rows_are_distinct)
+    proved require kept_rows_are_distinct
+
+    bags_last = sections.all_changes(before.sections, (_, old_row, new_row) => {
+      keeps_bags(inside(old_row), inside(new_row))
+    })
+
+    kept_bags_last =
+      tx.keeps_rule("a packed bag outlasts a new layout, a mark or a removal", bags_last)
+    proved require kept_bags_last
+
     // A request may break the rules that have a message, and then gets 409.
     tx.guard_rule(
       "a mosaic has a director",
@@ -284,4 +313,19 @@ pub State is saved_state.Stored {
       message: "A member can start at most 200 mosaics.",
     )
   }
+}
+
+// Only the rules may call this, since it opens anyone's row. See the claim in src/main.stet.
+fn inside<T: Copy + Owned>(stored: Private<T>?) -> T? {
+  row = try stored
+  row.read(private_rows.read_as(row.owner))
+}
+
+// A change that does anything to a section but pack or unpack it leaves every bag as it was.
+fn keeps_bags(before: Section?, after: Section?) -> Bool {
+  was = before else return true
+  now = after else return was.rows.all(row => row.bag is none)
+  now.has_seats_of(was)
+    or not was.has_distinct_rows()
+    or (now.has_bags_of(was) and was.has_bags_of(now))
 }

@@ -1,20 +1,22 @@
 // These tests break each rule in `State.rules` on purpose. The routes never do, so nothing else
 // would notice if a rule were weakened or removed.
-import ./color { Ink }
+import ./cards { Tally }
+import ./color { Color }
 import ./crew { Role }
-import ./seating { Area }
-import ./sketches { first }
+import ./names { Name }
+import ./seating { Area, Place, Row }
+import ./sketches { first, ink }
 
 fn put_mosaic(edit state: State, title: Str) {
-  row = Mosaic { title, width: 4, height: 2, background: Ink { symbol: 'W' }, palette: Map() }
-  state.mosaics.put("m", Private("m", row))
+  grid = Mosaic { title, width: 4, height: 2, background: ink('W'), palette: Map() }
+  state.mosaics.put("m", Private("m", grid))
 }
 
 fn appoint(edit state: State, name: Str, role: Role) {
   state.set_post("m", name, Post {
     name,
     role,
-    sections: if role is :captain { ["north"] } else { [] },
+    sections: if role is :captain { ["north", "west"] } else { [] },
   })
 }
 
@@ -33,13 +35,26 @@ fn put_proposal(edit state: State, revision: Int) {
   }))
 }
 
-fn put_section(edit state: State, name: Str, x: Int) {
-  section = Section { area: Area { x, y: 0, width: 1, height: 1 }, rows: [] }
+fn seats(name: Name, places: Int, bag: Tally? = none) -> Row {
+  Row { name, places: List.filled(places, Place.seat), bag }
+}
+
+// Row A is packed, and row B isn't.
+fn stand() -> Section {
+  Section {
+    area: Area { x: 0, y: 0, width: 1, height: 1 },
+    rows: [seats("A", 2, Map.of_pairs([(Color(ink('W')), Size(2))])), seats("B", 2)],
+  }
+}
+
+fn put_section(edit state: State, name: Str, make_edit: fn(edit Section)) {
+  var section = stand()
+  make_edit(edit section)
   state.sections.put(("m", name), Private("m", section))
 }
 
 // Returns whether the rules let `user` make this edit to a mosaic that Dee directs, with Ann as an
-// artist and Cy as the captain of "north".
+// artist and Cy as the captain of "north" and "west". Only "west" has no packed bag.
 fn is_allowed(user: Str, make_edit: fn(edit State)) -> Bool {
   var before = State {}
   put_mosaic(edit before, "Derby")
@@ -49,7 +64,11 @@ fn is_allowed(user: Str, make_edit: fn(edit State)) -> Bool {
   put_layer(edit before, "flag")
   put_revision(edit before, 0, ".")
   put_proposal(edit before, 0)
-  for name in ["north", "south"] { put_section(edit before, name, 0) }
+  for name in ["north", "south"] {
+    put_section(edit before, name, _ => {})
+  }
+
+  put_section(edit before, "west", section => section.rows[0].bag = none)
 
   var after = copy before, tx = saved_state.fake_tx(user, Moment.epoch())
   make_edit(edit after)
@@ -87,11 +106,46 @@ test "an artist makes a proposal, and only a director settles it" {
   expect allowed(state => state.proposals.remove(("m", "flag", 0))) == "dee"
 }
 
+fn put_aisle(edit section: Section) { section.rows[0].places[0] = :aisle }
+
 test "a director adds or removes a section, and its captain may edit it" {
-  expect allowed(state => put_section(edit state, "north", 1)) == "dee cy"
-  expect allowed(state => put_section(edit state, "south", 1)) == "dee"
-  expect allowed(state => put_section(edit state, "east", 1)) == "dee"
-  expect allowed(state => state.sections.remove(("m", "north"))) == "dee"
+  expect allowed(state => put_section(edit state, "north", put_aisle)) == "dee cy"
+  expect allowed(state => put_section(edit state, "south", put_aisle)) == "dee"
+  expect allowed(state => put_section(edit state, "east", put_aisle)) == "dee"
+  expect allowed(state => state.sections.remove(("m", "west"))) == "dee"
+}
+
+fn allowed_in_north(make_edit: fn(edit Section)) -> Text {
+  allowed(state => put_section(edit state, "north", make_edit))
+}
+
+test "only a director changes a section's area or rows" {
+  expect allowed_in_north(section => section.area.x = 1) == "dee"
+  expect allowed_in_north(section => section.rows.push(seats("C", 1))) == "dee"
+  expect allowed_in_north(section => section.rows.truncate(1)) == "dee"
+  expect allowed_in_north(section => section.rows.reverse()) == "dee"
+  expect allowed_in_north(section => section.rows[1].name = "C") == "dee"
+  expect allowed_in_north(section => section.rows[0].places.push(:seat)) == "dee"
+}
+
+test "a section's rows have different names" {
+  expect allowed_in_north(section => section.rows.push(seats("B", 1))) == ""
+}
+
+test "a packed bag outlasts a new layout, a mark or a removal" {
+  expect allowed(state => state.sections.remove(("m", "north"))) == ""
+  expect allowed_in_north(section => { _ = section.rows.remove(0) }) == ""
+  expect allowed_in_north(section => section.rows[0].name = "C") == ""
+  expect allowed_in_north(section => section.rows[0] = seats("A", 3)) == ""
+
+  // Any bag may be packed or unpacked, but not by a change that does something else too.
+  at = each(0, 1)
+  bag: Tally? = if at == 0 and each(true, false) { none } else { Tally() }
+  expect allowed_in_north(section => section.rows[at].bag = bag) == "dee cy"
+  expect allowed_in_north(section => {
+    section.rows[at].bag = bag
+    put_aisle(edit section)
+  }) == ""
 }
 
 test "a layer's history is limited" {
