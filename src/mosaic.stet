@@ -19,6 +19,13 @@ pub data Mosaic {
   palette: Map<Color, Swatch>,
 }
 
+pub fn Mosaic.extends(self, earlier: Mosaic) -> Bool {
+  @width == earlier.width
+    and @height == earlier.height
+    and @background == earlier.background
+    and every color, _ in earlier.palette { @palette.has(color) }
+}
+
 pub fn Mosaic.check_ink(self, ink: Ink) {
   error.check(
     ink == clear or @palette.has(ink),

@@ -288,6 +288,25 @@ pub State is saved_state.Stored {
       tx.keeps_rule("a packed bag outlasts a new layout, a mark or a removal", bags_last)
     proved require kept_bags_last
 
+    // So every seat has a square, and every card's color is in the list of shortages.
+    grid_lasts = mosaics.all_changes(before.mosaics, (_, old_row, new_row) => {
+      was = inside(old_row) else return true
+      inside(new_row) is some(now) and now.extends(was)
+    })
+
+    kept_grid_lasts =
+      tx.keeps_rule("a mosaic keeps its size, its background and its colors", grid_lasts)
+    proved require kept_grid_lasts
+
+    areas_fit = sections.all_changes(before.sections, ((id, _), old_row, new_row) => {
+      area = inside(new_row)?.area else return true
+      inside(old_row)?.area == some(area)
+        or (inside(mosaics.get(id)) is some(grid) and area.fits(grid))
+    })
+
+    kept_areas_fit = tx.keeps_rule("a section's area is on the grid", areas_fit)
+    proved require kept_areas_fit
+
     // A request may break the rules that have a message, and then gets 409.
     tx.guard_rule(
       "a mosaic has a director",

@@ -3,12 +3,15 @@
 import ./cards { Tally }
 import ./color { Color }
 import ./crew { Role }
+import ./mosaic { Swatch }
 import ./names { Name }
 import ./seating { Area, Place, Row }
 import ./sketches { first, ink }
 
-fn put_mosaic(edit state: State, title: Str) {
-  grid = Mosaic { title, width: 4, height: 2, background: ink('W'), palette: Map() }
+fn put_mosaic(edit state: State, make_edit: fn(edit Mosaic)) {
+  palette = Map.of_pairs([(Color(ink('W')), Swatch { name: "white", stock: 9 })])
+  var grid = Mosaic { title: "Derby", width: 4, height: 2, background: ink('W'), palette }
+  make_edit(edit grid)
   state.mosaics.put("m", Private("m", grid))
 }
 
@@ -57,7 +60,7 @@ fn put_section(edit state: State, name: Str, make_edit: fn(edit Section)) {
 // artist and Cy as the captain of "north" and "west". Only "west" has no packed bag.
 fn is_allowed(user: Str, make_edit: fn(edit State)) -> Bool {
   var before = State {}
-  put_mosaic(edit before, "Derby")
+  put_mosaic(edit before, _ => {})
   appoint(edit before, "dee", :director)
   appoint(edit before, "ann", :artist)
   appoint(edit before, "cy", :captain)
@@ -82,7 +85,15 @@ fn allowed(make_edit: fn(edit State)) -> Text {
 }
 
 test "only a director changes a mosaic" {
-  expect allowed(state => put_mosaic(edit state, "Final")) == "dee"
+  expect allowed(state => put_mosaic(edit state, grid => grid.title = "Final")) == "dee"
+}
+
+test "a mosaic keeps its size, its background and its colors" {
+  expect allowed(state => put_mosaic(edit state, grid => grid.width = 3)) == ""
+  expect allowed(state => put_mosaic(edit state, grid => grid.height = 3)) == ""
+  expect allowed(state => put_mosaic(edit state, grid => grid.background = ink('R'))) == ""
+  expect allowed(state => put_mosaic(edit state, grid => grid.palette.clear())) == ""
+  expect allowed(state => state.mosaics.remove("m")) == ""
 }
 
 test "only a director changes a crew, though anyone may leave" {
@@ -126,6 +137,13 @@ test "only a director changes a section's area or rows" {
   expect allowed_in_north(section => section.rows.reverse()) == "dee"
   expect allowed_in_north(section => section.rows[1].name = "C") == "dee"
   expect allowed_in_north(section => section.rows[0].places.push(:seat)) == "dee"
+}
+
+test "a section's area is on the grid" {
+  expect allowed_in_north(section => section.area = Area { x: 1, y: 1, width: 3, height: 1 })
+    == "dee"
+  expect allowed_in_north(section => section.area.x = 4) == ""
+  expect allowed(state => put_section(edit state, "east", section => section.area.height = 3)) == ""
 }
 
 test "a section's rows have different names" {
