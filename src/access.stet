@@ -64,8 +64,17 @@ pub fn Viewer.layer(self, state: State, name: Str) -> Layer {
 
 // The layers and their names, from the bottom up.
 pub fn Viewer.stack(self, state: State) -> List<(Text, Layer)> {
-  named = state.layers.all().under(@reader.owner).map(row => (row.key().1, @open(row.value())))
-  named.sorted_by(((_, row)) => row.position)
+  claim every (name, row) in result { opened(state.layers.row((@mosaic_id(), name))) == some(row) }
+  claim every name: Text {
+    if state.layers.row((@mosaic_id(), name)) is not none {
+      any (listed, _) in result { listed == name }
+    }
+  }
+
+  claim every i in 1..result.size { result[i - 1].1.position <= result[i].1.position }
+
+  rows = state.layers.all().under(@reader.owner).to_list()
+  rows.map(((key, stored)) => (key.1, @open(stored))).sorted_by(((_, row)) => row.position)
 }
 
 fn Viewer.snapshot(self, state: State, name: Str, revision: Int) -> Snapshot? {

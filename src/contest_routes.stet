@@ -113,6 +113,7 @@ fn settle(edit state: State, tx: Tx, id: Str, name: Str, ruling: Ruling) -> Int 
   }
 
   claim if succeeds { state.keeps_other_layers(old state, id, name) }
+  claim if succeeds { state.respects_work_in(old state, id, name) }
 
   writer = access.writer_for(state, tx, id)
   writer.permit(:direct)
@@ -141,6 +142,7 @@ fn settle(edit state: State, tx: Tx, id: Str, name: Str, ruling: Ruling) -> Int 
   layer = ruled(writer.current_edition(state, name), spots, ruling.color)
   state.close_proposals(id, name, open, spots)
   state.add_revision(id, name, edit row, layer)
+  prove every spot in spots { not state.is_contested(id, name, spot) }
   row.revision
 }
 

@@ -10,7 +10,7 @@ import ./edition { Edition }
 import ./layer { Layer }
 import ./names { Name }
 import ./snapshot { Snapshot }
-import ./state { database }
+import ./state { State, database, opened }
 
 pub fn add_routes(edit router: http.Router<Text>) {
   router.write("POST /mosaics/:id/layers", add)
@@ -85,12 +85,30 @@ fn arrange(
     moved.is_hidden = change.hidden else moved.is_hidden
     _ = stack.remove(moved.position)
     stack.insert(target, (name, moved))
-    for position, (each_name, row) in stack {
-      state.layers.put((id, each_name), Private(id, Layer { ..row, position }))
-    }
-
+    restack(edit state, id, stack)
     http.empty(204)
   })
+}
+
+// Saves the layers in this order, from the bottom up.
+fn restack(edit state: State, id: Str, stack: [(Text, Layer)]) {
+  proved require every (name, row) in stack {
+    opened(state.layers.row((id, name)))?.revision == some(row.revision)
+  }
+
+  claim has_same_revisions(state, old state)
+
+  for position, (name, row) in stack {
+    invariant has_same_revisions(state, old state)
+
+    state.layers.put((id, name), Private(id, Layer { ..row, position }))
+  }
+}
+
+spec fn has_same_revisions(after: State, before: State) -> Bool {
+  every key: (Text, Text) {
+    opened(after.layers.row(key))?.revision == opened(before.layers.row(key))?.revision
+  }
 }
 
 data PictureView is Json { lines: List<Text> }

@@ -83,6 +83,28 @@ pub spec fn State.keeps_other_layers(self, before: State, id: Str, name: Str) ->
   }
 }
 
+// What any change may do to a layer.
+pub spec fn State.respects_work_in(self, before: State, id: Str, name: Str) -> Bool {
+  was = before.latest(id, name) else return true
+  now = @latest(id, name) else return false
+  last = before.revision_of(id, name)
+  @revision_of(id, name) >= last and every spot: Square {
+    if 0 <= spot.x < was.width and 0 <= spot.y < was.height {
+      is_as_it_was =
+        now.ink_of(spot) == was.ink_of(spot) and now.stamp_of(spot) == was.stamp_of(spot)
+
+      // Whatever changes is stamped, so no older copy can pass for having seen it.
+      (is_as_it_was or now.stamp_of(spot) > last) and every revision: Int {
+        // A proposal stays, and its spot is left alone, until a ruling closes all that it has.
+        if before.proposed(id, name, revision, spot) is some(ink) {
+          (@proposed(id, name, revision, spot) == some(ink) and is_as_it_was)
+            or (now.stamp_of(spot) > last and not @is_contested(id, name, spot))
+        }
+      }
+    }
+  }
+}
+
 // Whether `open` has all of a layer's proposals, and nothing else.
 pub spec fn State.has_contests(self, id: Str, name: Str, open: Contests) -> Bool {
   every (revision, proposal) in open.proposals {
@@ -306,6 +328,13 @@ pub State is saved_state.Stored {
 
     kept_areas_fit = tx.keeps_rule("a section's area is on the grid", areas_fit)
     proved require kept_areas_fit
+
+    // This is only proved. Testing it would mean restoring the layer twice more in each change.
+    if not tx.skips_proof {
+      proved require every id: Text {
+        every name: Text { after.respects_work_in(before, id, name) }
+      }
+    }
 
     // A request may break the rules that have a message, and then gets 409.
     tx.guard_rule(
