@@ -3,9 +3,10 @@ import error
 import server/http
 import server/private_rows { Private, Reader }
 import server/saved_state { Tx }
+import ./color { clear }
 import ./contests { Contests }
 import ./crew { Action, Post }
-import ./drawing { Drawing }
+import ./drawing { Drawing, Square }
 import ./edition { Edition }
 import ./layer { Layer }
 import ./mosaic { Mosaic }
@@ -71,7 +72,9 @@ pub fn Viewer.stack(self, state: State) -> List<(Text, Layer)> {
     }
   }
 
-  claim every i in 1..result.size { result[i - 1].1.position <= result[i].1.position }
+  claim every j in 0..result.size {
+    every i in 0..j { result[i].1.position <= result[j].1.position }
+  }
 
   rows = state.layers.all().under(@reader.owner).to_list()
   rows.map(((key, stored)) => (key.1, @open(stored))).sorted_by(((_, row)) => row.position)
@@ -120,12 +123,42 @@ pub fn Viewer.contests(self, state: State, name: Str) -> Contests {
 }
 
 pub fn Viewer.current_drawing(self, state: State, name: Str) -> Drawing {
+  claim if succeeds {
+    state.latest(@mosaic_id(), name) is some(saved) and saved.shows(result)
+  }
+
   @drawing(state, name, @layer(state, name).revision) else panic("a layer's revision is saved")
 }
 
 pub fn Viewer.picture(self, state: State) -> Picture {
-  var whole = Picture.blank(@mosaic(state))
-  for (name, row) in @stack(state) {
+  // A square has the color of the highest layer that shows one there, or else the background.
+  claim if succeeds {
+    opened(state.mosaics.row(@mosaic_id())) is some(grid) and every square: Square {
+      if 0 <= square.x < grid.width and 0 <= square.y < grid.height {
+        result.at(square) is some(color)
+          and state.is_on_top(@mosaic_id(), square, color, grid.background)
+      }
+    }
+  }
+
+  grid = @mosaic(state)
+  stack = @stack(state)
+  var whole = Picture.blank(grid)
+  for at, (name, row) in stack {
+    invariant every square: Square {
+      if 0 <= square.x < grid.width and 0 <= square.y < grid.height {
+        whole.at(square) is some(color)
+          and ((color == grid.background
+              and every i in 0..at { state.visible_ink(@mosaic_id(), stack[i].0, square) == clear })
+            or any top in 0..at {
+              state.visible_ink(@mosaic_id(), stack[top].0, square) == color
+                and every i in top + 1..at {
+                  state.visible_ink(@mosaic_id(), stack[i].0, square) == clear
+                }
+            })
+      }
+    }
+
     if not row.is_hidden { whole.cover(@current_drawing(state, name)) }
   }
 

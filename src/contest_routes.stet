@@ -61,10 +61,7 @@ fn rule(caller: SignedIn<Text>, request: Request, id: Str, name: Name, ruling: R
 // Whether the ruling names this spot, where `seen` is the revision that the director was looking
 // at.
 spec fn Ruling.names(self, seen: Snapshot, spot: Square) -> Bool {
-  any square in @squares {
-    spot.x == (square.x - seen.offset.x).floor_mod(seen.width)
-      and spot.y == (square.y - seen.offset.y).floor_mod(seen.height)
-  }
+  any square in @squares { seen.spot_on(square) == spot }
 }
 
 // Returns the revision that the ruling makes.

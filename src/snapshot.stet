@@ -18,6 +18,14 @@ pub spec fn Snapshot.ink_of(self, spot: Square) -> Ink {
   runs.value_at(@runs, @width, spot.x, spot.y, clear)
 }
 
+// The spot that lies on a square.
+pub spec fn Snapshot.spot_on(self, square: Square) -> Square {
+  Square {
+    x: (square.x - @offset.x).floor_mod(@width),
+    y: (square.y - @offset.y).floor_mod(@height),
+  }
+}
+
 pub spec fn Snapshot.stamp_of(self, spot: Square) -> Int {
   runs.value_at(@stamps, @width, spot.x, spot.y, Size(0))
 }

@@ -4,7 +4,7 @@ import error
 import server/private_rows { Private, Reader }
 import server/saved_state { Tx }
 import server/store
-import ./color { Ink }
+import ./color { Color, Ink, clear }
 import ./contests { Contests, Proposal }
 import ./crew { Action, Post }
 import ./drawing { Square }
@@ -81,6 +81,36 @@ pub spec fn State.keeps_other_layers(self, before: State, id: Str, name: Str) ->
         and @proposals.row(key) == before.proposals.row(key)
     }
   }
+}
+
+// What a layer adds to the picture on a square.
+pub spec fn State.visible_ink(self, id: Str, name: Str, square: Square) -> Ink {
+  opaque
+  shown = @latest(id, name) else return clear
+  is_hidden = opened(@layers.row((id, name)))?.is_hidden == some(true)
+  is_on_grid = 0 <= square.x < shown.width and 0 <= square.y < shown.height
+  if is_on_grid and not is_hidden { shown.ink_of(shown.spot_on(square)) } else { clear }
+}
+
+pub spec fn State.position_of(self, id: Str, name: Str) -> Int {
+  opened(@layers.row((id, name)))?.position else -1
+}
+
+pub spec fn State.is_on_top(
+  self,
+  id: Str,
+  square: Square,
+  color: Color,
+  background: Color,
+) -> Bool {
+  (color == background and every name: Text { @visible_ink(id, name, square) == clear })
+    or any top: Text {
+      @visible_ink(id, top, square) == color and every name: Text {
+        if @position_of(id, name) > @position_of(id, top) {
+          @visible_ink(id, name, square) == clear
+        }
+      }
+    }
 }
 
 // What any change may do to a layer.
