@@ -171,5 +171,21 @@ pub fn Viewer.section(self, state: State, name: Str) -> Section {
 
 // The sections and their names, in the order of those.
 pub fn Viewer.sections(self, state: State) -> List<(Text, Section)> {
-  state.sections.all().under(@reader.owner).map(row => (row.key().1, @open(row.value())))
+  // It has each of the mosaic's sections once, and no others.
+  claim every (name, section) in result {
+    opened(state.sections.row((@mosaic_id(), name))) == some(section)
+  }
+
+  claim every name: Text {
+    if state.sections.row((@mosaic_id(), name)) is not none {
+      any (listed, _) in result { listed == name }
+    }
+  }
+
+  claim every j in 0..result.size {
+    every i in 0..j { result[i].0 != result[j].0 }
+  }
+
+  rows = state.sections.all().under(@reader.owner).to_list()
+  rows.map(((key, stored)) => (key.1, @open(stored)))
 }

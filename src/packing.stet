@@ -6,7 +6,7 @@ import ./color { Color }
 import ./mosaic { Swatch }
 import ./picture { Picture }
 import ./sampling { Card }
-import ./seating { Row, Section }
+import ./seating { Section }
 
 // A packed bag, and what has to go into it and come out of it.
 pub data Bag { packed: Tally, add: Tally, remove: Tally }
@@ -24,18 +24,23 @@ spec fn Bag.is_corrected_to(self, needs: Tally, color: Color) -> Bool {
 pub data RowList is Json { name: Text, cards: List<Card>, needs: Tally, bag: Bag? }
 pub data PackingList is Json { needs: Tally, rows: List<RowList> }
 
-spec fn RowList.is_right_for(self, row: Row) -> Bool {
+spec fn RowList.is_right_for(self, section: Section, index: Int, whole: Picture) -> Bool {
+  row = section.rows.get(index) else return false
   @name == row.name
     and sampling.is_one_each(@cards, row.places)
+    and every card in @cards {
+      sampling.color_for(section, index, card.place - 1, whole) == some(card.color)
+    }
     and @bag?.packed == row.bag
     and every color: Color {
       cards.count(@needs, color) == @cards.count(card => card.color == color)
+        and cards.count(@needs, color) == sampling.seats_with(color, section, index, whole)
         and if @bag is some(bag) { bag.is_corrected_to(@needs, color) }
     }
 }
 
 pub fn row_list(section: Section, index: Int, whole: Picture) -> RowList {
-  claim result.is_right_for(section.rows[index])
+  claim result.is_right_for(section, index, whole)
 
   row = section.rows[index]
   in_order = sampling.cards_for(section, index, whole)
@@ -49,15 +54,29 @@ pub fn row_list(section: Section, index: Int, whole: Picture) -> RowList {
   RowList { name: row.name, cards: in_order, needs, bag }
 }
 
+// How many of a section's seats hold up this color.
+spec fn seats_with(color: Color, section: Section, whole: Picture) -> Int {
+  range_list(0, section.rows.size).sum(index => sampling.seats_with(color, section, index, whole))
+}
+
 pub fn section_list(section: Section, whole: Picture) -> PackingList {
   claim result.rows.size == section.rows.size
-  claim every index, row in result.rows { row.is_right_for(section.rows[index]) }
+  claim every index, row in result.rows { row.is_right_for(section, index, whole) }
   claim every color: Color {
     cards.count(result.needs, color) == result.rows.sum(row => cards.count(row.needs, color))
   }
 
+  claim every color: Color {
+    cards.count(result.needs, color) == seats_with(color, section, whole)
+  }
+
   var rows = List<RowList>(), needs = Tally()
   for index in 0..section.rows.size {
+    invariant every color: Color {
+      cards.count(needs, color)
+        == range_list(0, index).sum(i => sampling.seats_with(color, section, i, whole))
+    }
+
     row = row_list(section, index, whole)
     cards.add_to(edit needs, row.needs)
     rows.push(row)
@@ -81,8 +100,22 @@ pub fn supplies(palette: Map<Color, Swatch>, sections: [Section], whole: Picture
     palette.get(supply.color) is some(swatch) and swatch.stock == supply.stock and supply.is_exact()
   }
 
+  claim every color, _ in palette {
+    any supply in result { supply.color == color }
+  }
+
+  claim every supply in result {
+    supply.needed == sections.sum(section => seats_with(supply.color, section, whole))
+  }
+
   var needs = Tally()
-  for section in sections { cards.add_to(edit needs, section_list(section, whole).needs) }
+  for at, section in sections {
+    invariant every color: Color {
+      cards.count(needs, color) == sections[..at].sum(each => seats_with(color, each, whole))
+    }
+
+    cards.add_to(edit needs, section_list(section, whole).needs)
+  }
 
   palette.map((color, swatch) => {
     needed = cards.count(needs, color)
