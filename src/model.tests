@@ -2,7 +2,7 @@
 import json
 import random
 import server/scenarios
-import ./club { Club, at, fill, paint, ruling, shift, with_north }
+import ./club { Club, at, fill, paint, ruling, shift, upload, with_north }
 
 // A square of a layer. Its id goes with it through shifts. `work` names each upload and ruling that
 // has gone into it.
@@ -42,15 +42,25 @@ data Device {
   shifts: List<(Int, Int)> = [],
 }
 
-data Model {
-  layer: Grid = blank(),
+data PlainLayer {
+  name: Text,
+  grid: Grid = blank(),
   revision: Int = 0,
-  proposals: Map<Int, List<Text>> = Map(),  // by the cell's id
+  is_hidden: Bool = false,
+  proposals: Map<Int, List<(Int, Text)>> = Map(),  // by the cell's id: a revision and a color
   devices: List<Device> = [Device {}, Device {}],
+  director_saw: (Int, Grid) = (0, blank()),
+}
+
+data Model {
+  layers: List<PlainLayer>,                      // from the bottom up
   is_usable: List<Bool> = List.filled(3, true),  // in row A
   bag: List<Text>? = none,                       // row A's
 }
 
+const layer_names: List<Text> = ["flag", "crest", "sky"]
+
+type Level = Int where 0 <= it < 3
 type Artist = Int where 0 <= it < 2
 type Position = Int where 0 <= it < 18
 type Place = Int where 0 <= it < 3
@@ -62,25 +72,33 @@ table Paint | symbol: Str {
   erase     | "."
 }
 
-type Step =
+type LayerStep =
   | dab(Artist, Position, Paint)
   | pour(Artist, Position, Paint)
   | slide(Artist, Distance, Distance)
   | send(Artist, fetches: Bool)
-  | rule(Position, Paint)
-  | toggle(Place)
-  | pack
+  | look
+  | rule(List<Position>, Paint)
+  | hide(Bool)
 
-fn Model.send(edit self, club: Club, artist: Artist, fetches: Bool) {
+type Step = on_layer(Text, LayerStep) | restack(Level, Level) | toggle(Place) | pack
+
+fn PlainLayer.path(self, club: Club) -> Text { "{club.home}/layers/{@name}" }
+
+fn PlainLayer.send(edit self, club: Club, artist: Artist, fetches: Bool) {
   var device = copy @devices[artist], contested = 0
   if device.strokes.is_empty() { return }
+  body = upload(device.base, device.strokes)
+  reply = [club.ann, club.bo][artist].post("{@path(club)}/strokes", body)
+  @revision = reply.int_at("revision")
+
   for edit cell in device.grid {
     if cell.color == device.seen[position(device.seen, cell.id)].color { continue }
-    edit current = @layer[position(@layer, cell.id)]
+    edit current = @grid[position(@grid, cell.id)]
     has_seen_all = current.work.all(each => cell.work.has(each))
     cell.work.push(@revision)
     if @proposals.has(cell.id) or (not has_seen_all and current.color != cell.color) {
-      @proposals.get_or_insert(cell.id, []).push(cell.color)
+      @proposals.get_or_insert(cell.id, []).push((@revision, cell.color))
       contested += 1
     } else {
       current.color = cell.color
@@ -88,26 +106,37 @@ fn Model.send(edit self, club: Club, artist: Artist, fetches: Bool) {
     }
   }
 
-  for (right, down) in device.shifts { @layer = shifted(@layer, right, down) }
+  for (right, down) in device.shifts { @grid = shifted(@grid, right, down) }
 
-  reply = club.draw([club.ann, club.bo][artist], device.base, device.strokes)
   expect reply.int_at("contested") == contested
-  @revision = reply.int_at("revision")
   @devices[artist] = if fetches {
-    Device { base: @revision, seen: @layer, grid: @layer }
+    Device { base: @revision, seen: @grid, grid: @grid }
   } else {
     Device { base: reply.int_at("own_copy"), seen: device.grid, grid: device.grid }
   }
 }
 
-// Row A is at the bottom, and its three places have the middles of squares 1, 3 and 5.
-fn Model.cards(self) -> List<Text> {
-  [0, 1, 2]
-    .filter(place => @is_usable[place])
-    .map(place => @layer[13 + 2 * place].color.replace(".", "W"))
+// The director points at squares as they were when she last looked.
+fn PlainLayer.rule(edit self, club: Club, squares: [Position], color: Str) {
+  (base, seen) = copy @director_saw
+  body = ruling(base, color, squares.map(n => at(n % 6, n / 6)))
+  reply = club.dee.post("{@path(club)}/rulings", body)
+  ids = squares.map(n => seen[n].id)
+  if not ids.all(id => @proposals.get(id) is some(made) and made.all(each => each.0 <= base)) {
+    expect reply.status() == 409
+    return
+  }
+
+  @revision = reply.int_at("revision")
+  for id in ids {
+    _ = @proposals.swap_remove(id)
+    edit cell = @grid[position(@grid, id)]
+    cell.color = color
+    cell.work.push(@revision)
+  }
 }
 
-fn Model.step(edit self, club: Club, step: Step) {
+fn PlainLayer.step(edit self, club: Club, step: LayerStep) {
   match step {
     :dab(artist, n, color) => {
       @devices[artist].grid[n].color = color.symbol
@@ -124,16 +153,53 @@ fn Model.step(edit self, club: Club, step: Step) {
       device.strokes.push(shift(right, down))
     }
     :send(artist, fetches) => @send(club, artist, fetches)
-    :rule(n, color) => {
-      body = ruling(@revision, color.symbol, [at(n % 6, n / 6)])
-      reply = club.dee.post("{club.home}/layers/flag/rulings", body)
-      if @proposals.swap_remove(@layer[n].id) is none {
-        expect reply.status() == 409
-      } else {
-        @layer[n].color = color.symbol
-        @layer[n].work.push(@revision)
-        @revision = reply.int_at("revision")
-      }
+    :look => @director_saw = (@revision, @grid)
+    :rule(squares, color) => @rule(club, squares, color.symbol)
+    :hide(is_hidden) => {
+      @is_hidden = is_hidden
+      expect club.dee.patch(@path(club), "\{\"hidden\":{is_hidden}}").status() == 204
+    }
+  }
+}
+
+fn PlainLayer.expect_same(self, club: Club) {
+  expect club.lines("layers/{@name}").replace(" ", "") == @grid.map(cell => cell.color).join("")
+
+  contests = club.dee.get("{@path(club)}/contests")
+  expect contests.int_at("contests.size") == @proposals.size
+  for i in 0..@proposals.size {
+    cell = @grid[contests.int_at("contests.{i}.y") * 6 + contests.int_at("contests.{i}.x")]
+    colors = List.filled_by(
+      contests.int_at("contests.{i}.proposals.size"),
+      j => contests.text_at("contests.{i}.proposals.{j}.color"),
+    )
+    expect @proposals.get(cell.id).map(made => made.map(each => each.1)) == some(colors)
+  }
+}
+
+// A color for each square, in reading order.
+fn Model.picture(self) -> List<Text> {
+  List.filled_by(18, n => {
+    top = @layers.last_where(layer => not layer.is_hidden and layer.grid[n].color != ".")
+    if top is some(layer) { layer.grid[n].color } else { "W" }
+  })
+}
+
+// Row A is at the bottom, and its three places have the middles of squares 1, 3 and 5.
+fn Model.cards(self) -> List<Text> {
+  [0, 1, 2].filter(place => @is_usable[place]).map(place => @picture()[13 + 2 * place])
+}
+
+fn Model.step(edit self, club: Club, step: Step) {
+  match step {
+    :on_layer(name, inner) => {
+      edit layer = @layers.first_where(each => each.name == name) else panic("lost")
+      layer.step(club, inner)
+    }
+    :restack(from, to) => {
+      moved = @layers.remove(from)
+      expect club.dee.patch(moved.path(club), "\{\"position\":{to}}").status() == 204
+      @layers.insert(to, moved)
     }
     :toggle(place) => {
       @is_usable[place] = not @is_usable[place]
@@ -151,18 +217,14 @@ fn Model.step(edit self, club: Club, step: Step) {
 }
 
 fn Model.expect_same(self, club: Club) {
-  expect club.lines("layers/flag").replace(" ", "") == @layer.map(cell => cell.color).join("")
-
-  contests = club.dee.get("{club.home}/layers/flag/contests")
-  expect contests.int_at("contests.size") == @proposals.size
-  for i in 0..@proposals.size {
-    cell = @layer[contests.int_at("contests.{i}.y") * 6 + contests.int_at("contests.{i}.x")]
-    colors = List.filled_by(
-      contests.int_at("contests.{i}.proposals.size"),
-      j => contests.text_at("contests.{i}.proposals.{j}.color"),
-    )
-    expect @proposals.get(cell.id) == some(colors)
+  listed = club.cy.get("{club.home}/layers")
+  for level, layer in @layers {
+    expect listed.text_at("layers.{level}.name") == layer.name
+    expect listed.json_at("layers.{level}.hidden") == "{layer.is_hidden}"
+    layer.expect_same(club)
   }
+
+  expect club.lines("picture").replace(" ", "") == @picture().join("")
 
   row = club.cy.get("{club.home}/sections/north/rows/A")
   expect List.filled_by(row.int_at("cards.size"), i => row.text_at("cards.{i}.color")) == @cards()
@@ -182,16 +244,36 @@ fn Model.expect_same(self, club: Club) {
   expect bag.sorted() == @cards().sorted()
 }
 
-fn any_step(edit rng: random.Rng) -> Step {
+// One to three squares, which were mostly contested when the director last looked.
+fn PlainLayer.any_squares(self, edit rng: random.Rng) -> List<Position> {
+  contested = @proposals.keys().map(id => position(@director_saw.1, id))
+  List.filled_by(1 + rng.below(3), _ => {
+    Position(if rng.below(6) > 0 and rng.choice(contested) is some(n) { n } else { rng.below(18) })
+  })
+}
+
+fn PlainLayer.any_step(self, edit rng: random.Rng) -> LayerStep {
   (artist, n, color) = (rng.below(2), rng.below(18), Paint.all[rng.below(3)])
   match rng.below(20) {
     0..=4 => :dab(artist, n, color)
     5 | 6 => :pour(artist, n, color)
     7 => :slide(artist, rng.below(15) - 7, rng.below(15) - 7)
-    8..=10 => :send(artist, rng.below(2) == 0)
-    11..=17 => :rule(n, color)
-    18 => :toggle(rng.below(3))
-    else => :pack
+    8..=11 => :send(artist, rng.below(2) == 0)
+    12..=14 => :look
+    15..=18 => :rule(@any_squares(edit rng), color)
+    else => :hide(rng.below(3) == 0)
+  }
+}
+
+fn Model.any_step(self, edit rng: random.Rng) -> Step {
+  // Most of the work is on one layer, so that artists get in each other's way.
+  name = layer_names[[0, 0, 0, 0, 1, 2][rng.below(6)]]
+  layer = @layers.first_where(each => each.name == name) else panic("lost")
+  match rng.below(30) {
+    0 => :restack(rng.below(3), rng.below(3))
+    1 => :toggle(rng.below(3))
+    2 => :pack
+    else => :on_layer(name, layer.any_step(edit rng))
   }
 }
 
@@ -199,9 +281,14 @@ fn any_step(edit rng: random.Rng) -> Step {
 test "the server agrees with a plain model" (seed: u32) with scenarios {
   set_time_limit(5m)
   with_north(club => {
-    var model = Model {}, rng = random.new(seed)
+    for name in layer_names[1..] {
+      expect club.bo.post("{club.home}/layers", "\{\"name\":\"{name}\"}").status() == 201
+    }
+
+    var model = Model { layers: layer_names.map(name => PlainLayer { name }) }
+    var rng = random.new(seed)
     for _ in 0..40 {
-      for _ in 0..8 { model.step(club, any_step(edit rng)) }
+      for _ in 0..12 { model.step(club, model.any_step(edit rng)) }
       model.expect_same(club)
     }
   })
