@@ -1,8 +1,8 @@
 // Runs generated steps on the server and on a slow, plain model, which uses none of its code.
-import json
 import random
 import server/scenarios
-import ./club { Club, at, fill, paint, ruling, shift, upload, with_north }
+import ./club { Club, at, fill, paint, ruling, shift, upload, with_flag }
+import ./model_stands { Stadium }
 
 // A square of a layer. Its id goes with it through shifts. `work` names each upload and ruling that
 // has gone into it.
@@ -53,9 +53,8 @@ data PlainLayer {
 }
 
 data Model {
-  layers: List<PlainLayer>,                      // from the bottom up
-  is_usable: List<Bool> = List.filled(3, true),  // in row A
-  bag: List<Text>? = none,                       // row A's
+  layers: List<PlainLayer>,  // from the bottom up
+  stadium: Stadium = Stadium {},
 }
 
 const layer_names: List<Text> = ["flag", "crest", "sky"]
@@ -63,7 +62,6 @@ const layer_names: List<Text> = ["flag", "crest", "sky"]
 type Level = Int where 0 <= it < 3
 type Artist = Int where 0 <= it < 2
 type Position = Int where 0 <= it < 18
-type Place = Int where 0 <= it < 3
 type Distance = Int where -7 <= it <= 7
 
 table Paint | symbol: Str {
@@ -72,7 +70,7 @@ table Paint | symbol: Str {
   erase     | "."
 }
 
-type LayerStep =
+type Step =
   | dab(Artist, Position, Paint)
   | pour(Artist, Position, Paint)
   | slide(Artist, Distance, Distance)
@@ -80,8 +78,6 @@ type LayerStep =
   | look
   | rule(List<Position>, Paint)
   | hide(Bool)
-
-type Step = on_layer(Text, LayerStep) | restack(Level, Level) | toggle(Place) | pack
 
 fn PlainLayer.path(self, club: Club) -> Text { "{club.home}/layers/{@name}" }
 
@@ -136,7 +132,7 @@ fn PlainLayer.rule(edit self, club: Club, squares: [Position], color: Str) {
   }
 }
 
-fn PlainLayer.step(edit self, club: Club, step: LayerStep) {
+fn PlainLayer.step(edit self, club: Club, step: Step) {
   match step {
     :dab(artist, n, color) => {
       @devices[artist].grid[n].color = color.symbol
@@ -185,37 +181,6 @@ fn Model.picture(self) -> List<Text> {
   })
 }
 
-// Row A is at the bottom, and its three places have the middles of squares 1, 3 and 5.
-fn Model.cards(self) -> List<Text> {
-  [0, 1, 2].filter(place => @is_usable[place]).map(place => @picture()[13 + 2 * place])
-}
-
-fn Model.step(edit self, club: Club, step: Step) {
-  match step {
-    :on_layer(name, inner) => {
-      edit layer = @layers.first_where(each => each.name == name) else panic("lost")
-      layer.step(club, inner)
-    }
-    :restack(from, to) => {
-      moved = @layers.remove(from)
-      expect club.dee.patch(moved.path(club), "\{\"position\":{to}}").status() == 204
-      @layers.insert(to, moved)
-    }
-    :toggle(place) => {
-      @is_usable[place] = not @is_usable[place]
-      kind = if @is_usable[place] { "seat" } else { "unusable" }
-      expect club.mark(club.cy, [("A", place + 1, place + 1, kind)]).status() == 204
-    }
-    :pack => {
-      var counts = Map<Text, Int>()
-      for card in @cards() { counts.increment(card) }
-      body = "\{\"packed\":{json.encode(counts)}}"
-      expect club.cy.put("{club.home}/sections/north/rows/A/bag", body).status() == 204
-      @bag = @cards()
-    }
-  }
-}
-
 fn Model.expect_same(self, club: Club) {
   listed = club.cy.get("{club.home}/layers")
   for level, layer in @layers {
@@ -225,23 +190,7 @@ fn Model.expect_same(self, club: Club) {
   }
 
   expect club.lines("picture").replace(" ", "") == @picture().join("")
-
-  row = club.cy.get("{club.home}/sections/north/rows/A")
-  expect List.filled_by(row.int_at("cards.size"), i => row.text_at("cards.{i}.color")) == @cards()
-
-  // Following the corrections, a card at a time, has to leave the bag with the row's cards.
-  var bag = @bag else return
-  for color, count in json.decode<Map<Text, Int>>(row.json_at("bag.remove")) {
-    for _ in 0..count {
-      _ = bag.remove(bag.find(color) else panic("that card isn't in the bag"))
-    }
-  }
-
-  for color, count in json.decode<Map<Text, Int>>(row.json_at("bag.add")) {
-    bag.grow_by(count, color)
-  }
-
-  expect bag.sorted() == @cards().sorted()
+  @stadium.expect_same(club, @picture())
 }
 
 // One to three squares, which were mostly contested when the director last looked.
@@ -252,7 +201,7 @@ fn PlainLayer.any_squares(self, edit rng: random.Rng) -> List<Position> {
   })
 }
 
-fn PlainLayer.any_step(self, edit rng: random.Rng) -> LayerStep {
+fn PlainLayer.any_step(self, edit rng: random.Rng) -> Step {
   (artist, n, color) = (rng.below(2), rng.below(18), Paint.all[rng.below(3)])
   match rng.below(20) {
     0..=4 => :dab(artist, n, color)
@@ -265,22 +214,29 @@ fn PlainLayer.any_step(self, edit rng: random.Rng) -> LayerStep {
   }
 }
 
-fn Model.any_step(self, edit rng: random.Rng) -> Step {
-  // Most of the work is on one layer, so that artists get in each other's way.
-  name = layer_names[[0, 0, 0, 0, 1, 2][rng.below(6)]]
-  layer = @layers.first_where(each => each.name == name) else panic("lost")
+fn Model.restack(edit self, club: Club, from: Level, to: Level) {
+  moved = @layers.remove(from)
+  expect club.dee.patch(moved.path(club), "\{\"position\":{to}}").status() == 204
+  @layers.insert(to, moved)
+}
+
+fn Model.take_any_step(edit self, club: Club, edit rng: random.Rng) {
   match rng.below(30) {
-    0 => :restack(rng.below(3), rng.below(3))
-    1 => :toggle(rng.below(3))
-    2 => :pack
-    else => :on_layer(name, layer.any_step(edit rng))
+    0 => @restack(club, rng.below(3), rng.below(3))
+    1..=7 => @stadium.take_any_step(club, @picture(), edit rng)
+    else => {
+      // Most of the work is on one layer, so that artists get in each other's way.
+      name = layer_names[[0, 0, 0, 0, 1, 2][rng.below(6)]]
+      edit layer = @layers.first_where(each => each.name == name) else panic("lost")
+      layer.step(club, layer.any_step(edit rng))
+    }
   }
 }
 
 // A session has to be long for contests to open, meet later strokes, and close again.
 test "the server agrees with a plain model" (seed: u32) with scenarios {
   set_time_limit(5m)
-  with_north(club => {
+  with_flag(club => {
     for name in layer_names[1..] {
       expect club.bo.post("{club.home}/layers", "\{\"name\":\"{name}\"}").status() == 201
     }
@@ -288,7 +244,7 @@ test "the server agrees with a plain model" (seed: u32) with scenarios {
     var model = Model { layers: layer_names.map(name => PlainLayer { name }) }
     var rng = random.new(seed)
     for _ in 0..40 {
-      for _ in 0..12 { model.step(club, model.any_step(edit rng)) }
+      for _ in 0..16 { model.take_any_step(club, edit rng) }
       model.expect_same(club)
     }
   })

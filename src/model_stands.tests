@@ -1,0 +1,196 @@
+// The seats, bags and stock of the plain model in model.tests.
+import json
+import random
+import server/scenarios { Reply }
+import ./club { Club, marks }
+
+// `layout` has "o", "_" or "x" for each place, and `bag` has a color for each card.
+data PlainRow { name: Text, layout: List<Text>, bag: List<Text>? = none }
+data Patch { x: Int, y: Int, width: Int, height: Int }
+data Stand { area: Patch, rows: List<PlainRow> }
+
+pub data Stadium {
+  stands: Map<Text, Stand> = Map(),
+  stock: Map<Text, Int> = Map.of_pairs([("W", 100), ("R", 100), ("B", 100)]),
+}
+
+const stand_names: List<Text> = ["north", "south"]
+const row_names: List<Text> = ["A", "B", "C", "D"]
+const colors: List<Text> = ["W", "R", "B"]
+const kinds: List<(Text, Text)> = [("seat", "o"), ("aisle", "_"), ("unusable", "x")]
+
+// Cuts `squares` into slivers, so that each half of a place is a whole number of them, and returns
+// the square of the first sliver after the place's middle.
+fn square_for(place: Int, places: Int, squares: Int) -> Int {
+  slivers =
+    List.filled_by(squares, square => List.filled(2 * places, square)).flat_map(each => each)
+  slivers[place * 2 * squares + squares]
+}
+
+// A row's cards, each with its place.
+fn Stand.cards(self, index: Int, picture: [Text]) -> List<(Int, Text)> {
+  layout = @rows[index].layout
+  y = @area.y + square_for(index, @rows.size, @area.height)
+  var cards = List<(Int, Text)>()
+  for place, kind in layout {
+    x = @area.x + square_for(place, layout.size, @area.width)
+    if kind == "o" { cards.push((place + 1, picture[y * 6 + x])) }
+  }
+
+  cards
+}
+
+fn counted(cards: [Text]) -> Map<Text, Int> {
+  var counts = Map<Text, Int>()
+  for card in cards { counts.increment(card) }
+  counts
+}
+
+fn counts_at(reply: Reply, path: Str) -> Map<Text, Int> {
+  json.decode<Map<Text, Int>>(reply.json_at(path))
+}
+
+fn pick(edit rng: random.Rng, choices: [Text]) -> Text { choices[rng.below(choices.size)] }
+
+fn Stadium.lay_out(edit self, club: Club, name: Str, edit rng: random.Rng) {
+  (x, y) = (rng.below(6), rng.below(3))
+  area = Patch { x, y, width: 1 + rng.below(6 - x), height: 1 + rng.below(3 - y) }
+  var names = copy row_names
+  rng.shuffle(edit names)
+  names.truncate(1 + rng.below(4))
+
+  earlier = @stands.get(name)?.rows else []
+  rows = names.map(row_name => {
+    kept = earlier.first_where(row => row.name == row_name)
+      else PlainRow { name: row_name, layout: [] }
+    PlainRow {
+      ..kept,
+      layout: List.filled_by(1 + rng.below(8), at => kept.layout.get(at) else "o"),
+    }
+  })
+
+  plans = rows.map(row => "\{\"name\":\"{row.name}\",\"places\":{row.layout.size}}").join(",")
+  bounds = "\{\"x\":{x},\"y\":{y},\"width\":{area.width},\"height\":{area.height}}"
+  reply = club.dee.put("{club.home}/sections/{name}", "\{\"area\":{bounds},\"rows\":[{plans}]}")
+  if earlier.any(row => row.bag is not none and not names.has(row.name)) {
+    expect reply.status() == 409
+  } else {
+    expect reply.status() == 204
+    @stands[name] = Stand { area, rows }
+  }
+}
+
+fn Stadium.remove(edit self, club: Club, name: Str) {
+  is_packed = @stands[name].rows.any(row => row.bag is not none)
+  expect club.dee.delete("{club.home}/sections/{name}").status()
+    == if is_packed { 409 } else { 204 }
+  if not is_packed { _ = @stands.swap_remove(name) }
+}
+
+// Marks, packs or unpacks one row. Cy is the captain of "north" alone.
+fn Stand.look_after(edit self, club: Club, name: Str, picture: [Text], edit rng: random.Rng) {
+  (index, is_cy) = (rng.below(@rows.size), rng.below(2) == 0)
+  (by, path) = (if is_cy { club.cy } else { club.dee }, "{club.home}/sections/{name}")
+  var row = copy @rows[index]
+  reply = match rng.below(7) {
+    0 | 1 => {
+      first = rng.below(row.layout.size)
+      last = first + rng.below(row.layout.size - first)
+      (kind, symbol) = kinds[rng.below(3)]
+      for at in first..=last { row.layout[at] = symbol }
+      by.post("{path}/marks", marks([(row.name[..], first + 1, last + 1, kind[..])]))
+    }
+    2 | 3 => {
+      right = @cards(index, picture).map(card => card.1)
+      bag = if rng.below(2) == 0 {
+        right
+      } else {
+        List.filled_by(rng.below(6), _ => pick(edit rng, colors))
+      }
+
+      row.bag = bag
+      by.put("{path}/rows/{row.name}/bag", "\{\"packed\":{json.encode(counted(bag))}}")
+    }
+    else => {
+      row.bag = none
+      by.delete("{path}/rows/{row.name}/bag")
+    }
+  }
+
+  is_allowed = not is_cy or name == "north"
+  expect reply.status() == if is_allowed { 204 } else { 403 }
+  if is_allowed { @rows[index] = row }
+}
+
+pub fn Stadium.take_any_step(edit self, club: Club, picture: [Text], edit rng: random.Rng) {
+  (name, choice) = (pick(edit rng, stand_names), rng.below(10))
+  if choice < 2 or not @stands.has(name) {
+    @lay_out(club, name, edit rng)
+  } else if choice == 2 {
+    @remove(club, name)
+  } else if choice == 3 {
+    (color, stock) = (pick(edit rng, colors), rng.below(12))
+    @stock[color] = stock
+    swatch = json.object().put("name", color).put("stock", stock).finish()
+    expect club.dee.put("{club.home}/palette/{color}", swatch).status() == 204
+  } else {
+    @stands[name].look_after(club, name, picture, edit rng)
+  }
+}
+
+// Following the corrections, a card at a time, has to leave the bag with the row's cards.
+fn expect_corrected(listed: Reply, take bag: List<Text>, cards: [Text]) {
+  expect counts_at(listed, "bag.packed") == counted(bag)
+  for color, count in counts_at(listed, "bag.remove") {
+    for _ in 0..count {
+      _ = bag.remove(bag.find(color) else panic("that card isn't in the bag"))
+    }
+  }
+
+  for color, count in counts_at(listed, "bag.add") { bag.grow_by(count, color) }
+  expect bag.sorted() == cards.sorted()
+}
+
+// Returns the colors of all the section's cards.
+fn Stand.expect_same(self, club: Club, name: Str, picture: [Text]) -> List<Text> {
+  path = "{club.home}/sections/{name}"
+  (shown, packing) = (club.cy.get(path), club.cy.get("{path}/packing"))
+  expect shown.int_at("rows.size") == @rows.size and packing.int_at("rows.size") == @rows.size
+
+  var all_cards = List<Text>()
+  for index, row in @rows {
+    expect shown.text_at("rows.{index}.layout") == row.layout.join("")
+    listed = club.cy.get("{path}/rows/{row.name}")
+    expect packing.json_at("rows.{index}") == listed.body
+
+    cards = @cards(index, picture)
+    expect cards == List.filled_by(listed.int_at("cards.size"), i => {
+      (listed.int_at("cards.{i}.place"), listed.text_at("cards.{i}.color"))
+    })
+
+    needs = cards.map(card => card.1)
+    expect counts_at(listed, "needs") == counted(needs)
+    expect listed.contains(`"bag"`) == (row.bag is not none)
+    if row.bag is some(bag) { expect_corrected(listed, bag, needs) }
+    all_cards.extend(needs)
+  }
+
+  expect counts_at(packing, "needs") == counted(all_cards)
+  all_cards
+}
+
+pub fn Stadium.expect_same(self, club: Club, picture: [Text]) {
+  expect club.cy.get("{club.home}/sections").int_at("sections.size") == @stands.size
+  var cards = List<Text>()
+  for name, stand in @stands { cards.extend(stand.expect_same(club, name, picture)) }
+
+  shortages = club.cy.get("{club.home}/shortages")
+  expect shortages.int_at("colors.size") == colors.size
+  for i, color in colors {
+    needed = cards.count(card => card == color)
+    expect shortages.text_at("colors.{i}.color") == color
+    expect shortages.int_at("colors.{i}.needed") == needed
+    expect shortages.int_at("colors.{i}.stock") == @stock[color]
+    expect shortages.int_at("colors.{i}.short") == max(needed - @stock[color], 0)
+  }
+}
