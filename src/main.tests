@@ -2,7 +2,8 @@
 import json
 import server/access_test { Customer }
 import server/request_search
-import server/scenarios
+import server/scenarios { Reply, TestClient }
+import server/two_worlds
 import ./club { at, derby, fill, marks, north, paint, ruling, shift, sign_up, upload, with_server }
 
 fn set_up_club(name: Str) -> Customer {
@@ -53,4 +54,52 @@ test "each route keeps clubs apart" with scenarios {
 test "no sequence of requests breaks a rule" (seed: request_search.Seed) with scenarios {
   set_time_limit(5m)
   request_search.run(with_server, seed, set_up_club)
+}
+
+// Every word in the scene is tried in every input of every route, so it uses as few as it can.
+test "an outsider can't tell that a mosaic exists, even one whose names are the same as theirs"
+    with scenarios {
+  set_time_limit(10m)
+  two_worlds.run(with_server, worlds => {
+    (dee, rival) = (sign_up("dee"), sign_up("rival"))
+    made = worlds.secretly(owner: dee, outsiders: [rival], () => start_small_mosaic(dee, "dee"))
+    _ = start_small_mosaic(rival, "rival")
+    for (method, path, body) in writes("dee") + [("DELETE", "sections/A", "")] {
+      expect rival.call(method, "/mosaics/{made.text_at("id")}/{path}", body).status() == 404
+    }
+  })
+}
+
+// One of each write, in an order in which they all succeed.
+fn writes(director: Str) -> List<(Text, Text, Text)> {
+  [
+    ("PUT", "crew/{director}", `{"role":"director"}`),
+    ("PUT", "palette/A", `{"name":"A","stock":1}`),
+    ("POST", "layers", `{"name":"A"}`),
+    ("PATCH", "layers/A", `{"position":0}`),
+    ("POST", "layers/A/strokes", upload(0, [fill("A", 0, 0)])),
+    ("POST", "layers/A/strokes", upload(1, [fill(".", 0, 0)])),
+    ("POST", "layers/A/strokes", upload(0, [fill("A", 0, 0)])),
+    ("POST", "layers/A/rulings", ruling(4, "A", [at(0, 0)])),
+    (
+      "PUT",
+      "sections/A",
+      `{"area":{"x":0,"y":0,"width":1,"height":1},"rows":[{"name":"A","places":1}]}`,
+    ),
+    ("POST", "sections/A/marks", marks([("A", 1, 1, "seat")])),
+    ("PUT", "sections/A/rows/A/bag", `{"packed":{"A":1}}`),
+  ]
+}
+
+fn start_small_mosaic(director: TestClient, name: Str) -> Reply {
+  made = director.post(
+    "/mosaics",
+    `{"title":"A","width":1,"height":1,"background":"A","palette":{"A":{"name":"A","stock":1}}}`,
+  )
+
+  for (method, path, body) in writes(name) {
+    expect director.call(method, "/mosaics/{made.text_at("id")}/{path}", body).status() < 300
+  }
+
+  made
 }
