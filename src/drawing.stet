@@ -141,7 +141,6 @@ fn Drawing.patch(self, start: Square) -> List<Square> {
     square = found[done]
     around = neighbors(square)
     for side, next in around {
-      invariant done < found.size and found[done] == square
       invariant @is_joined(start, found) and @is_index_of(is_found, found)
       invariant every i in 0..done { @surrounds(found, found[i], ink) }
       invariant every i in 0..side {

@@ -26,8 +26,6 @@ pub fn Picture.cover(edit self, layer: Drawing) {
   claim @is_covered_before(old self, layer, 0, layer.height)
 
   for y in 0..layer.height {
-    invariant @is_covered_before(old self, layer, 0, y)
-
     for x in 0..layer.width {
       invariant @is_covered_before(old self, layer, x, y)
 

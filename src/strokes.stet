@@ -77,7 +77,6 @@ pub fn replay(take base: Edition, strokes: [Stroke], max_filled: Size = 5_000_00
   spec var steps = List<Step>()
   for at, stroke in strokes {
     invariant are_steps_of(steps, strokes[..at]) and is_chain(base.drawing, steps, mine)
-    invariant differs_only_where_inked(base.drawing, steps, mine)
 
     spec before = mine
     spec var inked = List<Square>()
