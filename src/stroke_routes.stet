@@ -5,8 +5,8 @@ import server/http { Request, Response, SignedIn }
 import server/saved_state { Tx }
 import server/verbs { Verbs }
 import ./access
-import ./contests { Proposal }
 import ./color { Ink }
+import ./contests { Proposal }
 import ./drawing { Square }
 import ./edition { Edition }
 import ./merge
@@ -38,6 +38,7 @@ fn receive(
   name: Name,
   sent: Upload,
 ) -> Response {
+  // What lands is the copy that was rebuilt from this upload, on the layer that it was sent to.
   claim before land(_, _, to_id, to_name, mine) {
     any rebuild(_, _, from_id, from_name, upload) returned rebuilt {
       to_id == id
