@@ -93,3 +93,18 @@ test "an upload can't paint over a ruling that its artist hasn't seen, whatever 
     expect club.lines("layers/flag") == "{color}..... .R.... ......"
   })
 }
+
+test "when a ruling and an old upload race for a square, neither wipes out the other" {
+  with_contests(club => {
+    replies = simulate(only: [], () => tasks.map_index(2, i => match i {
+      0 => decide(club, club.dee, 3, ".", [at(0, 0)])
+      else => club.draw(club.ann, 0, [paint("W", 0, 0)])
+    }))
+
+    was_ruled = replies[0].status() == 200
+    if not was_ruled { expect replies[0].text_at("error") == "unseen_proposal" }
+    expect replies[1].int_at("contested") == 1
+    expect club.lines("layers/flag").starts_with(if was_ruled { "." } else { "R" })
+    expect listed(club).text_at("contests.0.proposals.{if was_ruled { 0 } else { 1 }}.color") == "W"
+  })
+}
