@@ -26,7 +26,9 @@
 4. A packed bag, plus its listed additions, less its listed removals, is what its row needs now.
 5. A color is reported short by exactly the cards that the club lacks.
 6. Only a mosaic's crew can see it. Only its artists and directors paint, only a director rules on
-   a contested square, and a captain changes only their own sections.
+   a contested square, and a captain only marks and packs their own sections.
+7. A ruling changes and closes only its own squares.
+8. A packed bag outlasts a new layout or a mark.
 
 ## Other rules
 - A fill looks only at its own layer. It spreads across sides, not corners or the grid's edge.

@@ -74,7 +74,7 @@ in the crew may use those that read, and a director may use them all.
 strokes with the `revision` that they fetched as `base`. A stroke's `tool` is `paint` or `fill`, as
 above, or `shift`, with distances `right` and `down` that may be negative. The reply has the shared
 layer's new `revision`, and how many squares were `contested`. To go on without fetching the layer,
-send the reply's `own_copy` as the next `base`.
+send the reply's `own_copy` as the next `base`. That copy hasn't seen anyone else's later work.
 
 **Seats.** Rows go from top to bottom, and places from left to right, as seen from the pitch. Each
 row is stretched over its section's whole area, and a seat takes the color under its middle. Places
@@ -82,27 +82,62 @@ count from 1 and include aisles, so a mark never moves the picture.
 
 ## What's proved, and what's tested
 
-Proved, for calls that return:
-- A fill inks exactly the patch of one color that it starts in. When that copy is merged, nothing
-  outside the patch is changed or contested, whatever others have done meanwhile.
-- A merge never overwrites a contested square, or one that has changed since the artist's base.
-  Each square that the artist changed either lands or is proposed, and it's only proposed if it's
-  in dispute.
+The proofs trust Stet's store to keep the rows that it's given. They're about calls that return, so
+that a valid request is accepted is only tested.
+
+**Proved of an upload,** from the saved base to the saved result:
+- The artist's copy is exactly the saved revision that they name, with their strokes made in order.
+  Each fill inks exactly the patch that it starts in, on the copy as the strokes before it left it.
+- Nothing is changed or contested that no stroke inked on that copy, whatever others have done.
+- It never overwrites a contested square, or one that has been painted or ruled on since the
+  artist's base, even if that left the color as it was. Each revision stamps its squares for this.
+  Work that was saved before there were stamps is only protected where it changed the color.
+- Each square that the artist changed either lands or is saved as a proposal, and it lands if it
+  isn't in dispute. Their shifts are added to the layer's. No other layer or proposal changes.
+
+**Proved of a ruling:** it colors just its own squares, and closes all of their proposals and no
+others. It's only saved if they were all contested, with no proposal newer than its `base`.
+
+**Proved of the lists:**
+- Each square of the picture has the color of the highest visible layer that has one there, or else
+  the background.
 - A packing list has exactly one card for each usable seat, in order, and none for other places.
-  Its needs are the count of those cards.
+  A card has the picture's color under its seat's middle, and the needs count those cards.
 - A bag plus its additions, less its removals, is its row's needs. No card is removed that isn't
   in the bag, and no color goes both in and out.
-- A color's shortage is exactly how far its `needed` is over its stock.
-- A mosaic's stored rows are only opened for a member of its crew.
+- Each color of the palette is listed. Its `needed` is the number of seats that hold it up, and its
+  shortage is exactly how far that is over its stock.
+- A new layout keeps the marks and the bag of each row that keeps its name. A mark changes just its
+  own places, and packing a row changes just its bag.
 
-Checked on every change, whichever route makes it: only a director changes the palette or the crew
-(though anyone may leave) or settles a proposal, only artists and directors change layers, a captain
-edits only their own sections, and a saved revision never changes.
+These stop at the functions that work out each answer. That a route for a list, a ruling, a layout,
+a mark or a bag hands them the right things is only tested, and so is all the JSON.
 
-Only tested:
-- Finding and restoring an artist's base, replaying a list of strokes, and saving proposals and
-  rulings. Long random sessions are compared with a plain model.
-- Flattening the layers, which color a seat gets, and adding up `needed` across the sections.
-- The routes: which role may use each, requests that race, and retries after a crash or a bad disk.
+**Proved of every route,** including any that's added later (`State.rules` in src/state.stet):
+- Only a director changes the palette, the crew (though anyone may leave) or a section's area and
+  rows, or settles a proposal. Only artists and directors change layers. A captain only marks and
+  packs, and only in their own sections.
+- A packed bag outlasts a new layout or a mark, and its row and its section can't be removed.
+- A section is laid out on the grid, with rows of different names. A mosaic keeps its size, its
+  background and its colors. A saved revision never changes.
+- Whatever changes a square's color stamps it. A contested square keeps its color and its proposals
+  until one change stamps it and closes them all.
+- A mosaic's stored rows are only opened for a member of its crew, or by these rules. The check for
+  the crew refuses everyone else in the same way, whatever is saved.
+
+All but the last two are also checked on every change.
+
+**Checked as it runs, and not proved:** a mosaic has a director; the quotas on crews, layers and
+mosaics; and a revision that's read has no stamp later than its own number.
+
+**Only tested:**
+- Whole sessions, which are compared with a plain model. They have three layers that are hidden and
+  restacked, two offline artists, rulings from an old view, and two sections that are laid out,
+  marked, packed and removed. The layers, contests, picture, packing lists and shortages are read
+  as they go.
+- Adding and restacking layers, the list of contests, an upload's `contested` count, and the other
+  quotas.
+- That no reply tells an outsider that a mosaic exists. How long a reply takes isn't compared.
+- Which status each role gets, requests that race, and retries after a crash or a bad disk.
 - The largest requests, on the built server (test/largest.stet). With 32 full layers of thin
-  stripes on the largest grid, a packing list takes about a second.
+  stripes on the largest grid, a packing list takes up to a second.
