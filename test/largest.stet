@@ -1,53 +1,12 @@
 // Sends the built server the largest requests that its limits allow, then kills it and checks that
 // nothing was lost. It prints how long each slow request took.
-import error
 import exec
 import json
-import settings
-import web
+import ./client { Site, fill, join, number, start, start_mosaic, verify }
 
 const width = 1_000
 const height = 200
 const squares = width * height
-
-// Starts the server, and waits until it says that it's ready.
-fn start() -> exec.Child {
-  program = settings.program("PROGRAM") else panic("PROGRAM isn't set")
-  options = exec.Start { output: :pipe, error: :inherit, overrides: exec.any_environment() }
-  :started(server) = exec.start(program, options) else panic("the server didn't start")
-  if Exec.stream(server, :output)?.next() is none { panic("the server didn't start") }
-  server
-}
-
-// One mosaic, as its director sees it.
-data Site { api: web.Client, id: Text }
-
-fn Site.call(self, method: Str, path: [Str], body: Str = "") -> Text {
-  began = Clock.monotonic()
-  request = web.Request {
-    method,
-    body: if body.is_empty() { :empty } else { :bytes("application/json", body) },
-    max_body: 64 << 20,
-  }
-
-  var url: Url = "/mosaics/{@id}"
-  for segment in path { url = "{url}/{segment}" }
-  response = @api.request(url, request)
-  took = Clock.monotonic() - began
-  if took > 100ms { Console.print("{method} {path.join("/")}: {took.ms()} ms") }
-  response.text()
-}
-
-fn Site.draw(self, layer: Str, base: Int, strokes: [Text]) -> Int {
-  body = "\{\"base\":{base},\"strokes\":[{strokes.join(",")}]}"
-  number(@call("POST", ["layers", layer, "strokes"], body), "contested")
-}
-
-fn number(reply: Str, field: Str) -> Int { json.parse(reply).at(field).int() }
-
-fn verify(holds: Bool, what: Literal) {
-  if not holds { fail error.other("{what}") }
-}
 
 // Every `step`th square, in reading order.
 fn every_square(step: Int) -> Text {
@@ -60,15 +19,11 @@ fn paint(color: Str, step: Int) -> Text {
   "\{\"tool\":\"paint\",\"color\":\"{color}\",\"squares\":[{every_square(step)}]}"
 }
 
-fn fill(color: Str) -> Text {
-  "\{\"tool\":\"fill\",\"color\":\"{color}\",\"at\":\{\"x\":0,\"y\":0}}"
-}
-
 // Fills the stack with stripes one square wide, which are the worst case for storage.
 fn paint_layers(site: Site) {
   stripes = paint("R", 2)
   for layer in 0..32 {
-    _ = site.call("POST", ["layers"], "\{\"name\":\"{layer}\"}")
+    site.add_layer("{layer}")
     if layer > 0 { _ = site.draw("{layer}", 0, [stripes]) }
   }
 }
@@ -87,19 +42,13 @@ fn contest_bottom_layer(site: Site) {
   _ = site.call("POST", ["layers", "0", "rulings"], body)
 }
 
-fn lay_out(site: Site, name: Str, row_count: Int, places: Int) {
-  rows = List.filled_by(row_count, row => "\{\"name\":\"{row}\",\"places\":{places}}")
-  area = `{"x":0,"y":0,"width":1000,"height":200}`
-  _ = site.call("PUT", ["sections", name], "\{\"area\":{area},\"rows\":[{rows.join(",")}]}")
-}
-
 // 500 sections with 20,000 rows and 500,000 places, of which one is as large as a section can be.
 fn lay_out_stadium(site: Site) {
-  lay_out(site, "kop", 200, 1_000)
-  for i in 0..98 { lay_out(site, "tall-{i}", 196, 10) }
-  for i in 0..191 { lay_out(site, "pair-{i}", 2, 200) }
-  for i in 0..209 { lay_out(site, "box-{i}", 1, 150) }
-  lay_out(site, "last", 1, 170)
+  site.lay_out("kop", 200, 1_000)
+  for i in 0..98 { site.lay_out("tall-{i}", 196, 10) }
+  for i in 0..191 { site.lay_out("pair-{i}", 2, 200) }
+  for i in 0..209 { site.lay_out("box-{i}", 1, 150) }
+  site.lay_out("last", 1, 170)
 }
 
 fn check_packing(site: Site) {
@@ -114,16 +63,8 @@ fn check_packing(site: Site) {
 }
 
 fn main() {
-  url = settings.url("URL") else panic("URL isn't set")
-  var api = web.Client { site: web.site(url), timeout: 60s }, server = start()
-  joined = api.post("/join", :json(`{"name":"dee","password":"a long password"}`)).json()
-  api.auth = web.bearer_from_secret(joined.at("token").text(), url)
-
-  palette =
-    ["W", "R", "B"].map(color => "\"{color}\":\{\"name\":\"{color}\",\"stock\":9}").join(",")
-  grid = "\"width\":{width},\"height\":{height},\"background\":\"W\",\"palette\":\{{palette}}"
-  made = api.post("/mosaics", :bytes("application/json", "\{\"title\":\"Final\",{grid}}")).json()
-  site = Site { api, id: made.at("id").text() }
+  var server = start()
+  site = start_mosaic(join("dee"), width, height)
 
   paint_layers(site)
   contest_bottom_layer(site)
