@@ -16,13 +16,37 @@ fn pile_up_contests(stranger: web.Client) {
   }
 }
 
+// A row of 1,000 places takes 30 bytes to ask for. These come to 100 million places.
+fn pile_up_seats(stranger: web.Client) {
+  for _ in 0..200 {
+    site = start_mosaic(stranger, 1, 1)
+    for (name, rows) in [("north", 200), ("south", 200), ("east", 100)] {
+      site.lay_out(name, rows, 1_000)
+    }
+  }
+}
+
+// One fill inks every tooth of a comb. These come to 8 million runs of color.
+fn pile_up_history(stranger: web.Client) {
+  site = start_mosaic(stranger, 1_000, 21)
+  site.add_layer("flag")
+  gaps = List.filled_by(10_000, i => "\{\"x\":{i % 500 * 2},\"y\":{1 + i / 500}}").join(",")
+  _ = site.draw("flag", 0, ["\{\"tool\":\"paint\",\"color\":\"W\",\"squares\":[{gaps}]}"])
+  for base in 1..=400 { _ = site.draw("flag", base, [fill(["R", "B"][base % 2])]) }
+}
+
 fn stop(server: exec.Child) {
   verify(exec.stop(server, :term, 60s) is :exited(0), "the server stops cleanly")
 }
 
 fn main() {
   var server = start()
+
+  // There's a pile of each thing that takes far more room to keep than to ask for, and any one of
+  // them would fill 128 MB.
   pile_up_contests(join("eve"))
+  pile_up_seats(join("sid"))
+  pile_up_history(join("hal"))
   stop(server)
 
   // The limit only comes now, since the store's buffers need more than this during such a flood.
