@@ -10,7 +10,8 @@ that are already packed, and the colors that the club is short of.
     stet build && tmp/main
 
 It listens on `HOST` and `PORT` (127.0.0.1 and 8080), and keeps its data in `DATA` (data/), where it
-sets aside up to 350 MB. If it's called by a domain name, list that in `HOSTS`.
+sets aside up to 350 MB. Give it at least 512 MB of memory. If it's called by a domain name, list
+that in `HOSTS`.
 
 ```sh
 field() { sed -E "s/.*\"$1\":\"([^\"]*)\".*/\1/"; }

@@ -16,16 +16,18 @@ import ./mosaic { Mosaic }
 import ./seating { Section }
 import ./snapshot { Snapshot }
 
+// Anyone may join, and a few bytes of strokes or of a layout can make a very large row. So such
+// rows are on disk, where a stranger's can't use up the memory that every club needs.
 pub type State {
   pub mosaics: store.Table<Text, Private<Mosaic>> = store.Table(),
 
   // By mosaic and the layer's name, and then by revision.
   pub layers: store.Table<(Text, Text), Private<Layer>> = store.Table(),
   pub revisions: store.Table<(Text, Text, Int), Private<Snapshot>, store.OnDisk> = store.Table(),
-  pub proposals: store.Table<(Text, Text, Int), Private<Proposal>> = store.Table(),
+  pub proposals: store.Table<(Text, Text, Int), Private<Proposal>, store.OnDisk> = store.Table(),
 
   // By mosaic and the section's name.
-  pub sections: store.Table<(Text, Text), Private<Section>> = store.Table(),
+  pub sections: store.Table<(Text, Text), Private<Section>, store.OnDisk> = store.Table(),
 
   // By mosaic and member.
   crew: store.Table<(Text, Text), Post, store.InMemory, CrewIndexes> = store.Table(),
