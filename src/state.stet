@@ -38,6 +38,9 @@ pub type State {
 
 pub State is store.Tables
 
+// For tests, which run a route's change with no server.
+pub fn State.new() -> State { State {} }
+
 pub const database = saved_state.Database<State>.new()
 
 data CrewIndexes { member: store.Index<Text>, directed: store.Index<Text> }

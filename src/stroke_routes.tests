@@ -1,6 +1,10 @@
 import tasks
 import server/scenarios { day, kill, start, wait }
 import ./club { fill, paint, shift, upload, with_flag }
+import ./layer { max_history_size }
+import ./sketches { ink, square }
+import ./stripes { by_dee, flag, striped }
+import ./strokes { Paint }
 
 with scenarios
 
@@ -105,4 +109,21 @@ test "whatever fails, a shift that's acknowledged is kept, and a late retry does
     expect club.draw(ann, 0, strokes).status() == 200
     expect club.lines("layers/flag") == ".R.... ...... ......"
   })
+}
+
+fn send(edit state: State, base: Int, stroke: Stroke) -> Receipt {
+  seen = access.writer_for(state, by_dee(), "m").base_edition(state, "flag", base)
+  land(edit state, by_dee(), "m", "flag", replayed(seen, [stroke]))
+}
+
+fn dab(x: Int, y: Int) -> Stroke { :paint(Paint { color: ink('B'), squares: [square(x, y)] }) }
+
+test "a detailed layer has room for 50,000 uploads from two artists who send each dab" {
+  var state = striped(200, 50), bases = [1, 1]
+  before = flag(state).history_size
+  for i in 0..200 {
+    bases[i % 2] = send(edit state, bases[i % 2], dab(i, i % 50)).revision
+  }
+
+  expect (flag(state).history_size - before) / 200 * 50_000 < max_history_size
 }
