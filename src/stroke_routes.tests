@@ -1,10 +1,11 @@
+import random
 import tasks
 import server/scenarios { day, kill, start, wait }
 import ./club { fill, paint, shift, upload, with_flag }
 import ./layer { max_history_size }
 import ./sketches { ink, square }
 import ./stripes { by_dee, flag, striped }
-import ./strokes { Paint }
+import ./strokes { Fill, Paint, Shift }
 
 with scenarios
 
@@ -126,4 +127,32 @@ test "a detailed layer has room for 50,000 uploads from two artists who send eac
   }
 
   expect (flag(state).history_size - before) / 200 * 50_000 < max_history_size
+}
+
+// What an artist's device takes as the base of its next upload.
+type Habit = fetches | keeps_own_copy | stays_on_first
+
+test "small uploads take a small part of the layer's size, whichever copies they come from" (
+  habits: [Habit; 3],
+  seed: u32,
+) {
+  var state = striped(100, 20), bases = [1, 1, 1], rng = random.new(seed)
+  whole = flag(state).history_size
+  for _ in 0..60 {
+    (artist, x, y) = (rng.below(3), rng.below(100), rng.below(20))
+    stroke = match rng.below(4) {
+      0 => Stroke.shift(Shift { right: x, down: y })
+      1 => Stroke.fill(Fill { color: ink('W'), at: square(x, y) })
+      else => dab(x, y)
+    }
+
+    receipt = send(edit state, bases[artist], stroke)
+    match habits[artist] {
+      :fetches => bases[artist] = receipt.revision
+      :keeps_own_copy => bases[artist] = receipt.own_copy
+      :stays_on_first => {}
+    }
+  }
+
+  expect flag(state).history_size / flag(state).revision < whole / 4
 }
