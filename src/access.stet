@@ -12,7 +12,7 @@ import ./layer { Layer }
 import ./mosaic { Mosaic }
 import ./picture { Picture }
 import ./seating { Section }
-import ./snapshot { Snapshot }
+import ./snapshot { Ground, Snapshot }
 import ./state { State, opened }
 
 // A member of one mosaic's crew, who may see all of that mosaic.
@@ -82,8 +82,24 @@ pub fn Viewer.stack(self, state: State) -> List<(Text, Layer)> {
   rows.map(((key, stored)) => (key.1, @open(stored))).sorted_by(((_, row)) => row.position)
 }
 
-fn Viewer.snapshot(self, state: State, name: Str, revision: Int) -> Snapshot? {
+fn Viewer.stored(self, state: State, name: Str, revision: Int) -> Snapshot? {
   @open(try state.revisions.get((@reader.owner, name, revision)))
+}
+
+fn Viewer.snapshot(self, state: State, name: Str, revision: Int) -> Snapshot? {
+  stored = try @stored(state, name, revision)
+  ground = stored.patch?.ground else return stored
+  stored.laid_on(@stored(state, name, ground) else panic("a patch's ground is saved"))
+}
+
+// What to save a new revision on, if it was made from `parent`.
+pub fn Viewer.ground(self, state: State, name: Str, parent: Int) -> Ground {
+  claim opened(state.revisions.row((@mosaic_id(), name, result.revision))) == some(result.whole)
+
+  stored = @stored(state, name, parent) else panic("a new revision's parent is saved")
+  patch = stored.patch else return Ground { revision: parent, whole: stored, spent: 0 }
+  whole = @stored(state, name, patch.ground) else panic("a patch's ground is saved")
+  Ground { revision: patch.ground, whole, spent: patch.spent }
 }
 
 pub fn Viewer.drawing(self, state: State, name: Str, revision: Int) -> Drawing? {

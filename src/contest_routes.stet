@@ -138,7 +138,8 @@ fn settle(edit state: State, tx: Tx, id: Str, name: Str, ruling: Ruling) -> Int 
   var row = writer.layer(state, name)
   layer = ruled(writer.current_edition(state, name), spots, ruling.color)
   state.close_proposals(id, name, open, spots)
-  state.add_revision(id, name, edit row, layer)
+  ground = writer.ground(state, name, row.revision)
+  state.add_revision(id, name, edit row, layer, ground)
   prove every spot in spots { not state.is_contested(id, name, spot) }
   row.revision
 }

@@ -60,15 +60,44 @@ fn append<T: Plain + Equal>(edit runs: List<Run<T>>, value: T) {
   }
 }
 
+// Runs that have the value of `lines` where that differs from `earlier`, and none elsewhere.
+pub fn encode_changes<T: Plain + Equal>(
+  earlier: [List<T>],
+  lines: [List<T>],
+  width: Size,
+) -> List<Run<T?>> {
+  proved require earlier.size == lines.size and every line in earlier { line.size == width }
+  proved require every line in lines { line.size == width }
+  claim every y in 0..lines.size {
+    every x in 0..width {
+      (change_at(result, width, x, y) else earlier[y][x]) == lines[y][x]
+    }
+  }
+
+  changes = List.filled_by(lines.size, y => List.filled_by(width, x => {
+    if lines[y][x] == earlier[y][x] { none } else { some(lines[y][x]) }
+  }))
+
+  encode(changes, width)
+}
+
+pub spec fn change_at<T: Plain + Equal>(changes: [Run<T?>], width: Int, x: Int, y: Int) -> T? {
+  value_at<T?>(changes, width, x, y, none)
+}
+
+// The grid that `runs` hold, with `changes` made to it.
 pub fn decode<T: Plain + Equal>(
   runs: [Run<T>],
+  changes: [Run<T?>],
   width: Size,
   height: Size,
   blank: T,
 ) -> List<List<T>> {
   claim result.size == height and every line in result { line.size == width }
   claim every y in 0..height {
-    every x in 0..width { result[y][x] == value_at(runs, width, x, y, blank) }
+    every x in 0..width {
+      result[y][x] == (change_at(changes, width, x, y) else value_at(runs, width, x, y, blank))
+    }
   }
 
   var values = List<T>()
@@ -79,5 +108,30 @@ pub fn decode<T: Plain + Equal>(
   }
 
   values.grow_to(width * height, blank)
+  apply(edit values, changes)
   List.filled_by(height, y => copy values[y * width..(y + 1) * width])
+}
+
+// Whether `values` are `before` with `changes` made to them.
+spec fn is_changed<T: Plain + Equal>(values: [T], before: [T], changes: [T?]) -> Bool {
+  values.size == before.size and every i in 0..values.size {
+    values[i] == if i < changes.size and changes[i] is some(value) { value } else { before[i] }
+  }
+}
+
+fn apply<T: Plain + Equal>(edit values: [T], changes: [Run<T?>]) {
+  claim is_changed(values, old values, expanded(changes))
+
+  var start = 0
+  for at, run in changes {
+    invariant start == expanded(changes[..at]).size
+    invariant is_changed(values, old values, expanded(changes[..at]))
+
+    end = start + run.length
+    if run.value is some(value) {
+      for i in start..end { values[i] = value }
+    }
+
+    start = end
+  }
 }

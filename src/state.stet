@@ -14,7 +14,7 @@ import ./edition { Edition }
 import ./layer { Layer, max_history_size }
 import ./mosaic { Mosaic }
 import ./seating { Section }
-import ./snapshot { Snapshot }
+import ./snapshot { Ground, Snapshot }
 
 // Anyone may join, and a few bytes of strokes or of a layout can make a very large row. So such
 // rows are on disk, where a stranger's can't use up the memory that every club needs.
@@ -63,8 +63,16 @@ pub fn State.start_mosaic(edit self, edit tx: Tx, take row: Mosaic) -> Text {
 }
 
 // Saves what a layer shows from now on, as its next revision.
-pub fn State.add_revision(edit self, id: Str, name: Str, edit row: Layer, shown: Edition) {
+pub fn State.add_revision(
+  edit self,
+  id: Str,
+  name: Str,
+  edit row: Layer,
+  shown: Edition,
+  ground: Ground,
+) {
   require shown.revision == row.revision + 1
+  proved require opened(@revisions.row((id, name, ground.revision))) == some(ground.whole)
   claim if succeeds {
     row.revision == shown.revision
       and opened(@layers.row((id, name))) == some(row)
@@ -77,7 +85,7 @@ pub fn State.add_revision(edit self, id: Str, name: Str, edit row: Layer, shown:
       and @revisions.differs_only_at(old @revisions, (id, name, shown.revision))
   }
 
-  saved = Snapshot.of(shown)
+  saved = Snapshot.on(ground, shown)
   row.revision = shown.revision
   row.history_size += saved.stored_size()
   if row.history_size > max_history_size {

@@ -168,11 +168,16 @@ test "a packed bag outlasts a new layout, a mark or a removal" {
 
 test "a layer's history is limited" {
   var state = State {}, row = Layer { position: 0, history_size: max_history_size - 108 }
-  expect state.add_revision("m", "flag", edit row, first("R").renumbered(1)) succeeds
-  expect state.add_revision("m", "flag", edit row, first("R").renumbered(2)) fails error.Error {
-    status: 409,
-    ..,
-  }
+  put_revision(edit state, 0, ".")
+  ground = Ground { revision: 0, whole: Snapshot.of(first(".")), spent: 0 }
+  expect state.add_revision("m", "flag", edit row, first("R").renumbered(1), ground) succeeds
+  expect state.add_revision(
+    "m",
+    "flag",
+    edit row,
+    first("R").renumbered(2),
+    ground,
+  ) fails error.Error { status: 409, .. }
 }
 
 test "a mosaic has at most 32 layers" {

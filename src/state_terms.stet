@@ -7,7 +7,9 @@ pub spec fn opened<T: Copy + Owned>(stored: Private<T>?) -> T? {
 }
 
 pub spec fn State.saved(self, id: Str, name: Str, revision: Int) -> Snapshot? {
-  opened(@revisions.row((id, name, revision)))
+  stored = try opened(@revisions.row((id, name, revision)))
+  patch = stored.patch else return stored
+  stored.laid_on(try opened(@revisions.row((id, name, patch.ground))))
 }
 
 // The number of the revision that a layer shows now, or -1 if there's no such layer.

@@ -145,10 +145,12 @@ fn land(edit state: State, tx: Tx, id: Str, name: Str, mine: Replay) -> Receipt 
   prove every spot, _ in merged.proposed { strokes.any_inks(mine.steps, spot) }
 
   var row = writer.layer(state, name)
-  state.add_revision(id, name, edit row, merged.own_copy)
+  own_ground = writer.ground(state, name, mine.base.revision)
+  state.add_revision(id, name, edit row, merged.own_copy, own_ground)
   own_copy = row.revision
   if not merged.layer.is_like(merged.own_copy) {
-    state.add_revision(id, name, edit row, merged.layer)
+    ground = writer.ground(state, name, theirs.revision)
+    state.add_revision(id, name, edit row, merged.layer, ground)
   }
 
   prove state.latest(id, name) is some(now) and now.holds(merged.layer)
