@@ -111,6 +111,11 @@ fn settle(edit state: State, tx: Tx, id: Str, name: Str, ruling: Ruling) -> Int 
 
   claim if succeeds { state.keeps_other_layers(old state, id, name) }
   claim if succeeds { state.respects_work_in(old state, id, name) }
+  claim if succeeds {
+    every other_id: Text {
+      every other: Text { state.respects_work_in(old state, other_id, other) }
+    }
+  }
 
   writer = access.writer_for(state, tx, id)
   writer.permit(:direct)

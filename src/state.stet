@@ -85,6 +85,10 @@ pub fn State.add_revision(
       and @revisions.differs_only_at(old @revisions, (id, name, shown.revision))
   }
 
+  claim every earlier: Int {
+    if (old self).saved(id, name, earlier) is some(was) { @saved(id, name, earlier) == some(was) }
+  }
+
   saved = Snapshot.on(ground, shown)
   row.revision = shown.revision
   row.history_size += saved.stored_size()

@@ -154,6 +154,7 @@ fn land(edit state: State, tx: Tx, id: Str, name: Str, mine: Replay) -> Receipt 
   }
 
   prove state.latest(id, name) is some(now) and now.holds(merged.layer)
+  prove state.saved(id, name, own_copy) is some(kept) and kept.holds(merged.own_copy)
 
   if not merged.proposed.is_empty() {
     proposal = Proposal { artist: writer.name(), inks: merged.proposed }
@@ -168,6 +169,7 @@ fn land(edit state: State, tx: Tx, id: Str, name: Str, mine: Replay) -> Receipt 
   }
 
   prove state.latest(id, name) is some(now) and now.holds(merged.layer)
+  prove state.saved(id, name, own_copy) is some(kept) and kept.holds(merged.own_copy)
   prove every spot, ink in merged.proposed {
     state.proposed(id, name, row.revision, spot) == some(ink)
   }
