@@ -1,6 +1,11 @@
 import tasks
+import server/private_rows { Private }
 import server/scenarios { Reply, TestClient }
 import ./club { Club, at, paint, ruling, shift, with_flag }
+import ./contests { Proposal }
+import ./layer { Layer, max_history_size }
+import ./sketches { ink, square }
+import ./stripes { by_dee, flag, striped }
 
 with scenarios
 
@@ -107,4 +112,17 @@ test "when a ruling and an old upload race for a square, neither wipes out the o
     expect club.lines("layers/flag").starts_with(if was_ruled { "." } else { "R" })
     expect listed(club).text_at("contests.0.proposals.{if was_ruled { 0 } else { 1 }}.color") == "W"
   })
+}
+
+test "a director can still rule on a layer whose history is full, and that takes little room" {
+  var state = striped(100, 20)
+  whole = flag(state).history_size
+  full = Layer { ..flag(state), history_size: max_history_size }
+  state.layers.put(("m", "flag"), Private("m", full))
+  inks = Map.of_pairs([(square(0, 0), ink('B'))])
+  state.add_proposal("m", "flag", 1, Proposal { artist: "ann", inks })
+
+  decision = Ruling { base: 1, color: ink('B'), squares: [square(0, 0)] }
+  expect settle(edit state, by_dee(), "m", "flag", decision) == 2
+  expect flag(state).history_size - max_history_size < whole / 100
 }
