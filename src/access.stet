@@ -118,6 +118,10 @@ pub fn Viewer.base_edition(self, state: State, name: Str, revision: Int) -> Edit
       and saved.holds(result)
   }
 
+  claim succeeds
+    == (state.layers.row((@mosaic_id(), name)) is not none
+      and state.saved(@mosaic_id(), name, revision) is not none)
+
   _ = @layer(state, name)
   @edition(state, name, revision)
     else fail error.bad_request("the layer has no such revision", code: "unknown_base")
@@ -129,6 +133,8 @@ pub fn Viewer.current_edition(self, state: State, name: Str) -> Edition {
       and state.latest(@mosaic_id(), name) is some(saved)
       and saved.holds(result)
   }
+
+  claim succeeds == (state.layers.row((@mosaic_id(), name)) is not none)
 
   @edition(state, name, @layer(state, name).revision) else panic("a layer's revision is saved")
 }

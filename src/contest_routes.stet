@@ -5,13 +5,13 @@ import server/http { Request, Response, SignedIn }
 import server/saved_state { Tx }
 import server/verbs { Verbs }
 import ./access
-import ./color { Ink }
+import ./color { Ink, clear }
 import ./contests { Contest }
 import ./drawing { Square }
 import ./edition { Edition }
 import ./names { Name }
 import ./snapshot { Snapshot }
-import ./state { State, database }
+import ./state { State, database, opened }
 
 pub fn add_routes(edit router: http.Router<Text>) {
   router.read("GET /mosaics/:id/layers/:name/contests", list)
@@ -64,8 +64,31 @@ spec fn Ruling.names(self, seen: Snapshot, spot: Square) -> Bool {
   any square in @squares { seen.spot_on(square) == spot }
 }
 
+// Whether each of its squares is contested, and only by proposals that the director has seen.
+spec fn Ruling.is_timely(self, state: State, id: Str, name: Str, seen: Snapshot) -> Bool {
+  every square in @squares { 0 <= square.x < seen.width and 0 <= square.y < seen.height }
+    and every spot: Square {
+      if @names(seen, spot) {
+        state.is_contested(id, name, spot) and every revision: Int {
+          if revision > @base { state.proposed(id, name, revision, spot) is none }
+        }
+      }
+    }
+}
+
 // Returns the revision that the ruling makes.
 fn settle(edit state: State, tx: Tx, id: Str, name: Str, ruling: Ruling) -> Int {
+  // Whatever else has happened to the layer, a director can settle its contests.
+  claim if (old state).post(id, tx.user_id) is some(post)
+      and post.role is :director
+      and opened((old state).mosaics.row(id)) is some(grid)
+      and (ruling.color == clear or any color, _ in grid.palette { color == ruling.color })
+      and (old state).latest(id, name) is not none
+      and (old state).saved(id, name, ruling.base) is some(seen)
+      and ruling.is_timely(old state, id, name, seen) {
+    succeeds
+  }
+
   // It colors and stamps its own spots, and no others.
   claim if succeeds {
     (old state).saved(id, name, ruling.base) is some(seen)
@@ -98,15 +121,9 @@ fn settle(edit state: State, tx: Tx, id: Str, name: Str, ruling: Ruling) -> Int 
     }
   }
 
-  // Its spots were all contested, and only by proposals that the director could have seen.
   claim if succeeds {
-    (old state).saved(id, name, ruling.base) is some(seen) and every spot: Square {
-      if ruling.names(seen, spot) {
-        (old state).is_contested(id, name, spot) and every revision: Int {
-          if revision > ruling.base { (old state).proposed(id, name, revision, spot) is none }
-        }
-      }
-    }
+    (old state).saved(id, name, ruling.base) is some(seen)
+      and ruling.is_timely(old state, id, name, seen)
   }
 
   claim if succeeds { state.keeps_other_layers(old state, id, name) }
