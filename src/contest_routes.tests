@@ -1,11 +1,10 @@
 import tasks
-import server/private_rows { Private }
 import server/scenarios { Reply, TestClient }
 import ./club { Club, at, paint, ruling, shift, with_flag }
 import ./contests { Proposal }
-import ./layer { Layer, max_history_size }
+import ./layer { max_history_size }
 import ./sketches { ink, square }
-import ./stripes { by_dee, flag, striped }
+import ./stripes { by_dee, flag, set_history_size, striped }
 
 with scenarios
 
@@ -117,8 +116,7 @@ test "when a ruling and an old upload race for a square, neither wipes out the o
 test "a director can still rule on a layer whose history is full, and that takes little room" {
   var state = striped(100, 20)
   whole = flag(state).history_size
-  full = Layer { ..flag(state), history_size: max_history_size }
-  state.layers.put(("m", "flag"), Private("m", full))
+  set_history_size(edit state, max_history_size)
   inks = Map.of_pairs([(square(0, 0), ink('B'))])
   state.add_proposal("m", "flag", 1, Proposal { artist: "ann", inks })
 

@@ -7,4 +7,6 @@ pub data Layer {
   history_size: Int = 0,  // roughly how many bytes its revisions take
 }
 
+// This only stops uploads. Rulings may go past it, but each uses up a contest, and only an upload
+// makes more.
 pub const max_history_size = 1 << 30

@@ -2,7 +2,6 @@
 // of a mosaic, which is also the owner of its `Private` rows.
 part state_terms
 
-import error
 import server/private_rows { Private, Reader }
 import server/saved_state { Tx }
 import server/store
@@ -11,7 +10,7 @@ import ./contests { Contests, Proposal }
 import ./crew { Action, Post }
 import ./drawing { Square }
 import ./edition { Edition }
-import ./layer { Layer, max_history_size }
+import ./layer { Layer }
 import ./mosaic { Mosaic }
 import ./seating { Section }
 import ./snapshot { Ground, Snapshot }
@@ -73,18 +72,10 @@ pub fn State.add_revision(
 ) {
   require shown.revision == row.revision + 1
   proved require opened(@revisions.row((id, name, ground.revision))) == some(ground.whole)
-  claim if succeeds {
-    row.revision == shown.revision
-      and opened(@layers.row((id, name))) == some(row)
-      and @saved(id, name, shown.revision) is some(saved)
-      and saved.holds(shown)
-  }
-
-  claim if succeeds {
-    @layers.differs_only_at(old @layers, (id, name))
-      and @revisions.differs_only_at(old @revisions, (id, name, shown.revision))
-  }
-
+  claim row.revision == shown.revision and opened(@layers.row((id, name))) == some(row)
+  claim @saved(id, name, shown.revision) is some(saved) and saved.holds(shown)
+  claim @layers.differs_only_at(old @layers, (id, name))
+  claim @revisions.differs_only_at(old @revisions, (id, name, shown.revision))
   claim every earlier: Int {
     if (old self).saved(id, name, earlier) is some(was) { @saved(id, name, earlier) == some(was) }
   }
@@ -92,10 +83,6 @@ pub fn State.add_revision(
   saved = Snapshot.on(ground, shown)
   row.revision = shown.revision
   row.history_size += saved.stored_size()
-  if row.history_size > max_history_size {
-    fail error.conflict("this layer's history is full, so go on in a new one", code: "history_full")
-  }
-
   @revisions.insert((id, name, row.revision), Private(id, saved))
   @layers.put((id, name), Private(id, row))
 }

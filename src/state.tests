@@ -166,20 +166,6 @@ test "a packed bag outlasts a new layout, a mark or a removal" {
   }) == ""
 }
 
-test "a layer's history is limited" {
-  var state = State {}, row = Layer { position: 0, history_size: max_history_size - 108 }
-  put_revision(edit state, 0, ".")
-  ground = Ground { revision: 0, whole: Snapshot.of(first(".")), spent: 0 }
-  expect state.add_revision("m", "flag", edit row, first("R").renumbered(1), ground) succeeds
-  expect state.add_revision(
-    "m",
-    "flag",
-    edit row,
-    first("R").renumbered(2),
-    ground,
-  ) fails error.Error { status: 409, .. }
-}
-
 test "a mosaic has at most 32 layers" {
   expect is_allowed("ann", state => for i in 1..32 { put_layer(edit state, "{i}") })
   expect not is_allowed("ann", state => for i in 1..33 { put_layer(edit state, "{i}") })

@@ -36,4 +36,8 @@ pub fn striped(width: Width, height: Height) -> State {
   state
 }
 
+pub fn set_history_size(edit state: State, history_size: Int) {
+  state.layers.put(("m", "flag"), Private("m", Layer { ..flag(state), history_size }))
+}
+
 pub fn flag(state: State) -> Layer { access.writer_for(state, by_dee(), "m").layer(state, "flag") }

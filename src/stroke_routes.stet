@@ -9,6 +9,7 @@ import ./color { Ink }
 import ./contests { Proposal }
 import ./drawing { Square }
 import ./edition { Edition }
+import ./layer { max_history_size }
 import ./merge
 import ./names { Name }
 import ./snapshot { Snapshot }
@@ -151,6 +152,10 @@ fn land(edit state: State, tx: Tx, id: Str, name: Str, mine: Replay) -> Receipt 
   if not merged.layer.is_like(merged.own_copy) {
     ground = writer.ground(state, name, theirs.revision)
     state.add_revision(id, name, edit row, merged.layer, ground)
+  }
+
+  if row.history_size > max_history_size {
+    fail error.conflict("this layer's history is full, so go on in a new one", code: "history_full")
   }
 
   prove state.latest(id, name) is some(now) and now.holds(merged.layer)

@@ -4,7 +4,7 @@ import server/scenarios { day, kill, start, wait }
 import ./club { fill, paint, shift, upload, with_flag }
 import ./layer { max_history_size }
 import ./sketches { ink, square }
-import ./stripes { by_dee, flag, striped }
+import ./stripes { by_dee, flag, set_history_size, striped }
 import ./strokes { Fill, Paint, Shift }
 
 with scenarios
@@ -118,6 +118,13 @@ fn send(edit state: State, base: Int, stroke: Stroke) -> Receipt {
 }
 
 fn dab(x: Int, y: Int) -> Stroke { :paint(Paint { color: ink('B'), squares: [square(x, y)] }) }
+
+test "a layer's history is limited" {
+  var state = striped(1, 1)
+  set_history_size(edit state, max_history_size - 108)
+  expect send(edit state, 1, dab(0, 0)) succeeds
+  expect send(edit state, 2, dab(0, 0)) fails error.Error { status: 409, code: "history_full", .. }
+}
 
 test "a detailed layer has room for 50,000 uploads from two artists who send each dab" {
   var state = striped(200, 50), bases = [1, 1]
