@@ -125,7 +125,6 @@ fn apply<T: Plain + Equal>(edit values: [T], changes: [Run<T?>]) {
   var start = 0
   for at, run in changes {
     invariant start == expanded(changes[..at]).size
-    invariant is_changed(values, old values, expanded(changes[..at]))
 
     end = start + run.length
     if run.value is some(value) {

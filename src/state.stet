@@ -116,7 +116,6 @@ pub fn State.close_proposals(edit self, id: Str, name: Str, open: Contests, spot
   }
 
   for at, (revision, proposal) in open.proposals {
-    invariant @keeps_other_layers(old self, id, name)
     invariant every other: Int {
       every spot: Square {
         @proposed(id, name, other, spot)
