@@ -37,9 +37,9 @@ api GET $m/shortages              # red: 4 needed, 1 in stock, 3 short
 ## The API
 
 Bodies are JSON, and an error is `{"error": code, "message": text}`. `POST /join` and `POST /login`
-take a `name` and a `password`, and return the bearer `token` that the other routes need, until
-`POST /logout`. A write that's retried within 30 days under the same `Idempotency-Key` header is
-done only once. Send one with strokes, or a retried shift moves the layer twice.
+take a `name` and a `password`, and return the bearer `token` that the other routes need, for 30
+days or until `POST /logout`. A write that's retried within 30 days under the same `Idempotency-Key`
+header is done only once. Send one with strokes, or a retried shift moves the layer twice.
 
 A color is one letter or digit, and `.` is no color. Squares count from 0 at the top left. Layers,
 sections and rows have names of up to 40 letters, digits, dashes and underscores.
@@ -58,9 +58,9 @@ in the crew may use those that read, and a director may use them all.
 | `GET /layers` | | Lists the layers from the bottom up |
 | `POST /layers` | Artists | Adds a clear layer on top: `{name}` |
 | `PATCH /layers/NAME` | | Sets its `position` (0 is the bottom) or whether it's `hidden` |
-| `GET /layers/NAME` | | Gives its `revision` and `lines`, or an older one's with `?revision=` |
+| `GET /layers/NAME` | | Gives its `revision` and `lines`, or with `?revision=`, an older one's or an artist's `own_copy` |
 | `POST /layers/NAME/strokes` | Artists | Merges `{base, strokes}` |
-| `GET /layers/NAME/contests` | | Lists contested squares, each with its `current` color and `proposals`. It takes `?limit=` |
+| `GET /layers/NAME/contests` | | Lists contested squares, each with its `current` color and `proposals`. It takes `?limit=`. A shift reorders the list, so start again after one |
 | `POST /layers/NAME/rulings` | | Gives contested squares any color: `{base, color, squares}`, where `base` is the `revision` of that list |
 | `GET /picture` | | Flattens the layers that aren't hidden over the background |
 | `GET /sections`, `GET /sections/NAME` | | Lists the sections, or shows one's rows, as in `oo_oxo`: `o` is a seat, `_` an aisle and `x` unusable |
@@ -83,21 +83,27 @@ count from 1 and include aisles, so a mark never moves the picture.
 
 ## What's proved, and what's tested
 
-The proofs trust Stet's store to keep the rows that it's given. They're about calls that return, so
-that a valid request is accepted is only tested.
+The proofs trust Stet's store to keep the rows that it's given. They say what a request does if it's
+accepted, and apart from a ruling, that a valid one is accepted is only tested. In what they say of
+uploads and rulings, a square moves with its layer when anyone shifts that.
 
 **Proved of an upload,** from the saved base to the saved result:
 - The artist's copy is exactly the saved revision that they name, with their strokes made in order.
   Each fill inks exactly the patch that it starts in, on the copy as the strokes before it left it.
 - Nothing is changed or contested that no stroke inked on that copy, whatever others have done.
-- It never overwrites a contested square, or one that has been painted or ruled on since the
-  artist's base, even if that left the color as it was. Each revision stamps its squares for this.
-  Work that was saved before there were stamps is only protected where it changed the color.
+- It never overwrites a contested square, or one that an upload has changed or a director has ruled
+  on since the artist's base, even if it's back to the color that they saw. Each revision stamps its
+  squares for this. Work from before there were stamps is only protected if the color differs.
 - Each square that the artist changed either lands or is saved as a proposal, and it lands if it
   isn't in dispute. Their shifts are added to the layer's. No other layer or proposal changes.
 
+A stroke that leaves a square as it was in the artist's base isn't a change. So it's neither
+protected nor proposed, and anyone else's color wins there.
+
 **Proved of a ruling:** it colors just its own squares, and closes all of their proposals and no
 others. It's only saved if they were all contested, with no proposal newer than its `base`.
+A director's ruling on such squares, in a color of the palette, is accepted even if the layer's
+history is full.
 
 **Proved of the lists:**
 - Each square of the picture has the color of the highest visible layer that has one there, or else
@@ -112,19 +118,22 @@ others. It's only saved if they were all contested, with no proposal newer than 
   own places, and packing a row changes just its bag.
 
 These stop at the functions that work out each answer. That a route for a list, a ruling, a layout,
-a mark or a bag hands them the right things is only tested, and so is all the JSON.
+a mark or a bag hands them the right things is only tested. So is all the JSON, including the lines
+of a layer that an artist fetches.
 
 **Proved of every route,** including any that's added later (`State.rules` in src/state.stet):
 - Only a director changes the palette, the crew (though anyone may leave) or a section's area and
   rows, or settles a proposal. Only artists and directors change layers. A captain only marks and
   packs, and only in their own sections.
-- A packed bag outlasts a new layout or a mark, and its row and its section can't be removed.
+- A packed bag outlasts any change to its section's layout or marks, and its row and its section
+  can't be removed.
 - A section is laid out on the grid, with rows of different names. A mosaic keeps its size, its
   background and its colors. A saved revision never changes.
 - Whatever changes a square's color stamps it. A contested square keeps its color and its proposals
   until one change stamps it and closes them all.
-- A mosaic's stored rows are only opened for a member of its crew, or by these rules. The check for
-  the crew refuses everyone else in the same way, whatever is saved.
+- A mosaic's title, palette, layers, proposals and sections are only opened for a member of its
+  crew, or by these rules. The check for the crew refuses everyone else in the same way, whatever is
+  saved. That the crew list and the names of layers and sections are kept private is only tested.
 
 All but the last two are also checked on every change.
 
@@ -140,5 +149,7 @@ mosaics; and a revision that's read has no stamp later than its own number.
   quotas.
 - That no reply tells an outsider that a mosaic exists. How long a reply takes isn't compared.
 - Which status each role gets, requests that race, and retries after a crash or a bad disk.
+- That small uploads and rulings take little of a layer's history, and that strangers' contests,
+  seats and history don't stay in memory (test/stranger.stet). They can still fill the disk.
 - The largest requests, on the built server (test/largest.stet). With 32 full layers of thin
   stripes on the largest grid, a packing list takes up to a second.
