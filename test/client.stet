@@ -74,6 +74,16 @@ pub fn Site.lay_out(self, name: Str, row_count: Int, places: Int) {
   _ = @call("PUT", ["sections", name], "\{\"area\":{area},\"rows\":[{rows.join(",")}]}")
 }
 
+// Every `step`th square, in reading order.
+pub fn Site.every_square(self, step: Int) -> Text {
+  numbers = List.filled_by(@width * @height / step, i => i * step)
+  numbers.map(n => "\{\"x\":{n % @width},\"y\":{n / @width}}").join(",")
+}
+
+pub fn Site.paint(self, color: Str, step: Int) -> Text {
+  "\{\"tool\":\"paint\",\"color\":\"{color}\",\"squares\":[{@every_square(step)}]}"
+}
+
 pub fn fill(color: Str) -> Text {
   "\{\"tool\":\"fill\",\"color\":\"{color}\",\"at\":\{\"x\":0,\"y\":0}}"
 }

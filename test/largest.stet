@@ -8,20 +8,9 @@ const width = 1_000
 const height = 200
 const squares = width * height
 
-// Every `step`th square, in reading order.
-fn every_square(step: Int) -> Text {
-  List
-    .filled_by(squares / step, i => "\{\"x\":{i * step % width},\"y\":{i * step / width}}")
-    .join(",")
-}
-
-fn paint(color: Str, step: Int) -> Text {
-  "\{\"tool\":\"paint\",\"color\":\"{color}\",\"squares\":[{every_square(step)}]}"
-}
-
 // Fills the stack with stripes one square wide, which are the worst case for storage.
 fn paint_layers(site: Site) {
-  stripes = paint("R", 2)
+  stripes = site.paint("R", 2)
   for layer in 0..32 {
     site.add_layer("{layer}")
     if layer > 0 { _ = site.draw("{layer}", 0, [stripes]) }
@@ -30,15 +19,15 @@ fn paint_layers(site: Site) {
 
 fn contest_bottom_layer(site: Site) {
   verify(site.draw("0", 0, List.filled(25, fill("W"))) == 0, "the first fill lands")
-  verify(site.draw("0", 0, [paint("R", 1)]) == squares, "every square is contested")
+  verify(site.draw("0", 0, [site.paint("R", 1)]) == squares, "every square is contested")
   verify(site.draw("0", 0, [fill("B")]) == squares, "and again")
   verify(site.draw("0", 0, [fill("R")]) == squares, "and again")
   verify(site.draw("1", 1, List.filled(10_000, fill("R"))) == 0, "10,000 small fills land")
 
   contests = site.call("GET", ["layers", "0", "contests"])
   verify(number(contests, "total") == squares, "every contest is counted")
-  body =
-    "\{\"base\":{number(contests, "revision")},\"color\":\"B\",\"squares\":[{every_square(1)}]}"
+  base = number(contests, "revision")
+  body = "\{\"base\":{base},\"color\":\"B\",\"squares\":[{site.every_square(1)}]}"
   _ = site.call("POST", ["layers", "0", "rulings"], body)
 }
 
