@@ -30,6 +30,10 @@ claim never uses private_rows.read_as except [
 ]
 
 fn add_routes(edit router: http.Router<Text>) {
+  // A signed-in request may go on past its limit on processor time. On a route that's marked slow,
+  // it gets 500 instead if it reaches the limit just after `database.read` has returned.
+  claim before http.Router<Text>.with(_, options, _) { options.slow is none }
+
   accounts.add_routes(edit router)
   mosaic_routes.add_routes(edit router)
   crew_routes.add_routes(edit router)

@@ -57,6 +57,15 @@ pub fn Site.call(self, method: Str, path: [Str], body: Str = "") -> Text {
   response.text()
 }
 
+// Fails unless the read is accepted. The path may have a query.
+pub fn Site.time_to_get(self, path: Str) -> Duration {
+  home: Url = "/mosaics/{@id}/"
+  url = Url.inside(home, "/mosaics/{@id}/{path}") else panic("that isn't a path")
+  began = Clock.monotonic()
+  _ = @api.request(url, web.Request { method: "GET", max_body: 64 << 20 })
+  Clock.monotonic() - began
+}
+
 pub fn Site.add_layer(self, name: Str) {
   _ = @call("POST", ["layers"], json.object().put("name", name).finish())
 }
