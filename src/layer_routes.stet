@@ -17,11 +17,7 @@ pub fn add_routes(edit router: http.Router<Text>) {
   router.read("GET /mosaics/:id/layers", list)
   router.read("GET /mosaics/:id/layers/:name", show)
   router.write("PATCH /mosaics/:id/layers/:name", arrange)
-
-  // Flattening the largest stack of layers takes about a second.
-  router.with(http.Options { slow: :finish }, group => {
-    group.read("GET /mosaics/:id/picture", show_picture)
-  })
+  router.read("GET /mosaics/:id/picture", show_picture)
 }
 
 data NewLayer is Json { name: Name }

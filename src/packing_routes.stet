@@ -17,13 +17,9 @@ import ./state { State, database, opened }
 pub fn add_routes(edit router: http.Router<Text>) {
   router.write("PUT /mosaics/:id/sections/:name/rows/:row/bag", pack)
   router.write("DELETE /mosaics/:id/sections/:name/rows/:row/bag", unpack)
-
-  // These flatten the layers, which takes about a second for the largest stack.
-  router.with(http.Options { slow: :finish }, group => {
-    group.read("GET /mosaics/:id/sections/:name/packing", show_section)
-    group.read("GET /mosaics/:id/sections/:name/rows/:row", show_row)
-    group.read("GET /mosaics/:id/shortages", show_shortages)
-  })
+  router.read("GET /mosaics/:id/sections/:name/packing", show_section)
+  router.read("GET /mosaics/:id/sections/:name/rows/:row", show_row)
+  router.read("GET /mosaics/:id/shortages", show_shortages)
 }
 
 fn show_section(caller: SignedIn<Text>, request: Request, id: Str, name: Name) -> PackingList {
