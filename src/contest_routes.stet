@@ -26,23 +26,18 @@ type PageSize = Int where 1 <= it <= 10_000
 data Wanted is http.Query { from: Int = 0, limit: PageSize = 500 }
 data ContestsView is Json { revision: Int, total: Int, contests: List<Contest>, next: Int? }
 
-fn list(
-  caller: SignedIn<Text>,
-  request: Request,
-  id: Str,
-  name: Name,
-  wanted: Wanted,
-) -> ContestsView {
+// The JSON may be over 30 MB, so it's written in the read, which lets other requests run.
+fn list(caller: SignedIn<Text>, request: Request, id: Str, name: Name, wanted: Wanted) -> Response {
   database.read(request, state => {
     viewer = access.viewer_for(state, caller, id)
     layer = viewer.current_drawing(state, name)
     page = viewer.contests(state, name).page(layer, wanted.from, wanted.limit)
-    ContestsView {
+    http.json_of(200, ContestsView {
       revision: viewer.layer(state, name).revision,
       total: page.total,
       contests: page.contests,
       next: page.next,
-    }
+    })
   })
 }
 

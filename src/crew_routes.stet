@@ -17,11 +17,13 @@ pub fn add_routes(edit router: http.Router<Text>) {
 data PostView { name: Text, role: Role, sections: List<Name> }
 data CrewView is Json { crew: List<PostView> }
 
-fn list(caller: SignedIn<Text>, request: Request, id: Str) -> CrewView {
-  posts = database.read(request, state => access.viewer_for(state, caller, id).crew(state))
-  CrewView {
-    crew: posts.map(post => PostView { name: post.name, role: post.role, sections: post.sections }),
-  }
+// The JSON may be over 40 MB, so it's written in the read, which lets other requests run.
+fn list(caller: SignedIn<Text>, request: Request, id: Str) -> Response {
+  database.read(request, state => {
+    posts = access.viewer_for(state, caller, id).crew(state)
+    crew = posts.map(post => PostView { name: post.name, role: post.role, sections: post.sections })
+    http.json_of(200, CrewView { crew })
+  })
 }
 
 type SectionNames = List<Name> where it.size <= 500, "must have at most 500 sections"
