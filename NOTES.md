@@ -66,3 +66,4 @@
 - These quotas get 409: 200 mosaics started by one member; 2,000 crew, 32 layers, 500 sections,
   20,000 rows and 500,000 places in a mosaic; and for a layer, about 1 GB of revisions, and open
   proposals from 5,000 uploads or for 600,000 squares.
+- A read that takes over a quarter of a second may get 429 while many others like it are under way.

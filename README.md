@@ -153,3 +153,5 @@ mosaics; and a revision that's read has no stamp later than its own number.
   seats and history don't stay in memory (test/stranger.stet). They can still fill the disk.
 - The largest requests, on the built server (test/largest.stet). With 32 full layers of thin
   stripes on the largest grid, a packing list takes up to a second.
+- That the picture, the packing lists, the shortages and the contests are served when they take
+  about as long as the server's limit on processor time (test/cpu_limit.stet).
