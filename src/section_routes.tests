@@ -1,6 +1,7 @@
+import json
 import tasks
-import server/scenarios
-import ./club { Club, marks, north, with_north }
+import server/scenarios { Reply, TestClient }
+import ./club { Club, derby, marks, north, with_club, with_north }
 
 with scenarios
 
@@ -63,5 +64,55 @@ test "marks that are made at once all stay, even if the section is laid out agai
     }))
 
     expect statuses == [204, 204, 204] and layouts(club) == "o_ oooooo _oxo"
+  })
+}
+
+// A layout for a grid of 12 by 2.
+fn plan(rows: [(Str, Int)], width: Int = 12) -> Text {
+  area = json.object().put("x", 0).put("y", 0).put("width", width).put("height", 2).finish()
+  listed = rows.map(((name, size)) => json.object().put("name", name).put("places", size).finish())
+  "\{\"area\":{area},\"rows\":[{listed.join(",")}]}"
+}
+
+fn Club.lay_out(self, by: TestClient, body: Str) -> Reply { by.put("{@home}/sections/north", body) }
+
+// The club's second mosaic, where row A of "north" is marked and packed, and row B is neither.
+fn with_marked_row(scene: fn(Club)) {
+  with_club(first => {
+    made = first.dee.post("/mosaics", derby.replace(`6,"height":3`, `12,"height":2`))
+    club = Club { ..first, home: "/mosaics/{made.text_at("id")}" }
+    for reply in [
+      club.dee.put("{club.home}/crew/ann", `{"role":"artist"}`),
+      club.dee.put("{club.home}/crew/cy", `{"role":"captain","sections":["north"]}`),
+      club.lay_out(club.dee, plan([("A", 12), ("B", 12)])),
+      club.mark(club.cy, [("A", 5, 5, "aisle"), ("A", 10, 11, "unusable")]),
+      club.cy.put("{club.home}/sections/north/rows/A/bag", `{"packed":{"W":9}}`),
+    ] {
+      expect reply.status() == 204
+    }
+
+    scene(club)
+  })
+}
+
+fn bag_of_a(club: Club) -> Text {
+  club.cy.get("{club.home}/sections/north/rows/A").json_at("bag")
+}
+
+fn expect_unchanged(club: Club) {
+  expect club.cy.get("{club.home}/sections/north").int_at("area.width") == 12
+  expect layouts(club) == "oooo_ooooxxo oooooooooooo"
+  expect bag_of_a(club) == `{"packed":{"W":9},"add":{},"remove":{}}`
+}
+
+fn expect_kept_for_marks(reply: Reply, row: Str) {
+  expect reply.status() == 409 and reply.text_at("error") == "would_lose_marks"
+  expect reply.text_at("message").starts_with("row {row} ")
+}
+
+test "a slip in a layout doesn't wipe a captain's marks" {
+  with_marked_row(club => {
+    expect_kept_for_marks(club.lay_out(club.dee, plan([("A", 2), ("B", 12)], width: 6)), "A")
+    expect_unchanged(club)
   })
 }
