@@ -52,6 +52,8 @@ fn counts_at(reply: Reply, path: Str) -> Map<Text, Int> {
 
 fn pick(edit rng: random.Rng, choices: [Text]) -> Text { choices[rng.below(choices.size)] }
 
+fn PlainRow.mark_count(self) -> Int { @layout.count(kind => kind != "o") }
+
 fn Stadium.lay_out(edit self, club: Club, name: Str, edit rng: random.Rng) {
   (x, y) = (rng.below(6), rng.below(3))
   area = Patch { x, y, width: 1 + rng.below(6 - x), height: 1 + rng.below(3 - y) }
@@ -71,9 +73,19 @@ fn Stadium.lay_out(edit self, club: Club, name: Str, edit rng: random.Rng) {
 
   plans = rows.map(row => "\{\"name\":\"{row.name}\",\"places\":{row.layout.size}}").join(",")
   bounds = "\{\"x\":{x},\"y\":{y},\"width\":{area.width},\"height\":{area.height}}"
-  reply = club.dee.put("{club.home}/sections/{name}", "\{\"area\":{bounds},\"rows\":[{plans}]}")
+  consent = pick(edit rng, ["", `,"drop_marks":false`, `,"drop_marks":true`])
+  body = "\{\"area\":{bounds},\"rows\":[{plans}]{consent}}"
+  reply = club.dee.put("{club.home}/sections/{name}", body)
+
+  losers = earlier.filter(was => {
+    was.mark_count() > rows.filter(row => row.name == was.name).sum(row => row.mark_count())
+  })
+
   if earlier.any(row => row.bag is not none and not names.has(row.name)) {
-    expect reply.status() == 409
+    expect reply.status() == 409 and reply.text_at("error") == "bag_packed"
+  } else if losers.first() is some(row) and not consent.contains("true") {
+    expect reply.status() == 409 and reply.text_at("error") == "would_lose_marks"
+    expect reply.text_at("message").starts_with("row {row.name} ")
   } else {
     expect reply.status() == 204
     @stands[name] = Stand { area, rows }

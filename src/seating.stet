@@ -53,6 +53,16 @@ pub fn Section.has_bags_of(self, other: Section) -> Bool {
   })
 }
 
+// Whether each aisle and unusable seat of `other` is here too, in a row of the same name.
+pub spec fn Section.has_marks_of(self, other: Section) -> Bool {
+  every theirs in other.rows {
+    every at, place in theirs.places {
+      place is :seat
+        or (@row(theirs.name) is some(row) and at < row.places.size and row.places[at] == place)
+    }
+  }
+}
+
 pub type RowLength = Int where 1 <= it <= 1_000
 pub data RowPlan { name: Name, places: RowLength }
 

@@ -3,11 +3,12 @@ import error
 import json { Json }
 import server/http { Request, Response, SignedIn }
 import server/private_rows { Private }
+import server/saved_state { Tx }
 import server/verbs { Verbs }
 import ./access
 import ./names { Name }
 import ./seating { Area, Mark, RowPlan, Section }
-import ./state { database }
+import ./state { State, database, opened }
 
 pub fn add_routes(edit router: http.Router<Text>) {
   router.read("GET /mosaics/:id/sections", list)
@@ -40,29 +41,41 @@ fn show(caller: SignedIn<Text>, request: Request, id: Str, name: Name) -> Sectio
 }
 
 type RowPlans = List<RowPlan> where 1 <= it.size <= 200, "must have 1 to 200 rows"
-data Plan is Json { area: Area, rows: RowPlans }
+data Plan is Json { area: Area, rows: RowPlans, drop_marks: Bool = false }
 
 fn lay_out(caller: SignedIn<Text>, request: Request, id: Str, name: Name, plan: Plan) -> Response {
   row_names = Set.of(plan.rows.map(row => row.name))
   error.check(row_names.size == plan.rows.size, "two rows have one name", code: "duplicate_row")
   database.write(request, caller, (state, tx) => {
-    writer = access.writer_for(state, tx, id)
-    writer.permit(:direct)
-    error.check(plan.area.fits(writer.mosaic(state)), "the area is off the grid", code: "off_grid")
-
-    rows = if state.sections.has((id, name)) { writer.section(state, name).rows } else { [] }
-    var section = Section { area: plan.area, rows }
-    if not section.lay_out(plan.rows) { fail still_packed() }
-    state.sections.put((id, name), Private(id, section))
-    if not seating.is_within_quota(writer.sections(state).map(named => named.1)) {
-      fail error.conflict(
-        "a mosaic has at most 500 sections, 20,000 rows and 500,000 places",
-        code: "too_many_seats",
-      )
-    }
-
+    save_layout(edit state, tx, id, name, plan)
     http.empty(204)
   })
+}
+
+fn save_layout(edit state: State, tx: Tx, id: Str, name: Str, plan: Plan) {
+  // No mark is lost unless the director says so, and none in any other section.
+  claim if succeeds and not plan.drop_marks {
+    if opened((old state).sections.row((id, name))) is some(was) and was.has_distinct_rows() {
+      opened(state.sections.row((id, name))) is some(now) and now.has_marks_of(was)
+    }
+  }
+
+  claim state.sections.differs_only_at((old state).sections, (id, name))
+
+  writer = access.writer_for(state, tx, id)
+  writer.permit(:direct)
+  error.check(plan.area.fits(writer.mosaic(state)), "the area is off the grid", code: "off_grid")
+
+  rows = if state.sections.has((id, name)) { writer.section(state, name).rows } else { [] }
+  var section = Section { area: plan.area, rows }
+  if not section.lay_out(plan.rows) { fail still_packed() }
+  state.sections.put((id, name), Private(id, section))
+  if not seating.is_within_quota(writer.sections(state).map(named => named.1)) {
+    fail error.conflict(
+      "a mosaic has at most 500 sections, 20,000 rows and 500,000 places",
+      code: "too_many_seats",
+    )
+  }
 }
 
 fn still_packed() -> error.Error {
