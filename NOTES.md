@@ -13,8 +13,6 @@
   old revisions, and refuse uploads that are based on them.
 - **May a director appoint someone without asking?** Yes. So a stranger can make you the only
   director of their mosaic, which you can't leave until you appoint another.
-- **Does a row that's shortened and then lengthened again get its marks back?** No. Its new places
-  are usable seats, so a captain has to mark them again.
 - **What happens at the edge when a layer is shifted?** It wraps around, as a ring of stands does,
   so that no shift loses a square.
 - **Do two shifts made at the same time conflict?** No, they add up. So two artists who each nudge
@@ -43,6 +41,8 @@
    a contested square, and a captain only marks and packs their own sections.
 7. A director can always settle a contest, and a ruling changes and closes only its own squares.
 8. A packed bag outlasts a new layout or a mark.
+9. A captain's mark is only lost if someone marks that place again, or a director says `drop_marks`
+   or removes the section.
 
 ## Other rules
 - A fill looks only at its own layer. It spreads across sides, not corners or the grid's edge.
@@ -59,6 +59,8 @@
 - A seat whose middle is on a border takes the square to the right, or below.
 - When a section is laid out again, a row that keeps its name keeps its marks and its bag, and grows
   or shrinks at its right end. A row or a section can't be removed while a bag of it is packed.
+- A layout that leaves out a packed row gets `bag_packed`, whatever marks it would lose and whatever
+  `drop_marks` says. One that would lose marks and is over a quota too gets `would_lose_marks`.
 - Stock includes the cards in bags, so packing never changes a shortage, and isn't refused for one.
 - A grid is at most 1,000 wide and 200 high. A section has at most 200 rows of 1,000 places.
 - An upload has at most 8 MB and 10,000 strokes, and gets 422 if they fill over 5 million squares.

@@ -64,7 +64,7 @@ in the crew may use those that read, and a director may use them all.
 | `POST /layers/NAME/rulings` | | Gives contested squares any color: `{base, color, squares}`, where `base` is the `revision` of that list |
 | `GET /picture` | | Flattens the layers that aren't hidden over the background |
 | `GET /sections`, `GET /sections/NAME` | | Lists the sections, or shows one's rows, as in `oo_oxo`: `o` is a seat, `_` an aisle and `x` unusable |
-| `PUT`, `DELETE /sections/NAME` | | Lays out `{area, rows}`, or removes it |
+| `PUT`, `DELETE /sections/NAME` | | Lays out `{area, rows, drop_marks}`, or removes it |
 | `POST /sections/NAME/marks` | Its captains | Marks places `first` to `last` of rows as `seat`, `aisle` or `unusable` |
 | `GET /sections/NAME/packing` | | Gives the section's `needs`, and the following for each row |
 | `GET /sections/NAME/rows/ROW` | | Gives its `cards` in order, its `needs`, and its `bag` with what to `add` and `remove` |
@@ -80,6 +80,11 @@ send the reply's `own_copy` as the next `base`. That copy hasn't seen anyone els
 **Seats.** Rows go from top to bottom, and places from left to right, as seen from the pitch. Each
 row is stretched over its section's whole area, and a seat takes the color under its middle. Places
 count from 1 and include aisles, so a mark never moves the picture.
+
+A layout that would lose an aisle or an unusable seat, by shortening its row or leaving the row out,
+gets 409 `would_lose_marks` and changes nothing. The message names the first such row, in the
+section's present order. With `"drop_marks": true` it goes ahead, and the marks on the places that
+go are gone for good: if the row grows again, its new places are usable seats.
 
 ## What's proved, and what's tested
 

@@ -71,6 +71,8 @@ pub fn Club.lines(self, path: Str) -> Text {
 pub const north = `{"area":{"x":0,"y":0,"width":6,"height":3},"rows":[`
   + `{"name":"C","places":12},{"name":"B","places":6},{"name":"A","places":3}]}`
 
+pub fn dropping(layout: Str) -> Text { layout.replace(`"rows"`, `"drop_marks":true,"rows"`) }
+
 // The club with its flag, and that section.
 pub fn with_north(scene: fn(Club)) {
   with_flag(club => {

@@ -4,12 +4,15 @@ import server/access_test { Customer }
 import server/request_search
 import server/scenarios { Reply, TestClient }
 import server/two_worlds
-import ./club { at, derby, fill, marks, north, paint, ruling, shift, sign_up, upload, with_server }
+import ./club {
+  at, derby, dropping, fill, marks, north, paint, ruling, shift, sign_up, upload, with_server,
+}
 
 fn set_up_club(name: Str) -> Customer {
   (director, artist, captain) = (sign_up(name), sign_up("{name}-art"), sign_up("{name}-cap"))
   spare = sign_up("{name}-spare")
   home = "/mosaics/{director.post("/mosaics", derby.replace("Derby", name)).text_at("id")}"
+  stand = north.replace(`"C"`, json.quote("row-of-{name}"))
   for reply in [
     director.put("{home}/crew/{name}-art", `{"role":"artist"}`),
     director.put("{home}/crew/{name}-cap", `{"role":"captain","sections":["north"]}`),
@@ -28,8 +31,8 @@ fn set_up_club(name: Str) -> Customer {
     ])),
     director.post("{home}/layers/flag/strokes", upload(0, [fill("B", 0, 0)])),
     director.post("{home}/layers/flag/rulings", ruling(3, "R", [at(1, 0)])),
-    director.put("{home}/sections/north", north.replace(`"C"`, json.quote("row-of-{name}"))),
-    director.put("{home}/sections/{name}", north.replace(`"C"`, json.quote("row-of-{name}"))),
+    director.put("{home}/sections/north", stand),
+    director.put("{home}/sections/{name}", dropping(stand)),
     captain.post("{home}/sections/north/marks", marks([("A", 2, 2, "aisle")])),
     captain.put("{home}/sections/north/rows/A/bag", `{"packed":{"R":2}}`),
   ] {

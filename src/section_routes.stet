@@ -47,7 +47,7 @@ fn lay_out(caller: SignedIn<Text>, request: Request, id: Str, name: Name, plan: 
   row_names = Set.of(plan.rows.map(row => row.name))
   error.check(row_names.size == plan.rows.size, "two rows have one name", code: "duplicate_row")
   database.write(request, caller, (state, tx) => {
-    save_layout(edit state, tx, id, name, plan)
+    save_layout(edit state, tx, id, name, plan) catch WouldLoseMarks(e) { return e.response() }
     http.empty(204)
   })
 }
@@ -68,7 +68,9 @@ fn save_layout(edit state: State, tx: Tx, id: Str, name: Str, plan: Plan) {
 
   rows = if state.sections.has((id, name)) { writer.section(state, name).rows } else { [] }
   var section = Section { area: plan.area, rows }
+  losing = section.first_to_lose_marks(plan.rows)
   if not section.lay_out(plan.rows) { fail still_packed() }
+  if not plan.drop_marks and losing is some(row) { fail WouldLoseMarks { row } }
   state.sections.put((id, name), Private(id, section))
   if not seating.is_within_quota(writer.sections(state).map(named => named.1)) {
     fail error.conflict(
@@ -76,6 +78,14 @@ fn save_layout(edit state: State, tx: Tx, id: Str, name: Str, plan: Plan) {
       code: "too_many_seats",
     )
   }
+}
+
+// This isn't an `error.Error`, whose message is logged and so can't have a row's name in it.
+data WouldLoseMarks { row: Name }
+
+fn WouldLoseMarks.response(self) -> Response {
+  message = "row {@row} would lose marks, so correct the layout or set drop_marks"
+  http.json(409, json.object().put("error", "would_lose_marks").put("message", message).finish())
 }
 
 fn still_packed() -> error.Error {

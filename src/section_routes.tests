@@ -1,7 +1,7 @@
 import json
 import tasks
 import server/scenarios { Reply, TestClient }
-import ./club { Club, derby, marks, north, with_club, with_north }
+import ./club { Club, derby, dropping, marks, north, with_club, with_north }
 
 with scenarios
 
@@ -114,5 +114,74 @@ test "a slip in a layout doesn't wipe a captain's marks" {
   with_marked_row(club => {
     expect_kept_for_marks(club.lay_out(club.dee, plan([("A", 2), ("B", 12)], width: 6)), "A")
     expect_unchanged(club)
+  })
+}
+
+test "plain seats, and an unpacked row of them, go with no drop_marks" {
+  with_marked_row(club => {
+    expect club.lay_out(club.dee, plan([("A", 11), ("B", 14)])).status() == 204
+    expect layouts(club) == "oooo_ooooxx oooooooooooooo"
+    expect bag_of_a(club) == `{"packed":{"W":9},"add":{},"remove":{"W":1}}`
+
+    expect_kept_for_marks(club.lay_out(club.dee, plan([("A", 10), ("B", 14)])), "A")
+    expect club.lay_out(club.dee, plan([("A", 11)])).status() == 204
+    expect layouts(club) == "oooo_ooooxx"
+  })
+}
+
+test "a marked row is only left out with drop_marks" {
+  with_marked_row(club => {
+    expect club.cy.delete("{club.home}/sections/north/rows/A/bag").status() == 204
+    renamed = plan([("a", 12), ("B", 12)])
+    expect_kept_for_marks(club.lay_out(club.dee, renamed), "A")
+    expect club.lay_out(club.dee, dropping(renamed)).status() == 204
+    expect layouts(club) == "oooooooooooo oooooooooooo"
+  })
+}
+
+test "drop_marks loses the marks that are cut off, for good, and no others" {
+  with_marked_row(club => {
+    expect club.lay_out(club.dee, dropping(plan([("A", 6), ("B", 12)]))).status() == 204
+    expect layouts(club) == "oooo_o oooooooooooo"
+
+    expect club.lay_out(club.dee, plan([("A", 12), ("B", 12)])).status() == 204
+    expect layouts(club) == "oooo_ooooooo oooooooooooo"
+    expect bag_of_a(club) == `{"packed":{"W":9},"add":{"W":2},"remove":{}}`
+  })
+}
+
+test "drop_marks doesn't remove a packed row, or let a captain lay out" {
+  with_marked_row(club => {
+    for body in [dropping(plan([("B", 12)])), plan([("B", 12)])] {
+      reply = club.lay_out(club.dee, body)
+      expect reply.status() == 409 and reply.text_at("error") == "bag_packed"
+    }
+
+    expect club.lay_out(club.cy, dropping(plan([("A", 6), ("B", 12)]))).status() == 403
+    expect_unchanged(club)
+  })
+}
+
+test "the refusal names the first row in the section's order, unless a later one's bag would go" {
+  with_marked_row(club => {
+    expect club.mark(club.cy, [("B", 12, 12, "aisle")]).status() == 204
+    expect club.lay_out(club.dee, plan([("B", 12), ("A", 12)])).status() == 204
+    expect_kept_for_marks(club.lay_out(club.dee, plan([("A", 2), ("B", 2)])), "B")
+    expect club.lay_out(club.dee, plan([("B", 2)])).text_at("error") == "bag_packed"
+  })
+}
+
+test "if a mark races with a layout that cuts off its place, just one is accepted" {
+  with_marked_row(club => {
+    statuses = simulate(only: [], () => tasks.map_index(2, i => match i {
+      0 => club.mark(club.cy, [("B", 3, 3, "aisle")]).status()
+      else => club.lay_out(club.dee, plan([("A", 12), ("B", 2)])).status()
+    }))
+
+    expect if statuses[0] == 204 {
+      statuses[1] == 409 and layouts(club) == "oooo_ooooxxo oo_ooooooooo"
+    } else {
+      statuses == [400, 204] and layouts(club) == "oooo_ooooxxo oo"
+    }
   })
 }
