@@ -1,35 +1,5 @@
 # Notes
 
-## Open questions about the spec
-- **Who may join, and start a mosaic?** Anyone, and quotas are for one mosaic or one layer. So a
-  stranger can use about 10 MB of disk a second, for good, and every club gets 507 once it's full.
-  Joining by invitation would stop that. Until then, only let people whom you trust reach it.
-- **Does painting a square the color that it already has on my copy count?** No. If Bo paints a red
-  band across a red square while Ann makes that square blue, it ends up blue, with no contest.
-  Counting it would keep his stroke, but send the director every square that a brush passed over.
-- **What happens when a layer's history is full?** It takes rulings, but no more uploads, even from
-  an artist who was offline. Small strokes take tens of thousands of uploads to get there, but a
-  few hundred that each recolor most of the largest grid can do it. The alternative is to forget
-  old revisions, and refuse uploads that are based on them.
-- **May a director appoint someone without asking?** Yes. So a stranger can make you the only
-  director of their mosaic, which you can't leave until you appoint another.
-- **What happens at the edge when a layer is shifted?** It wraps around, as a ring of stands does,
-  so that no shift loses a square.
-- **Do two shifts made at the same time conflict?** No, they add up. So two artists who each nudge
-  a layer right by 2 move it by 4.
-- **May artists paint over a contested square?** No. It keeps its color until a director rules, and
-  further strokes on it become proposals too.
-- **What counts as work that an artist hasn't seen?** Any change that landed on the square, and any
-  ruling on it, since they last fetched the layer, even if the color is as they saw it. So if two
-  artists happen to give a square one color, anyone who then repaints it without fetching the layer
-  makes a proposal. That sends the director more squares, but overwrites nobody.
-- **Where do offline strokes land if the layer was shifted meanwhile?** They move with it, so they
-  stay on the same part of the drawing. Contests and rulings do too.
-- **Is a bag ordered?** No, it's a count of each color. If two seats of a row swap colors, the row's
-  cards change order and its bag needs no correction.
-- **Can anything be deleted?** The spec doesn't ask for it, so accounts, mosaics, colors and layers
-  can't be. A layer can be hidden.
-
 ## Rules that must always hold
 1. My offline fill affects only the squares that it would have filled on my copy.
 2. Nobody's stroke silently overwrites work that they hadn't seen, and no change that an artist
@@ -43,24 +13,47 @@
 8. A packed bag outlasts a new layout or a mark.
 9. A captain's mark is only lost if someone marks that place again, or a director says `drop_marks`
    or removes the section.
+10. While a join code is set, nobody gets an account without it.
+11. The join code appears in no reply and no log.
 
 ## Other rules
+- A join's code is checked before its name or password, so a join without the right code always gets
+  the same 403. A `code` that isn't text, or a body that can't be read, counts as no code.
+- Any member may start a mosaic. Quotas are for one mosaic or one layer, so a member can fill the
+  disk, and every club then gets 507.
 - A fill looks only at its own layer. It spreads across sides, not corners or the grid's edge.
-- An upload counts by its result: a square that ends up as it was in the base isn't touched.
+- An upload counts by its result: a square that ends up as it was in the base isn't touched. So
+  painting a square the color that it already has on my copy counts for nothing. If Bo paints a red
+  band across a red square while Ann makes that square blue, it ends up blue, with no contest.
+- A shifted layer wraps around at the edges, so no shift loses a square.
+- Shifts that are made at the same time add up, and never conflict.
+- Offline strokes, contests and rulings move with a layer that's shifted meanwhile.
 - A square is contested if the artist changed it, it has work that they haven't seen, and its color
   isn't the one that they want. Erasing counts as a color. Different layers never conflict. Work
   that was saved before squares had stamps (src/edition.stet) only counts if it changed the color.
+- Work that an artist hasn't seen is any change that landed on the square, and any ruling on it,
+  since they last fetched the layer, even if the color is as they saw it. So if two artists give a
+  square one color, anyone who then repaints it without fetching the layer makes a proposal.
+- A contested square keeps its color until a director rules. Further strokes on it are proposals.
+- A layer whose history is full takes rulings, but no more uploads, even from an artist who was
+  offline. That takes tens of thousands of small uploads, or a few hundred that each recolor most of
+  the largest grid. Old revisions are never forgotten.
 - An upload, a ruling or a list of marks with any fault is refused whole.
 - A ruling gets 409 if a square isn't contested, or has a proposal that's newer than its `base`.
 - Proposals stay after their artist has left, and show in no picture until a director picks them.
 - A mosaic always has a director. A director may name a captain's section before it exists.
   Anyone outside the crew gets 404.
+- A director may appoint any member without asking. So another member can make you the only director
+  of their mosaic, which you can't leave until you appoint another.
+- Accounts, mosaics, colors and layers can't be deleted. A layer can be hidden.
 - A mosaic's title, size and background are fixed. Sections may overlap, or leave squares unused.
 - A seat whose middle is on a border takes the square to the right, or below.
 - When a section is laid out again, a row that keeps its name keeps its marks and its bag, and grows
   or shrinks at its right end. A row or a section can't be removed while a bag of it is packed.
 - A layout that leaves out a packed row gets `bag_packed`, whatever marks it would lose and whatever
   `drop_marks` says. One that would lose marks and is over a quota too gets `would_lose_marks`.
+- A bag is a count of each color, in no order. If two seats of a row swap colors, the row's cards
+  change order and its bag needs no correction.
 - Stock includes the cards in bags, so packing never changes a shortage, and isn't refused for one.
 - A grid is at most 1,000 wide and 200 high. A section has at most 200 rows of 1,000 places.
 - An upload has at most 8 MB and 10,000 strokes, and gets 422 if they fill over 5 million squares.
