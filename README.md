@@ -13,6 +13,12 @@ It listens on `HOST` and `PORT` (127.0.0.1 and 8080), and keeps its data in `DAT
 sets aside up to 350 MB. Give it at least 512 MB of memory. If it's called by a domain name, list
 that in `HOSTS`.
 
+**Set `JOIN_CODE` before strangers can reach the service.** Without it anyone may join, and a member
+can fill the disk, which stops everyone's work. With it, only those who know the code can join. It
+needs at least 12 characters, or the service won't start. Guesses aren't limited, so make it random,
+as with `openssl rand -hex 12`. To change it, restart the service. Those who have already joined
+stay members.
+
 ```sh
 field() { sed -E "s/.*\"$1\":\"([^\"]*)\".*/\1/"; }
 token=$(curl -s 127.0.0.1:8080/join --json '{"name":"dee","password":"a long password"}' | field token)
@@ -38,8 +44,10 @@ api GET $m/shortages              # red: 4 needed, 1 in stock, 3 short
 
 Bodies are JSON, and an error is `{"error": code, "message": text}`. `POST /join` and `POST /login`
 take a `name` and a `password`, and return the bearer `token` that the other routes need, for 30
-days or until `POST /logout`. A write that's retried within 30 days under the same `Idempotency-Key`
-header is done only once. Send one with strokes, or a retried shift moves the layer twice.
+days or until `POST /logout`. If `JOIN_CODE` is set, a join also needs exactly that as its `code`,
+or it gets 403 `bad_join_code`. A write that's retried within 30 days under the same
+`Idempotency-Key` header is done only once. Send one with strokes, or a retried shift moves the
+layer twice.
 
 A color is one letter or digit, and `.` is no color. Squares count from 0 at the top left. Layers,
 sections and rows have names of up to 40 letters, digits, dashes and underscores.

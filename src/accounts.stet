@@ -1,7 +1,11 @@
 // Signing up, logging in and logging out.
+import error
+import settings
+import server/account
 import server/http { Anyone, NoLimit, Request, Response, SignedIn }
 import server/members
 import server/verbs { Verbs }
+import ./door { Door }
 import ./state { database }
 
 pub fn add_routes(edit router: http.Router<Text>) {
@@ -16,6 +20,13 @@ pub fn add_routes(edit router: http.Router<Text>) {
 
 // server/members limits these two itself.
 fn join(_: Anyone<NoLimit>, request: Request) -> Response {
+  // This comes first, so that a stranger isn't told which names are taken. A code that can't be
+  // read is no code.
+  sent = account.text_if_sent(request, "code") catch _ { none }
+  if not settings.Given<Door>.get().admits(sent) {
+    fail error.forbidden("the join code is missing or wrong", code: "bad_join_code")
+  }
+
   members.sign_up_by_name(request, database)
 }
 

@@ -14,6 +14,7 @@ import ./access
 import ./accounts
 import ./contest_routes
 import ./crew_routes
+import ./door { Door }
 import ./layer_routes
 import ./mosaic_routes
 import ./packing_routes
@@ -49,7 +50,8 @@ fn sign_in(request: http.SignInRequest) -> auth.SignIn<Text> {
   members.identify_caller(request, database.members())
 }
 
-// HOSTS lists the names that the server answers to, and DATA is the folder for its data.
+// HOSTS lists the names that the server answers to, DATA is the folder for its data, and JOIN_CODE
+// is what a new member has to know.
 fn main() {
   system.private_file_modes()  // so that this machine's other users can't read what it saves
   host = settings.host("HOST") else "127.0.0.1"
@@ -59,10 +61,12 @@ fn main() {
 
   // Check the settings first, since opening the data may upgrade it, and that can't be undone.
   http_config.validate(host)
+  door = Door.from_settings()
 
   // An artist who lost a reply may be offline for weeks before they retry.
   options = saved_state.Options { idempotency_key_ttl: 30 * 24h }
-  with saved_state.Store = saved_state_disk.open(database, options) {
+  with saved_state.Store = saved_state_disk.open(database, options),
+      settings.Given = settings.give(door) {
     // Up to four cores serve requests. They share what's provided above, and each has its own
     // copy of anything that's created inside this call.
     cores.each(config.core_count(port), _ => {

@@ -15,8 +15,8 @@ import ./mosaic { Mosaic }
 import ./seating { Section }
 import ./snapshot { Ground, Snapshot }
 
-// Anyone may join, and a few bytes of strokes or of a layout can make a very large row. So such
-// rows are on disk, where a stranger's can't use up the memory that every club needs.
+// A few bytes of strokes or of a layout can make a very large row. So such rows are on disk, where
+// one member's can't use up the memory that every club needs.
 pub type State {
   pub mosaics: store.Table<Text, Private<Mosaic>> = store.Table(),
 

@@ -1,4 +1,4 @@
-// Anyone may join, so strangers store a great deal, by requests that cost them little. The server
+// With no join code, strangers store a great deal, by requests that cost them little. The server
 // is then started with too little memory to hold it, and another club has to be able to work.
 import exec
 import web
