@@ -118,6 +118,13 @@ others. It's only saved if they were all contested, with no proposal newer than 
 A director's ruling on such squares, in a color of the palette, is accepted even if the layer's
 history is full.
 
+**Proved of a layout,** from the saved section to the saved result: unless it has `drop_marks`, every
+aisle and unusable seat is still there, in a row of the same name. No other section changes.
+
+**Proved of joining:** if the service has a join code, an account is only made for a request whose
+`code` equals it. No other route may call the library's functions that add a member. Reading the
+code from `JOIN_CODE` is only tested.
+
 **Proved of the lists:**
 - Each square of the picture has the color of the highest visible layer that has one there, or else
   the background.
@@ -127,8 +134,8 @@ history is full.
   in the bag, and no color goes both in and out.
 - Each color of the palette is listed. Its `needed` is the number of seats that hold it up, and its
   shortage is exactly how far that is over its stock.
-- A new layout keeps the marks and the bag of each row that keeps its name. A mark changes just its
-  own places, and packing a row changes just its bag.
+- A row that keeps its name in a new layout keeps its bag, and the marks on the places that stay,
+  even with `drop_marks`. A mark changes just its own places, and packing a row changes just its bag.
 
 These stop at the functions that work out each answer. That a route for a list, a ruling, a layout,
 a mark or a bag hands them the right things is only tested. So is all the JSON, including the lines
@@ -160,10 +167,13 @@ mosaics; and a revision that's read has no stamp later than its own number.
   as they go.
 - Adding and restacking layers, the list of contests, an upload's `contested` count, and the other
   quotas.
+- Which refusal a layout gets, and which row `would_lose_marks` names.
+- That a short join code stops the service, that a refused join doesn't show whether its name is
+  taken, and that the code is in no reply, log or file.
 - That no reply tells an outsider that a mosaic exists. How long a reply takes isn't compared.
 - Which status each role gets, requests that race, and retries after a crash or a bad disk.
 - That small uploads and rulings take little of a layer's history, and that strangers' contests,
-  seats and history don't stay in memory (test/stranger.stet). They can still fill the disk.
+  seats and history don't stay in memory (test/stranger.stet). A member can still fill the disk.
 - The largest requests, on the built server (test/largest.stet). With 32 full layers of thin
   stripes on the largest grid, a packing list takes up to a second.
 - That the picture, the packing lists, the shortages and the contests are served when they take

@@ -18,8 +18,16 @@ pub fn add_routes(edit router: http.Router<Text>) {
   })
 }
 
-// server/members limits these two itself.
+// server/members limits these two itself, though it never sees a join with a wrong code.
 fn join(_: Anyone<NoLimit>, request: Request) -> Response {
+  claim before members.sign_up_by_name(_, _) {
+    any settings.Given<Door>.get() returned door {
+      door.admits(none) or any account.text_if_sent(_, field) returned code {
+        field == "code" and door.admits(code)
+      }
+    }
+  }
+
   // This comes first, so that a stranger isn't told which names are taken. A code that can't be
   // read is no code.
   sent = account.text_if_sent(request, "code") catch _ { none }

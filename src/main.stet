@@ -30,6 +30,10 @@ claim never uses private_rows.read_as except [
   state.State.rules,
 ]
 
+// Nobody gets an account unless the door admits them. That takes this claim, the one on `join`, and
+// the lines in package.stet that rule out the library's other ways to add a member.
+claim never uses members.sign_up_by_name except [accounts.join]
+
 fn add_routes(edit router: http.Router<Text>) {
   // A signed-in request may go on past its limit on processor time. On a route that's marked slow,
   // it gets 500 instead if it reaches the limit just after `database.read` has returned.
