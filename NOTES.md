@@ -8,13 +8,18 @@
 4. A packed bag, plus its listed additions, less its listed removals, is what its row needs now.
 5. A color is reported short by exactly the cards that the club lacks.
 6. Only a mosaic's crew can see it. Only its artists and directors paint, only a director rules on
-   a contested square, and a captain only marks and packs their own sections.
+   a contested square or approves a picture, and a captain only marks and packs their own sections.
 7. A director can always settle a contest, and a ruling changes and closes only its own squares.
 8. A packed bag outlasts a new layout or a mark.
 9. A captain's mark is only lost if someone marks that place again, or a director says `drop_marks`
    or removes the section.
 10. While a join code is set, nobody gets an account without it.
 11. The join code appears in no reply and no log.
+12. Once there's a version, no stroke, ruling or change to the layers alters a packing list, a
+    correction or a shortage until a director approves it.
+13. A director approves exactly the picture that she was shown, and a version never changes.
+14. If nothing else changes meanwhile, the corrections, totals and shortages that `/changes` showed
+    are exactly those that follow the approval.
 
 ## Other rules
 - A join's code is checked before its name or password, so a join without the right code always gets
@@ -55,6 +60,16 @@
 - A bag is a count of each color, in no order. If two seats of a row swap colors, the row's cards
   change order and its bag needs no correction.
 - Stock includes the cards in bags, so packing never changes a shortage, and isn't refused for one.
+- A `draft` depends on the picture's lines alone, so it works again if the picture comes back.
+- An approval's refusals come in this order: 404 for an outsider, 403, 400 for both fields or
+  neither, `picture_changed` or a missing version's 404, and `too_many_versions`. A field that's
+  null counts as left out. There's no version 0, so `?since=0` and `?to=0` get 404.
+- A restore leaves the layers alone, so `/changes` then shows the way back to the artists' work.
+  Its `restore` is the number that was sent, even if that version was a restore too.
+- A version keeps its `by` after that director has left. Versions can't be deleted, so once a mosaic
+  has one, its lists never follow the draft again, and after its 1,000th its lists' picture is fixed.
+- A section's packing list has `version` once, and not in each of its rows.
+- A row that isn't packed has no `bag` in `/work` or `/changes`, and adds nothing to `add`.
 - A grid is at most 1,000 wide and 200 high. A section has at most 200 rows of 1,000 places.
 - An upload has at most 8 MB and 10,000 strokes, and gets 422 if they fill over 5 million squares.
   A ruling has at most 8 MB, and any other body 64 KB, which is about 1,000 marks.
