@@ -67,6 +67,8 @@ pub fn Club.lines(self, path: Str) -> Text {
   List.filled_by(reply.int_at("lines.size"), y => reply.text_at("lines.{y}")).join(" ")
 }
 
+pub fn Club.draft(self) -> Text { @cy.get("{@home}/picture").text_at("draft") }
+
 // A section that shows the whole grid, with rows of 12, 6 and 3 places from the top down.
 pub const north = `{"area":{"x":0,"y":0,"width":6,"height":3},"rows":[`
   + `{"name":"C","places":12},{"name":"B","places":6},{"name":"A","places":3}]}`

@@ -107,10 +107,11 @@ spec fn has_same_revisions(after: State, before: State) -> Bool {
   }
 }
 
-data PictureView is Json { lines: List<Text> }
+data PictureView is Json { lines: List<Text>, draft: Text }
 
 fn show_picture(caller: SignedIn<Text>, request: Request, id: Str) -> PictureView {
-  database.read(request, state => PictureView {
-    lines: access.viewer_for(state, caller, id).picture(state).lines(),
+  database.read(request, state => {
+    whole = access.viewer_for(state, caller, id).picture(state)
+    PictureView { lines: whole.lines(), draft: whole.draft() }
   })
 }

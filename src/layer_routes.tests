@@ -1,5 +1,5 @@
 import server/scenarios
-import ./club { Club, with_club }
+import ./club { Club, fill, paint, with_club, with_flag }
 
 with scenarios
 
@@ -19,7 +19,11 @@ test "an artist adds a layer, which starts out clear" {
     expect club.cy.get("{layers}/flag").body
       == `{"revision":0,"lines":["......","......","......"]}`
     expect club.cy.get("{layers}/flag?revision=1").status() == 404
-    expect club.cy.get("{club.home}/picture").body == `{"lines":["WWWWWW","WWWWWW","WWWWWW"]}`
+
+    // The draft is the SHA-256 of the lines, with a newline between them.
+    expect club.cy.get("{club.home}/picture").body
+      == `{"lines":["WWWWWW","WWWWWW","WWWWWW"],`
+        + `"draft":"bdd7e6269dfcb8a7fc108dbd55896acf851160846b10d8c786d9fe0f15daff04"}`
   })
 }
 
@@ -36,5 +40,17 @@ test "a director restacks the layers" {
     expect club.dee.patch("{layers}/a", `{"position":0}`).status() == 204
     expect club.dee.patch("{layers}/c", `{"position":2}`).status() == 204
     expect stack(club) == "a b c"
+  })
+}
+
+test "the draft changes with the picture's lines, and with nothing else" {
+  with_flag(club => {
+    blank = club.draft()
+    expect club.draw(club.ann, 0, [fill("W", 0, 0)]).status() == 200
+    expect club.draft() == blank
+    expect club.draw(club.ann, 1, [paint("R", 5, 2)]).status() == 200
+    expect club.draft() != blank
+    expect club.dee.patch("{club.home}/layers/flag", `{"hidden":true}`).status() == 204
+    expect club.draft() == blank
   })
 }

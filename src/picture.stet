@@ -1,4 +1,6 @@
 // The whole mosaic, as it looks from the pitch. Unlike a layer, it has a color in every square.
+import codec
+import sha256
 import ./color { Color, clear }
 import ./drawing { Drawing, Square }
 import ./mosaic { Mosaic }
@@ -55,3 +57,6 @@ pub fn Picture.lines(self) -> List<Text> {
     line
   })
 }
+
+// A short text that stands for exactly these lines, however the layers came to show them.
+pub fn Picture.draft(self) -> Text { codec.hex(sha256.sha256(@lines().join("\n"))) }

@@ -1,7 +1,8 @@
 // Short ways for tests to write drawings.
-import ./color { Ink }
+import ./color { Color, Ink }
 import ./drawing { Drawing, Square }
 import ./edition { Edition }
+import ./picture { Picture }
 
 pub fn ink(symbol: u8) -> Ink { Ink { symbol } }
 
@@ -19,5 +20,10 @@ pub fn drawn(text: Str) -> Drawing {
 }
 
 pub fn first(text: Str) -> Edition { Edition.first(drawn(text)) }
+
+// The same for a whole picture.
+pub fn pictured(text: Str) -> Picture {
+  Picture { colors: text.words().map(line => line.bytes.map(symbol => Color(ink(symbol)))) }
+}
 
 pub fn shown(sketch: Drawing) -> Text { sketch.lines().join(" ") }
