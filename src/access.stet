@@ -14,6 +14,7 @@ import ./picture { Picture }
 import ./seating { Section }
 import ./snapshot { Ground, Snapshot }
 import ./state { State, opened }
+import ./version { SavedPicture, Version }
 
 // A member of one mosaic's crew, who may see all of that mosaic.
 pub check Viewer { reader: Reader, post: Post }
@@ -187,6 +188,25 @@ pub fn Viewer.picture(self, state: State) -> Picture {
   }
 
   whole
+}
+
+// The number of the latest version, or 0 if there's none.
+pub fn Viewer.latest_version(self, state: State) -> Int {
+  state.versions.count_under(@reader.owner)
+}
+
+// The versions and their numbers, oldest first.
+pub fn Viewer.versions(self, state: State) -> List<(Int, Version)> {
+  rows = state.versions.all().under(@reader.owner).to_list()
+  rows.map(((key, stored)) => (key.1, @open(stored)))
+}
+
+pub fn Viewer.version(self, state: State, number: Int) -> Version {
+  @open(error.found(state.versions.get((@reader.owner, number))))
+}
+
+pub fn Viewer.saved_picture(self, state: State, number: Int) -> SavedPicture {
+  @open(error.found(state.pictures.get((@reader.owner, number))))
 }
 
 pub fn Viewer.section(self, state: State, name: Str) -> Section {

@@ -69,6 +69,13 @@ pub fn Club.lines(self, path: Str) -> Text {
 
 pub fn Club.draft(self) -> Text { @cy.get("{@home}/picture").text_at("draft") }
 
+pub fn approval(draft: Str) -> Text { json.object().put("draft", draft).finish() }
+
+pub fn restoring(number: Int) -> Text { json.object().put("restore", number).finish() }
+
+// Dee approves the picture as it is now.
+pub fn Club.approve(self) -> Reply { @dee.post("{@home}/versions", approval(@draft())) }
+
 // A section that shows the whole grid, with rows of 12, 6 and 3 places from the top down.
 pub const north = `{"area":{"x":0,"y":0,"width":6,"height":3},"rows":[`
   + `{"name":"C","places":12},{"name":"B","places":6},{"name":"A","places":3}]}`

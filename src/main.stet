@@ -21,6 +21,7 @@ import ./packing_routes
 import ./section_routes
 import ./state { database }
 import ./stroke_routes
+import ./version_routes
 
 // A mosaic's rows can only be read for a member of its crew. That takes this claim, and those on
 // the two functions of `access` that it names. The rules read rows too, but can't show them.
@@ -45,6 +46,7 @@ fn add_routes(edit router: http.Router<Text>) {
   layer_routes.add_routes(edit router)
   stroke_routes.add_routes(edit router)
   contest_routes.add_routes(edit router)
+  version_routes.add_routes(edit router)
   section_routes.add_routes(edit router)
   packing_routes.add_routes(edit router)
   router.health("/healthz", () => true)

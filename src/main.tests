@@ -5,8 +5,10 @@ import server/request_search
 import server/scenarios { Reply, TestClient }
 import server/two_worlds
 import ./club {
-  at, derby, dropping, fill, marks, north, paint, ruling, shift, sign_up, upload, with_server,
+  approval, at, derby, dropping, fill, marks, north, paint, restoring, ruling, shift, sign_up,
+  upload, with_server,
 }
+import ./sketches { pictured }
 
 fn set_up_club(name: Str) -> Customer {
   (director, artist, captain) = (sign_up(name), sign_up("{name}-art"), sign_up("{name}-cap"))
@@ -35,6 +37,9 @@ fn set_up_club(name: Str) -> Customer {
     director.put("{home}/sections/{name}", dropping(stand)),
     captain.post("{home}/sections/north/marks", marks([("A", 2, 2, "aisle")])),
     captain.put("{home}/sections/north/rows/A/bag", `{"packed":{"R":2}}`),
+    director.post("{home}/versions", approval(director.get("{home}/picture").text_at("draft"))),
+    director.post("{home}/versions", restoring(1)),
+    artist.post("{home}/layers/flag/strokes", upload(4, [paint("G", 5, 2)])),
   ] {
     expect reply.status() < 300
   }
@@ -91,6 +96,8 @@ fn writes(director: Str) -> List<(Text, Text, Text)> {
     ),
     ("POST", "sections/A/marks", marks([("A", 1, 1, "seat")])),
     ("PUT", "sections/A/rows/A/bag", `{"packed":{"A":1}}`),
+    ("POST", "versions", approval(pictured("A").draft())),
+    ("POST", "versions", restoring(1)),
   ]
 }
 

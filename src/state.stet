@@ -14,6 +14,7 @@ import ./layer { Layer }
 import ./mosaic { Mosaic }
 import ./seating { Section }
 import ./snapshot { Ground, Snapshot }
+import ./version { SavedPicture, Version }
 
 // A few bytes of strokes or of a layout can make a very large row. So such rows are on disk, where
 // one member's can't use up the memory that every club needs.
@@ -24,6 +25,11 @@ pub type State {
   pub layers: store.Table<(Text, Text), Private<Layer>> = store.Table(),
   pub revisions: store.Table<(Text, Text, Int), Private<Snapshot>, store.OnDisk> = store.Table(),
   pub proposals: store.Table<(Text, Text, Int), Private<Proposal>, store.OnDisk> = store.Table(),
+
+  // By mosaic and the version's number. The pictures are apart, so that a list needn't read them.
+  pub readonly versions: store.Table<(Text, Int), Private<Version>, store.OnDisk> = store.Table(),
+  pub readonly pictures: store.Table<(Text, Int), Private<SavedPicture>, store.OnDisk> =
+    store.Table(),
 
   // By mosaic and the section's name.
   pub sections: store.Table<(Text, Text), Private<Section>, store.OnDisk> = store.Table(),
@@ -136,6 +142,17 @@ pub fn State.close_proposals(edit self, id: Str, name: Str, open: Contests, spot
   }
 }
 
+pub fn State.add_version(
+  edit self,
+  id: Str,
+  number: Int,
+  take row: Version,
+  take saved: SavedPicture,
+) {
+  @versions.insert((id, number), Private(id, row))
+  @pictures.insert((id, number), Private(id, saved))
+}
+
 pub fn State.post(self, id: Str, member: Str) -> Post? { @crew.get((id, member)) }
 
 pub fn State.set_post(edit self, id: Str, member: Str, take post: Post) {
@@ -162,7 +179,8 @@ pub State is saved_state.Stored {
 
   fn rules(before: State, after: State, edit tx: Tx) {
     // A new table won't compile until it's listed here.
-    State { mosaics, layers, revisions, proposals, sections, crew, started } = after
+    State { mosaics, layers, revisions, proposals, versions, pictures, sections, crew, started } =
+      after
     user = tx.user_id
 
     by_director = mosaics.all_changes(before.mosaics, (id, old_row, _) => {
@@ -204,6 +222,33 @@ pub State is saved_state.Stored {
     kept_ruled_by_director =
       tx.keeps_rule("an artist makes a proposal, and only a director settles it", ruled_by_director)
     proved require kept_ruled_by_director
+
+    approved_by_director = versions.all_changes(
+      before.versions,
+      ((id, _), _, _) => before.allows(user, id, :direct),
+    ) and pictures.all_changes(before.pictures, ((id, _), _, _) => before.allows(user, id, :direct))
+    kept_approved_by_director =
+      tx.keeps_rule("only a director approves a picture", approved_by_director)
+    proved require kept_approved_by_director
+
+    versions_are_fixed = versions.all_old_rows(before.versions, _ => false)
+      and pictures.all_old_rows(before.pictures, _ => false)
+    kept_versions_are_fixed = tx.keeps_rule("a version never changes", versions_are_fixed)
+    proved require kept_versions_are_fixed
+
+    // So nothing that's done to a layer can make a version.
+    approves_nothing = versions.all_changes(before.versions, (_, _, _) => false)
+      and pictures.all_changes(before.pictures, (_, _, _) => false)
+    edits_nothing = mosaics.all_changes(before.mosaics, (_, _, _) => false)
+      and layers.all_changes(before.layers, (_, _, _) => false)
+      and revisions.all_changes(before.revisions, (_, _, _) => false)
+      and proposals.all_changes(before.proposals, (_, _, _) => false)
+      and sections.all_changes(before.sections, (_, _, _) => false)
+    kept_approval_alone = tx.keeps_rule(
+      "an approval changes no layer, contest, mark, bag or stock",
+      approves_nothing or edits_nothing,
+    )
+    proved require kept_approval_alone
 
     by_captain = sections.all_changes(before.sections, ((id, name), old_row, new_row) => {
       is_edit = old_row is not none and new_row is not none

@@ -38,6 +38,15 @@ fn put_proposal(edit state: State, revision: Int) {
   }))
 }
 
+fn put_version(edit state: State, number: Int, by: Str) {
+  state.versions.put(("m", number), Private("m", Version { by }))
+}
+
+fn put_picture(edit state: State, number: Int, color: Color) {
+  saved = SavedPicture { width: 4, height: 2, background: color, runs: [] }
+  state.pictures.put(("m", number), Private("m", saved))
+}
+
 fn seats(name: Name, places: Int, bag: Tally? = none) -> Row {
   Row { name, places: List.filled(places, Place.seat), bag }
 }
@@ -67,6 +76,8 @@ fn is_allowed(user: Str, make_edit: fn(edit State)) -> Bool {
   put_layer(edit before, "flag")
   put_revision(edit before, 0, ".")
   put_proposal(edit before, 0)
+  put_version(edit before, 1, "dee")
+  put_picture(edit before, 1, ink('W'))
   for name in ["north", "south"] {
     put_section(edit before, name, _ => {})
   }
@@ -115,6 +126,37 @@ test "a revision never changes" {
 test "an artist makes a proposal, and only a director settles it" {
   expect allowed(state => put_proposal(edit state, 1)) == "dee ann"
   expect allowed(state => state.proposals.remove(("m", "flag", 0))) == "dee"
+}
+
+test "only a director approves a picture" {
+  expect allowed(state => put_version(edit state, 2, "dee")) == "dee"
+  expect allowed(state => put_picture(edit state, 2, ink('R'))) == "dee"
+}
+
+test "a version never changes" {
+  expect allowed(state => put_version(edit state, 1, "ann")) == ""
+  expect allowed(state => put_picture(edit state, 1, ink('R'))) == ""
+  expect allowed(state => state.versions.remove(("m", 1))) == ""
+  expect allowed(state => state.pictures.remove(("m", 1))) == ""
+}
+
+test "an approval changes no layer, contest, mark, bag or stock" {
+  (is_picture, other_edit) = (each(true, false), each(0..5))
+  expect allowed(state => {
+    if is_picture {
+      put_picture(edit state, 2, ink('R'))
+    } else {
+      put_version(edit state, 2, "dee")
+    }
+
+    match other_edit {
+      0 => put_mosaic(edit state, grid => grid.title = "Final")
+      1 => put_layer(edit state, "crest")
+      2 => put_revision(edit state, 1, "R")
+      3 => state.proposals.remove(("m", "flag", 0))
+      else => put_section(edit state, "north", put_aisle)
+    }
+  }) == ""
 }
 
 fn put_aisle(edit section: Section) { section.rows[0].places[0] = :aisle }
