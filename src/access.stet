@@ -209,6 +209,12 @@ pub fn Viewer.saved_picture(self, state: State, number: Int) -> SavedPicture {
   @open(error.found(state.pictures.get((@reader.owner, number))))
 }
 
+// The picture that's being packed: the latest version's, or until there's one, the draft.
+pub fn Viewer.packing_picture(self, state: State) -> Picture {
+  number = @latest_version(state)
+  if number == 0 { @picture(state) } else { @saved_picture(state, number).picture() }
+}
+
 pub fn Viewer.section(self, state: State, name: Str) -> Section {
   @open(error.found(state.sections.get((@reader.owner, name))))
 }

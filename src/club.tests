@@ -76,6 +76,9 @@ pub fn restoring(number: Int) -> Text { json.object().put("restore", number).fin
 // Dee approves the picture as it is now.
 pub fn Club.approve(self) -> Reply { @dee.post("{@home}/versions", approval(@draft())) }
 
+// A row of a section's packing list, as its own route shows it.
+pub fn with_version(number: Int, row: Str) -> Text { "\{\"version\":{number},{row[1..]}" }
+
 // A section that shows the whole grid, with rows of 12, 6 and 3 places from the top down.
 pub const north = `{"area":{"x":0,"y":0,"width":6,"height":3},"rows":[`
   + `{"name":"C","places":12},{"name":"B","places":6},{"name":"A","places":3}]}`

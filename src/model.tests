@@ -1,7 +1,7 @@
 // Runs generated steps on the server and on a slow, plain model, which uses none of its code.
 import random
 import server/scenarios
-import ./club { Club, at, fill, paint, ruling, shift, upload, with_flag }
+import ./club { Club, approval, at, fill, paint, restoring, ruling, shift, upload, with_flag }
 import ./model_stands { Stadium }
 
 // A square of a layer. Its id goes with it through shifts. `work` names each upload and ruling that
@@ -55,6 +55,8 @@ data PlainLayer {
 data Model {
   layers: List<PlainLayer>,  // from the bottom up
   stadium: Stadium = Stadium {},
+  versions: List<List<Text>> = [],       // their pictures, oldest first
+  shown: (Text, List<Text>) = ("", []),  // the draft and the picture that the director last saw
 }
 
 const layer_names: List<Text> = ["flag", "crest", "sky"]
@@ -181,6 +183,38 @@ fn Model.picture(self) -> List<Text> {
   })
 }
 
+fn Model.packing_picture(self) -> List<Text> { @versions.last() else @picture() }
+
+fn Model.approve(edit self, club: Club) {
+  reply = club.dee.post("{club.home}/versions", approval(@shown.0))
+  if @shown.1 != @picture() {
+    expect reply.status() == 409 and reply.text_at("error") == "picture_changed"
+    return
+  }
+
+  @versions.push(@shown.1)
+  expect reply.int_at("number") == @versions.size
+}
+
+fn Model.restore(edit self, club: Club, number: Int) {
+  reply = club.dee.post("{club.home}/versions", restoring(number))
+  if not (1 <= number <= @versions.size) {
+    expect reply.status() == 404
+    return
+  }
+
+  @versions.push(@versions[number - 1])
+  expect reply.int_at("number") == @versions.size
+}
+
+// She mostly looks just before she approves.
+fn Model.direct(edit self, club: Club, edit rng: random.Rng) {
+  choice = rng.below(6)
+  if choice == 0 { return @restore(club, rng.below(@versions.size + 2)) }
+  if choice <= 3 { @shown = (club.draft(), @picture()) }
+  if choice >= 2 { @approve(club) }
+}
+
 fn Model.expect_same(self, club: Club) {
   listed = club.cy.get("{club.home}/layers")
   for level, layer in @layers {
@@ -190,7 +224,8 @@ fn Model.expect_same(self, club: Club) {
   }
 
   expect club.lines("picture").replace(" ", "") == @picture().join("")
-  @stadium.expect_same(club, @picture())
+  expect club.cy.get("{club.home}/versions").int_at("versions.size") == @versions.size
+  @stadium.expect_same(club, @versions.size, @packing_picture())
 }
 
 // One to three squares, which were mostly contested when the director last looked.
@@ -223,7 +258,7 @@ fn Model.restack(edit self, club: Club, from: Level, to: Level) {
 fn Model.take_any_step(edit self, club: Club, edit rng: random.Rng) {
   match rng.below(30) {
     0 => @restack(club, rng.below(3), rng.below(3))
-    1..=7 => @stadium.take_any_step(club, @picture(), edit rng)
+    1..=7 => @stadium.take_any_step(club, @packing_picture(), edit rng)
     else => {
       // Most of the work is on one layer, so that artists get in each other's way.
       name = layer_names[[0, 0, 0, 0, 1, 2][rng.below(6)]]
@@ -243,9 +278,20 @@ test "the server agrees with a plain model" (seed: u32) with scenarios {
 
     var model = Model { layers: layer_names.map(name => PlainLayer { name }) }
     var rng = random.new(seed)
-    for _ in 0..40 {
-      for _ in 0..16 { model.take_any_step(club, edit rng) }
+
+    // The lists follow the draft until the director starts to approve.
+    first_approval = rng.below(40)
+    for round in 0..40 {
+      for _ in 0..16 {
+        model.take_any_step(club, edit rng)
+        if round >= first_approval and rng.below(12) == 0 { model.direct(club, edit rng) }
+      }
+
       model.expect_same(club)
+    }
+
+    for at, picture in model.versions {
+      expect club.lines("versions/{at + 1}").replace(" ", "") == picture.join("")
     }
   })
 }

@@ -2,7 +2,7 @@
 import json
 import random
 import server/scenarios { Reply }
-import ./club { Club, marks }
+import ./club { Club, marks, with_version }
 
 // `layout` has "o", "_" or "x" for each place, and `bag` has a color for each card.
 data PlainRow { name: Text, layout: List<Text>, bag: List<Text>? = none }
@@ -164,16 +164,17 @@ fn expect_corrected(listed: Reply, take bag: List<Text>, cards: [Text]) {
 }
 
 // Returns the colors of all the section's cards.
-fn Stand.expect_same(self, club: Club, name: Str, picture: [Text]) -> List<Text> {
+fn Stand.expect_same(self, club: Club, name: Str, version: Int, picture: [Text]) -> List<Text> {
   path = "{club.home}/sections/{name}"
   (shown, packing) = (club.cy.get(path), club.cy.get("{path}/packing"))
   expect shown.int_at("rows.size") == @rows.size and packing.int_at("rows.size") == @rows.size
+  expect packing.int_at("version") == version
 
   var all_cards = List<Text>()
   for index, row in @rows {
     expect shown.text_at("rows.{index}.layout") == row.layout.join("")
     listed = club.cy.get("{path}/rows/{row.name}")
-    expect packing.json_at("rows.{index}") == listed.body
+    expect with_version(version, packing.json_at("rows.{index}")) == listed.body
 
     cards = @cards(index, picture)
     expect cards == List.filled_by(listed.int_at("cards.size"), i => {
@@ -191,12 +192,15 @@ fn Stand.expect_same(self, club: Club, name: Str, picture: [Text]) -> List<Text>
   all_cards
 }
 
-pub fn Stadium.expect_same(self, club: Club, picture: [Text]) {
+pub fn Stadium.expect_same(self, club: Club, version: Int, picture: [Text]) {
   expect club.cy.get("{club.home}/sections").int_at("sections.size") == @stands.size
   var cards = List<Text>()
-  for name, stand in @stands { cards.extend(stand.expect_same(club, name, picture)) }
+  for name, stand in @stands {
+    cards.extend(stand.expect_same(club, name, version, picture))
+  }
 
   shortages = club.cy.get("{club.home}/shortages")
+  expect shortages.int_at("version") == version
   expect shortages.int_at("colors.size") == colors.size
   for i, color in colors {
     needed = cards.count(card => card == color)

@@ -1,5 +1,6 @@
 // The routes for those who pack the cards.
 import error
+import format { Flat }
 import json { Json }
 import server/http { Request, Response, SignedIn }
 import server/private_rows { Private }
@@ -22,10 +23,20 @@ pub fn add_routes(edit router: http.Router<Text>) {
   router.read("GET /mosaics/:id/shortages", show_shortages)
 }
 
-fn show_section(caller: SignedIn<Text>, request: Request, id: Str, name: Name) -> PackingList {
+// A list, with the number of the version that it's for, or 0 if it follows the draft.
+data Versioned<T> { version: Int, list: Flat<T> }
+Versioned<T: Json> is Json
+
+fn show_section(
+  caller: SignedIn<Text>,
+  request: Request,
+  id: Str,
+  name: Name,
+) -> Versioned<PackingList> {
   database.read(request, state => {
     viewer = access.viewer_for(state, caller, id)
-    packing.section_list(viewer.section(state, name), viewer.picture(state))
+    list = packing.section_list(viewer.section(state, name), viewer.packing_picture(state))
+    Versioned { version: viewer.latest_version(state), list: Flat(list) }
   })
 }
 
@@ -33,11 +44,18 @@ fn find_row(section: Section, name: Str) -> Int {
   error.found(section.rows.find_where(row => row.name == name))
 }
 
-fn show_row(caller: SignedIn<Text>, request: Request, id: Str, name: Name, row: Name) -> RowList {
+fn show_row(
+  caller: SignedIn<Text>,
+  request: Request,
+  id: Str,
+  name: Name,
+  row: Name,
+) -> Versioned<RowList> {
   database.read(request, state => {
     viewer = access.viewer_for(state, caller, id)
     section = viewer.section(state, name)
-    packing.row_list(section, find_row(section, row), viewer.picture(state))
+    list = packing.row_list(section, find_row(section, row), viewer.packing_picture(state))
+    Versioned { version: viewer.latest_version(state), list: Flat(list) }
   })
 }
 
@@ -95,14 +113,19 @@ fn set_bag(edit state: State, tx: Tx, id: Str, name: Str, row: Str, take bag: Ta
   state.sections.put((id, name), Private(id, section))
 }
 
-data Shortages is Json { colors: List<Supply> }
+data Shortages is Json { version: Int, colors: List<Supply> }
 
 fn show_shortages(caller: SignedIn<Text>, request: Request, id: Str) -> Shortages {
   database.read(request, state => {
     viewer = access.viewer_for(state, caller, id)
     sections = viewer.sections(state).map(named => named.1)
     Shortages {
-      colors: packing.supplies(viewer.mosaic(state).palette, sections, viewer.picture(state)),
+      version: viewer.latest_version(state),
+      colors: packing.supplies(
+        viewer.mosaic(state).palette,
+        sections,
+        viewer.packing_picture(state),
+      ),
     }
   })
 }

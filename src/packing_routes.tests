@@ -1,6 +1,6 @@
 import tasks
 import server/scenarios { Reply, TestClient, power_loss, start }
-import ./club { Club, fill, north, paint, with_north }
+import ./club { Club, at, fill, north, paint, restoring, ruling, shift, with_north, with_version }
 
 with scenarios
 
@@ -14,9 +14,10 @@ test "a packing list follows the picture and the marks" {
     expect club.draw(club.ann, 0, [fill("R", 0, 0), paint("B", 5, 2)]).status() == 200
     expect club.mark(club.cy, [("A", 2, 2, "unusable")]).status() == 204
     expect row_a(club).body
-      == `{"name":"A","cards":[{"place":1,"color":"R"},{"place":3,"color":"B"}],"needs":{"R":1,"B":1}}`
+      == `{"version":0,"name":"A","cards":[{"place":1,"color":"R"},{"place":3,"color":"B"}],`
+        + `"needs":{"R":1,"B":1}}`
     expect club.cy.get(list).json_at("needs") == `{"R":19,"B":1}`
-    expect club.cy.get(list).json_at("rows.2") == row_a(club).body
+    expect with_version(0, club.cy.get(list).json_at("rows.2")) == row_a(club).body
     expect club.cy.get("{club.home}/sections/north/rows/Z").status() == 404
   })
 }
@@ -97,5 +98,42 @@ test "a color is short by what all the sections need beyond its stock, packed or
 
     expect club.cy.get(shortages).json_at("colors.0")
       == `{"color":"W","name":"white","needed":0,"stock":100,"short":0}`
+  })
+}
+
+fn all_lists(club: Club) -> List<Text> {
+  paths = ["sections/north/packing", "sections/north/rows/A", "shortages"]
+  paths.map(path => club.cy.get("{club.home}/{path}").body)
+}
+
+test "once there's a version, no work on the layers reaches a list until it's approved" {
+  with_north(club => {
+    expect club.draw(club.ann, 0, [paint("R", 1, 2)]).status() == 200
+    expect pack_a(club, club.cy, `{"R":1,"W":2}`) == 204
+    unapproved = all_lists(club)
+    expect club.approve().status() == 201
+    approved = all_lists(club)
+    expect approved == unapproved.map(list => list.replace(`"version":0`, `"version":1`))
+    expect approved != unapproved
+
+    layers = "{club.home}/layers"
+    for step in 0..6 {
+      reply = match step {
+        0 => club.draw(club.bo, 0, [fill("B", 0, 0)])
+        1 => club.dee.post("{layers}/flag/rulings", ruling(3, "W", [at(1, 2)]))
+        2 => club.draw(club.ann, 4, [shift(2, 0)])
+        3 => club.ann.post(layers, `{"name":"crest"}`)
+        4 => club.dee.patch("{layers}/flag", `{"position":1,"hidden":true}`)
+        else => club.dee.patch("{layers}/flag", `{"hidden":false}`)
+      }
+
+      expect reply.status() < 300 and all_lists(club) == approved
+    }
+
+    expect club.approve().status() == 201
+    expect row_a(club).json_at("bag")
+      == `{"packed":{"R":1,"W":2},"add":{"B":2},"remove":{"R":1,"W":1}}`
+    expect club.dee.post("{club.home}/versions", restoring(1)).status() == 201
+    expect all_lists(club) == approved.map(list => list.replace(`"version":1`, `"version":3`))
   })
 }
