@@ -22,6 +22,7 @@ import ./section_routes
 import ./state { database }
 import ./stroke_routes
 import ./version_routes
+import ./work_routes
 
 // A mosaic's rows can only be read for a member of its crew. That takes this claim, and those on
 // the two functions of `access` that it names. The rules read rows too, but can't show them.
@@ -49,6 +50,7 @@ fn add_routes(edit router: http.Router<Text>) {
   version_routes.add_routes(edit router)
   section_routes.add_routes(edit router)
   packing_routes.add_routes(edit router)
+  work_routes.add_routes(edit router)
   router.health("/healthz", () => true)
 }
 

@@ -192,6 +192,70 @@ fn Stand.expect_same(self, club: Club, name: Str, version: Int, picture: [Text])
   all_cards
 }
 
+// What's left of `cards` when each of `others` has taken one of its color away.
+fn without(take cards: List<Text>, others: [Text]) -> List<Text> {
+  for other in others {
+    if cards.find(other) is some(at) { _ = cards.remove(at) }
+  }
+
+  cards
+}
+
+// One row of the stadium, with the colors that it holds up for some picture.
+data Need { section: Text, row: PlainRow, cards: List<Text> }
+
+fn Stadium.needs(self, picture: [Text]) -> List<Need> {
+  var needs = List<Need>()
+  for section in @stands.keys().sorted() {
+    for index, row in @stands[section].rows {
+      cards = @stands[section].cards(index, picture).map(card => card.1)
+      needs.push(Need { section, row, cards })
+    }
+  }
+
+  needs
+}
+
+fn Need.status(self) -> Text {
+  if @row.bag is none and @row.layout.has("o") { return "unpacked" }
+  if @row.bag is some(bag) and bag.sorted() != @cards.sorted() { "wrong" } else { "ready" }
+}
+
+fn Need.to_add(self) -> List<Text> { without(@cards, @row.bag else return []) }
+
+fn Need.to_remove(self) -> List<Text> { without(@row.bag else return [], @cards) }
+
+fn Need.expect_listed(self, reply: Reply, path: Str) {
+  expect reply.text_at("{path}.section") == @section and reply.text_at("{path}.row") == @row.name
+  expect reply.json_at(path).contains(`"bag"`) == (@row.bag is not none)
+  if @row.bag is some(bag) {
+    expect counts_at(reply, "{path}.bag.packed") == counted(bag)
+    expect counts_at(reply, "{path}.bag.add") == counted(@to_add())
+    expect counts_at(reply, "{path}.bag.remove") == counted(@to_remove())
+  }
+}
+
+fn expect_totals(reply: Reply, needs: [Need]) {
+  for status in ["unpacked", "wrong", "ready"] {
+    expect reply.int_at("totals.{status}") == needs.count(need => need.status() == status)
+  }
+
+  expect counts_at(reply, "totals.add") == counted(needs.flat_map(need => need.to_add()))
+  expect counts_at(reply, "totals.remove") == counted(needs.flat_map(need => need.to_remove()))
+}
+
+fn Stadium.expect_work(self, club: Club, version: Int, picture: [Text]) {
+  (reply, needs) = (club.cy.get("{club.home}/work"), @needs(picture))
+  left = needs.filter(need => need.status() != "ready")
+  expect reply.int_at("version") == version and reply.int_at("rows.size") == left.size
+  for i, need in left {
+    need.expect_listed(reply, "rows.{i}")
+    expect counts_at(reply, "rows.{i}.needs") == counted(need.cards)
+  }
+
+  expect_totals(reply, needs)
+}
+
 pub fn Stadium.expect_same(self, club: Club, version: Int, picture: [Text]) {
   expect club.cy.get("{club.home}/sections").int_at("sections.size") == @stands.size
   var cards = List<Text>()
@@ -199,6 +263,7 @@ pub fn Stadium.expect_same(self, club: Club, version: Int, picture: [Text]) {
     cards.extend(stand.expect_same(club, name, version, picture))
   }
 
+  @expect_work(club, version, picture)
   shortages = club.cy.get("{club.home}/shortages")
   expect shortages.int_at("version") == version
   expect shortages.int_at("colors.size") == colors.size
