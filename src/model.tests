@@ -215,6 +215,28 @@ fn Model.direct(edit self, club: Club, edit rng: random.Rng) {
   if choice >= 2 { @approve(club) }
 }
 
+// Each end is a version, or is left out.
+fn Model.expect_changes(self, club: Club, edit rng: random.Rng) {
+  var first = @packing_picture(), second = @picture(), query = List<Text>()
+  if not @versions.is_empty() and rng.below(3) == 0 {
+    since = rng.below(@versions.size)
+    first = @versions[since]
+    query.push("since={since + 1}")
+  }
+
+  is_to_draft = @versions.is_empty() or rng.below(3) > 0
+  if not is_to_draft {
+    to = rng.below(@versions.size)
+    second = @versions[to]
+    query.push("to={to + 1}")
+  }
+
+  reply = club.cy.get("{club.home}/changes?{query.join("&")}")
+  @stadium.expect_changes(reply, first, second)
+  expect reply.contains(`"draft"`) == is_to_draft
+  if is_to_draft { expect reply.text_at("draft") == club.draft() }
+}
+
 fn Model.expect_same(self, club: Club) {
   listed = club.cy.get("{club.home}/layers")
   for level, layer in @layers {
@@ -288,6 +310,7 @@ test "the server agrees with a plain model" (seed: u32) with scenarios {
       }
 
       model.expect_same(club)
+      model.expect_changes(club, edit rng)
     }
 
     for at, picture in model.versions {

@@ -266,6 +266,10 @@ pub fn Stadium.expect_same(self, club: Club, version: Int, picture: [Text]) {
   @expect_work(club, version, picture)
   shortages = club.cy.get("{club.home}/shortages")
   expect shortages.int_at("version") == version
+  @expect_colors(shortages, cards)
+}
+
+fn Stadium.expect_colors(self, shortages: Reply, cards: [Text]) {
   expect shortages.int_at("colors.size") == colors.size
   for i, color in colors {
     needed = cards.count(card => card == color)
@@ -274,4 +278,22 @@ pub fn Stadium.expect_same(self, club: Club, version: Int, picture: [Text]) {
     expect shortages.int_at("colors.{i}.stock") == @stock[color]
     expect shortages.int_at("colors.{i}.short") == max(needed - @stock[color], 0)
   }
+}
+
+pub fn Stadium.expect_changes(self, reply: Reply, first: [Text], second: [Text]) {
+  (earlier, needs) = (@needs(first), @needs(second))
+  var listed = 0
+  for i, need in needs {
+    seats = List
+      .filled_by(need.cards.size, at => need.cards[at] != earlier[i].cards[at])
+      .count(differs => differs)
+    if seats == 0 { continue }
+    need.expect_listed(reply, "rows.{listed}")
+    expect reply.int_at("rows.{listed}.seats") == seats
+    listed += 1
+  }
+
+  expect reply.int_at("rows.size") == listed
+  expect_totals(reply, needs)
+  @expect_colors(reply, needs.flat_map(need => need.cards))
 }

@@ -86,3 +86,16 @@ pub fn cards_for(section: Section, index: Int, whole: Picture) -> List<Card> {
 
   cards
 }
+
+// How many usable seats of the row at `index` hold up different colors in the two pictures.
+pub fn changed_seats(section: Section, index: Int, first: Picture, second: Picture) -> Int {
+  (area, places) = (section.area, section.rows[index].places)
+  y = area.y + sample(index, section.rows.size, area.height)
+  var changed = 0
+  for at, place in places {
+    x = area.x + sample(at, places.size, area.width)
+    if place is :seat and first.colors[y][x] != second.colors[y][x] { changed += 1 }
+  }
+
+  changed
+}

@@ -1,7 +1,9 @@
-// What's left to do in the whole stadium, if it's packed for a given picture.
+// What's left to do in the whole stadium, if it's packed for a given picture, and what going from
+// one picture to another would cost.
 import ./cards { Tally }
 import ./packing { Bag, RowList }
 import ./picture { Picture }
+import ./sampling
 import ./seating { Section }
 
 type Progress = unpacked | wrong | ready
@@ -52,4 +54,26 @@ pub fn totals(sections: [(Text, Section)], whole: Picture) -> Totals {
   }
 
   sum
+}
+
+// `seats` is how many of its usable seats change color, and `bag` is for the second picture.
+pub data ChangedRow { section: Text, row: Text, seats: Int, bag: Bag? }
+
+pub fn changed_rows(
+  sections: [(Text, Section)],
+  first: Picture,
+  second: Picture,
+) -> List<ChangedRow> {
+  var rows = List<ChangedRow>()
+  for (name, section) in sections {
+    for index in 0..section.rows.size {
+      seats = sampling.changed_seats(section, index, first, second)
+      if seats > 0 {
+        list = packing.row_list(section, index, second)
+        rows.push(ChangedRow { section: name, row: list.name, seats, bag: list.bag })
+      }
+    }
+  }
+
+  rows
 }

@@ -1,5 +1,6 @@
+import tasks
 import server/scenarios
-import ./club { Club, north, paint, with_flag, with_north }
+import ./club { Club, approval, north, paint, with_flag, with_north }
 
 with scenarios
 
@@ -34,5 +35,57 @@ test "the rows that aren't ready go by section, and their corrections don't canc
         + `"bag":{"packed":{"W":11,"R":1},"add":{"W":1},"remove":{"R":1}}}`
     expect List.filled_by(shown.int_at("rows.size"), i => shown.text_at("rows.{i}.row"))
       == ["B", "A", "C", "A"]
+  })
+}
+
+test "a square that no usable seat holds up changes no row" {
+  with_north(club => {
+    expect club.mark(club.cy, [("A", 2, 2, "unusable")]).status() == 204
+    expect club.approve().status() == 201
+    expect club.draw(club.ann, 0, [paint("R", 0, 2), paint("R", 3, 2)]).status() == 200
+    expect club.cy.get("{club.home}/changes").json_at("rows") == "[]"
+
+    expect club.mark(club.cy, [("A", 2, 2, "seat")]).status() == 204
+    expect club.cy.get("{club.home}/changes").json_at("rows")
+      == `[{"section":"north","row":"A","seats":1}]`
+  })
+}
+
+test "only versions that exist can be compared" {
+  with_north(club => {
+    changes = "{club.home}/changes"
+    for query in ["since=0", "since=1", "to=0", "to=1"] {
+      expect club.cy.get("{changes}?{query}").status() == 404
+    }
+
+    expect club.approve().status() == 201
+    for query in ["since=0", "since=-1", "to=0", "since=1&to=2", "since=2&to=1"] {
+      expect club.cy.get("{changes}?{query}").status() == 404
+    }
+
+    expect club.cy.get("{changes}?since=first").status() == 400
+    expect club.cy.get("{changes}?since=1").text_at("draft") == club.draft()
+  })
+}
+
+test "whenever a stroke lands, an approval that goes through costs just what was shown" {
+  with_north(club => {
+    pack(club, "north", "A", `{"W":3}`)
+    expect club.approve().status() == 201
+    outcomes = simulate(only: [], () => tasks.map_index(2, i => {
+      if i == 0 { return club.draw(club.ann, 0, [paint("R", 1, 2)]).status() }
+      shown = club.dee.get("{club.home}/changes")
+      status = club.dee.post("{club.home}/versions", approval(shown.text_at("draft"))).status()
+      if status == 201 {
+        expect club.cy.get("{club.home}/work").json_at("totals") == shown.json_at("totals")
+        expect club.cy.get("{club.home}/shortages").json_at("colors") == shown.json_at("colors")
+      }
+
+      status
+    }))
+
+    expect outcomes[0] == 200 and outcomes[1] is 201 | 409
+    expect club.cy.get("{club.home}/work").int_at("version")
+      == if outcomes[1] == 201 { 2 } else { 1 }
   })
 }
