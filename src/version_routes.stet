@@ -14,8 +14,8 @@ pub fn add_routes(edit router: http.Router<Text>) {
   router.read("GET /mosaics/:id/versions", list)
   router.read("GET /mosaics/:id/versions/:number", show)
 
-  // An approval's change may have to flatten the layers.
-  router.with(http.Options { cpu: 2s }, group => {
+  // An approval's change may have to flatten the layers, which takes about a second at worst.
+  router.with(http.Options { cpu: 5s }, group => {
     group.write("POST /mosaics/:id/versions", approve)
   })
 }

@@ -76,6 +76,13 @@ pub fn Site.draw(self, layer: Str, base: Int, strokes: [Text]) -> Int {
   number(@call("POST", ["layers", layer, "strokes"], body), "contested")
 }
 
+pub fn Site.draft(self) -> Text { json.parse(@call("GET", ["picture"])).at("draft").text() }
+
+// Returns the new version's number.
+pub fn Site.approve(self, draft: Str) -> Int {
+  number(@call("POST", ["versions"], json.object().put("draft", draft).finish()), "number")
+}
+
 // Lays out a section that shows the whole grid.
 pub fn Site.lay_out(self, name: Str, row_count: Int, places: Int) {
   rows = List.filled_by(row_count, row => "\{\"name\":\"{row}\",\"places\":{places}}")

@@ -22,7 +22,8 @@ fn read_stack(site: Site) {
     _ = site.draw("{layer}", 0, [stripes])
   }
 
-  for path in ["sections/kop/packing", "sections/kop/rows/0", "shortages", "picture"] {
+  paths = ["sections/kop/packing", "sections/kop/rows/0", "shortages", "picture", "work", "changes"]
+  for path in paths {
     read_near_limit(32, shown => {
       for layer in 0..32 {
         _ = site.call("PATCH", ["layers", "{layer}"], "\{\"hidden\":{layer >= shown}}")

@@ -2,6 +2,7 @@
 // nothing was lost. It prints how long each slow request took.
 import exec
 import json
+import tasks
 import ./client { Site, fill, join, number, start, start_mosaic, verify }
 
 const width = 1_000
@@ -51,6 +52,37 @@ fn check_packing(site: Site) {
   verify(needed == 500_000 - 1, "each usable seat has a card")
 }
 
+// An artist works under the stripes meanwhile, so the layers are flattened again inside the change.
+fn approve_during_work(site: Site) {
+  draft = site.draft()
+  _ = tasks.map_index(2, i => {
+    if i == 0 { return site.approve(draft) }
+    _ = tasks.sleep(100ms)
+    site.draw("1", 2, ["\{\"tool\":\"paint\",\"color\":\"B\",\"squares\":[\{\"x\":0,\"y\":0}]}"])
+  })
+}
+
+// A shift of one square swaps the stripes, so every usable seat changes.
+fn check_changes(site: Site) {
+  for layer in 0..32 {
+    _ = site.draw("{layer}", 0, [`{"tool":"shift","right":1,"down":0}`])
+  }
+
+  cost = json.parse(site.call("GET", ["changes"]))
+  var rows = 0, seats = 0
+  for row in cost.at("rows").items() {
+    rows += 1
+    seats += row.at("seats").int()
+  }
+
+  verify(rows == 20_000 and seats == 500_000 - 1, "every seat changes")
+  verify(site.approve(cost.at("draft").text()) == 2, "the shift is approved")
+  left = json.parse(site.call("GET", ["work"]))
+  verify(left.at("totals").json() == cost.at("totals").json(), "it cost what was shown")
+  verify(left.at("totals").at("unpacked").int() == 20_000 - 1, "all but one row is unpacked")
+  _ = site.call("POST", ["versions"], `{"restore":1}`)
+}
+
 fn main() {
   var server = start()
   site = start_mosaic(join("dee"), width, height)
@@ -65,6 +97,8 @@ fn main() {
   )
   _ = site.call("PUT", ["sections", "kop", "rows", "0", "bag"], `{"packed":{"R":1000}}`)
   check_packing(site)
+  approve_during_work(site)
+  check_changes(site)
 
   picture = site.call("GET", ["picture"])
   _ = exec.stop(server, :kill, 0s)
