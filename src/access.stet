@@ -211,6 +211,11 @@ pub fn Viewer.saved_picture(self, state: State, number: Int) -> SavedPicture {
 
 // The picture that's being packed: the latest version's, or until there's one, the draft.
 pub fn Viewer.packing_picture(self, state: State) -> Picture {
+  claim if succeeds and state.version_of(@mosaic_id()) > 0 {
+    state.approved(@mosaic_id(), state.version_of(@mosaic_id())) is some(saved)
+      and saved.holds(result)
+  }
+
   number = @latest_version(state)
   if number == 0 { @picture(state) } else { @saved_picture(state, number).picture() }
 }

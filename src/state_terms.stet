@@ -104,3 +104,10 @@ pub spec fn State.has_contests(self, id: Str, name: Str, open: Contests) -> Bool
       }
     }
 }
+
+// The number of a mosaic's latest version, or 0 if it has none.
+pub spec fn State.version_of(self, id: Str) -> Int { @versions.count_in(:under(id)) }
+
+pub spec fn State.approved(self, id: Str, number: Int) -> SavedPicture? {
+  opened(@pictures.row((id, number)))
+}

@@ -7,7 +7,7 @@ import server/verbs { Verbs }
 import ./access { Viewer }
 import ./layer { Layer }
 import ./picture { Picture }
-import ./state { State, database }
+import ./state { State, database, opened }
 import ./version { SavedPicture, Version, max_versions }
 
 pub fn add_routes(edit router: http.Router<Text>) {
@@ -66,6 +66,27 @@ fn approve(caller: SignedIn<Text>, request: Request, id: Str, sent: Approval) ->
 
 // Returns the new version's number.
 fn save_version(edit state: State, tx: Tx, id: Str, sent: Approval, earlier: Flattened?) -> Int {
+  // It makes the next version, which is then the latest.
+  claim if succeeds {
+    result == (old state).version_of(id) + 1
+      and result == state.version_of(id)
+      and result <= 1_000
+      and opened(state.versions.row((id, result))) is some(row)
+      and (old state).post(id, tx.user_id)?.name == some(row.by)
+      and row.restore == sent.restore
+  }
+
+  // Its picture is one that the draft stands for, or else that of the version that's restored.
+  claim if succeeds {
+    state.approved(id, result) is some(saved) and match (sent.draft, sent.restore) {
+      (some(draft), none) => any Picture.draft(whole) returned text {
+        text == draft and saved.holds(whole)
+      }
+      (none, some(restored)) => (old state).approved(id, restored) == some(saved)
+      else => false
+    }
+  }
+
   writer = access.writer_for(state, tx, id)
   writer.permit(:direct)
   saved = match (sent.draft, sent.restore) {
