@@ -6,6 +6,10 @@ pub type Tally = Map<Color, Size>
 
 pub fn count(tally: Tally, color: Color) -> Size { tally.get(color) else 0 }
 
+pub spec fn has_no_zeros(tally: Tally) -> Bool {
+  every _, amount in tally { amount > 0 }
+}
+
 pub fn tally_of(colors: [Color]) -> Tally {
   claim every color: Color { count(result, color) == colors.count(each => each == color) }
 
@@ -19,6 +23,8 @@ pub fn add_to(edit total: Tally, part: Tally) {
     count(total, color) == count(old total, color) + count(part, color)
   }
 
+  claim if has_no_zeros(old total) and has_no_zeros(part) { has_no_zeros(total) }
+
   for color, amount in part { total[color] = count(total, color) + amount }
 }
 
@@ -27,6 +33,8 @@ pub fn excess(tally: Tally, other: Tally) -> Tally {
   claim every color: Color {
     count(result, color) == max(count(tally, color) - count(other, color), 0)
   }
+
+  claim has_no_zeros(result)
 
   var extra = Tally()
   for color, amount in tally {

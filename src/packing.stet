@@ -13,7 +13,7 @@ pub data Bag { packed: Tally, add: Tally, remove: Tally }
 
 // The corrections give the bag what's needed, never take out a card that isn't in it, and never
 // have a color go both in and out.
-spec fn Bag.is_corrected_to(self, needs: Tally, color: Color) -> Bool {
+pub spec fn Bag.is_corrected_to(self, needs: Tally, color: Color) -> Bool {
   (packed, added, removed) =
     (cards.count(@packed, color), cards.count(@add, color), cards.count(@remove, color))
   packed + added - removed == cards.count(needs, color)
@@ -24,7 +24,7 @@ spec fn Bag.is_corrected_to(self, needs: Tally, color: Color) -> Bool {
 pub data RowList is Json { name: Text, cards: List<Card>, needs: Tally, bag: Bag? }
 pub data PackingList is Json { needs: Tally, rows: List<RowList> }
 
-spec fn RowList.is_right_for(self, section: Section, index: Int, whole: Picture) -> Bool {
+pub spec fn RowList.is_right_for(self, section: Section, index: Int, whole: Picture) -> Bool {
   row = section.rows.get(index) else return false
   @name == row.name
     and sampling.is_one_each(@cards, row.places)
@@ -41,6 +41,9 @@ spec fn RowList.is_right_for(self, section: Section, index: Int, whole: Picture)
 
 pub fn row_list(section: Section, index: Int, whole: Picture) -> RowList {
   claim result.is_right_for(section, index, whole)
+  claim if result.bag is some(bag) {
+    cards.has_no_zeros(bag.add) and cards.has_no_zeros(bag.remove)
+  }
 
   row = section.rows[index]
   in_order = sampling.cards_for(section, index, whole)

@@ -87,12 +87,28 @@ pub fn cards_for(section: Section, index: Int, whole: Picture) -> List<Card> {
   cards
 }
 
+pub spec fn seats_that_differ(
+  section: Section,
+  index: Int,
+  first: Picture,
+  second: Picture,
+) -> Int {
+  size = section.rows.get(index)?.places.size else 0
+  range_list(0, size)
+    .count(at => color_for(section, index, at, first) != color_for(section, index, at, second))
+}
+
 // How many usable seats of the row at `index` hold up different colors in the two pictures.
 pub fn changed_seats(section: Section, index: Int, first: Picture, second: Picture) -> Int {
+  claim result == seats_that_differ(section, index, first, second)
+
   (area, places) = (section.area, section.rows[index].places)
   y = area.y + sample(index, section.rows.size, area.height)
   var changed = 0
   for at, place in places {
+    invariant changed == range_list(0, at)
+      .count(i => color_for(section, index, i, first) != color_for(section, index, i, second))
+
     x = area.x + sample(at, places.size, area.width)
     if place is :seat and first.colors[y][x] != second.colors[y][x] { changed += 1 }
   }
