@@ -35,6 +35,15 @@ fn pile_up_history(stranger: web.Client) {
   for base in 1..=400 { _ = site.draw("flag", base, [fill(["R", "B"][base % 2])]) }
 }
 
+// A restore takes 13 bytes to ask for. These come to 40 million runs of color.
+fn pile_up_versions(stranger: web.Client) {
+  site = start_mosaic(stranger, 1_000, 200)
+  site.add_layer("flag")
+  _ = site.draw("flag", 0, [site.paint("R", 2)])
+  _ = site.approve(site.draft())
+  for _ in 1..200 { _ = site.call("POST", ["versions"], `{"restore":1}`) }
+}
+
 fn stop(server: exec.Child) {
   verify(exec.stop(server, :term, 60s) is :exited(0), "the server stops cleanly")
 }
@@ -47,6 +56,7 @@ fn main() {
   pile_up_contests(join("eve"))
   pile_up_seats(join("sid"))
   pile_up_history(join("hal"))
+  pile_up_versions(join("val"))
   stop(server)
 
   // The limit only comes now, since the store's buffers need more than this during such a flood.
