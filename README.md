@@ -3,7 +3,8 @@
 An HTTP service where supporters paint one layered stadium mosaic together. It merges their strokes,
 even those made offline, and keeps contested squares for the art director. It then samples the
 picture onto uneven rows of seats, and gives each row's cards in order, the corrections for bags
-that are already packed, and the colors that the club is short of.
+that are already packed, and the colors that the club is short of. The director sees what a change
+to the picture would cost, and approves the version that everyone packs.
 
 ## Running it
 
@@ -35,9 +36,14 @@ api PUT $m/sections/north/rows/A/bag '{"packed":{"W":3}}'
 api POST $m/layers/flag/strokes '{"base":0,"strokes":[
   {"tool":"paint","color":"R","squares":[{"x":2,"y":0},{"x":1,"y":1}]},
   {"tool":"fill","color":"R","at":{"x":0,"y":0}}]}'
-api GET $m/picture                # {"lines":["RRRWWW","RRWWWW"]}
+api GET $m/picture                # {"lines":["RRRWWW","RRWWWW"],"draft":"…"}
 api GET $m/sections/north/rows/A  # R, W and W, so add one R to the bag and remove one W
 api GET $m/shortages              # red: 4 needed, 1 in stock, 3 short
+
+api POST $m/versions "{\"draft\":\"$(api GET $m/picture | field draft)\"}"
+api POST $m/layers/flag/strokes '{"base":1,"strokes":[{"tool":"shift","right":1,"down":0}]}'
+api GET $m/work                   # for version 1: row B is unpacked, and row A is wrong
+api GET $m/changes                # the shift would change 2 seats of row B, and 2 of row A
 ```
 
 ## The API
@@ -70,7 +76,9 @@ in the crew may use those that read, and a director may use them all.
 | `POST /layers/NAME/strokes` | Artists | Merges `{base, strokes}` |
 | `GET /layers/NAME/contests` | | Lists contested squares, each with its `current` color and `proposals`. It takes `?limit=`. A shift reorders the list, so start again after one |
 | `POST /layers/NAME/rulings` | | Gives contested squares any color: `{base, color, squares}`, where `base` is the `revision` of that list |
-| `GET /picture` | | Flattens the layers that aren't hidden over the background |
+| `GET /picture` | | Flattens the layers that aren't hidden over the background, and gives those `lines` and their `draft` |
+| `POST /versions` | | Approves `{draft}`, or goes back with `{restore: N}`, and gives the new version's `number` |
+| `GET /versions`, `GET /versions/N` | | Lists the `versions`, oldest first, each with its `number`, `by` and any `restore`, or shows one with its `lines` |
 | `GET /sections`, `GET /sections/NAME` | | Lists the sections, or shows one's rows, as in `oo_oxo`: `o` is a seat, `_` an aisle and `x` unusable |
 | `PUT`, `DELETE /sections/NAME` | | Lays out `{area, rows, drop_marks}`, or removes it |
 | `POST /sections/NAME/marks` | Its captains | Marks places `first` to `last` of rows as `seat`, `aisle` or `unusable` |
@@ -78,6 +86,8 @@ in the crew may use those that read, and a director may use them all.
 | `GET /sections/NAME/rows/ROW` | | Gives its `cards` in order, its `needs`, and its `bag` with what to `add` and `remove` |
 | `PUT`, `DELETE /sections/NAME/rows/ROW/bag` | Its captains | Records what's in the bag, `{packed}`, or that it isn't packed. Send it again once it's corrected |
 | `GET /shortages` | | Gives each color's `needed`, `stock` and `short`, for the whole stadium |
+| `GET /work` | | Gives the `rows` that aren't ready, each with its `section`, `row`, `needs` and `bag`, and the stadium's `totals` |
+| `GET /changes` | | Shows what approving the draft would cost. It takes `?since=` and `?to=` |
 
 **Strokes.** An artist fetches a layer, works on their copy for as long as they like, and sends the
 strokes with the `revision` that they fetched as `base`. A stroke's `tool` is `paint` or `fill`, as
@@ -93,6 +103,26 @@ A layout that would lose an aisle or an unusable seat, by shortening its row or 
 gets 409 `would_lose_marks` and changes nothing. The message names the first such row, in the
 section's present order. With `"drop_marks": true` it goes ahead, and the marks on the places that
 go are gone for good: if the row grows again, its new places are usable seats.
+
+**Versions.** Until a mosaic has a version, its packing lists, rows, shortages and `/work` follow the
+artists' latest work. After that they use the latest version's picture, while layouts, marks, bags
+and stock still count at once. Each of those replies has its `version`, which is 0 if there's none.
+
+A `draft` stands for exactly the picture's lines. If they're different by the time that a director
+sends it, she gets 409 `picture_changed`. Open contests don't stop an approval, and stay open. Every
+approval or restore makes a new version, up to 1,000, and then gets 409 `too_many_versions`. A body
+with both fields or neither gets 400, and a version that doesn't exist gets 404.
+
+**What's left to do.** A row is unpacked if it has a usable seat and no bag, wrong if its bag has
+anything to add or remove, and otherwise ready. `totals` counts the `unpacked`, `wrong` and `ready`
+rows, and sums the bags' corrections by color in `add` and `remove`, which never cancel each other.
+
+**What a change costs.** `/changes` compares the picture that's being packed, or version `since`,
+with the draft, or version `to`. Both use the present seats, bags and stock. Its `rows` are those in
+which a usable seat changes color, each with its `section`, `row`, how many `seats` change, and its
+`bag` for the second picture. Its `totals` and `colors` are what `/work` and `/shortages` would give
+for that picture, and without `to` it has the `draft` to approve. Both routes list rows by section,
+as `GET /sections` does, and then in the section's order, with no pages.
 
 ## What's proved, and what's tested
 
@@ -125,21 +155,33 @@ aisle and unusable seat is still there, in a row of the same name. No other sect
 `code` equals it. No other route may call the library's functions that add a member. Reading the
 code from `JOIN_CODE` is only tested.
 
+**Proved of an approval:** it makes the next version, up to 1,000, in the name of whoever sent it.
+That has exactly a picture whose `draft` is the one that was sent, or else the picture of the version
+that's restored, and reading it gives that picture back. A draft is the SHA-256 of the lines. That
+it tells pictures apart is only tested, and so is refusing one that's out of date.
+
 **Proved of the lists:**
 - Each square of the picture has the color of the highest visible layer that has one there, or else
   the background.
+- Once there's a version, the picture to pack is the latest version's, whatever the layers show.
 - A packing list has exactly one card for each usable seat, in order, and none for other places.
   A card has the picture's color under its seat's middle, and the needs count those cards.
 - A bag plus its additions, less its removals, is its row's needs. No card is removed that isn't
   in the bag, and no color goes both in and out.
 - Each color of the palette is listed. Its `needed` is the number of seats that hold it up, and its
   shortage is exactly how far that is over its stock.
+- The totals count exactly the unpacked, wrong and ready rows. They add up each bag's additions and
+  removals apart, with no zeros.
+- Of each section, `/work` lists just the rows that aren't ready, and `/changes` just those in which
+  a usable seat changes color, in order and with the right needs, seats and corrections. A row that
+  `/changes` leaves out has the same cards and corrections for both pictures. Joining the sections'
+  rows into one list is only tested.
 - A row that keeps its name in a new layout keeps its bag, and the marks on the places that stay,
   even with `drop_marks`. A mark changes just its own places, and packing a row changes just its bag.
 
 These stop at the functions that work out each answer. That a route for a list, a ruling, a layout,
-a mark or a bag hands them the right things is only tested. So is all the JSON, including the lines
-of a layer that an artist fetches.
+an approval, a mark or a bag hands them the right things is only tested. So is all the JSON,
+including the lines of a layer that an artist fetches.
 
 **Proved of every route,** including any that's added later (`State.rules` in src/state.stet):
 - Only a director changes the palette, the crew (though anyone may leave) or a section's area and
@@ -149,11 +191,14 @@ of a layer that an artist fetches.
   can't be removed.
 - A section is laid out on the grid, with rows of different names. A mosaic keeps its size, its
   background and its colors. A saved revision never changes.
+- Only a director makes a version, and a version never changes. A change that makes one leaves the
+  layers, contests, sections, bags and stock alone, so no stroke or ruling can make one.
 - Whatever changes a square's color stamps it. A contested square keeps its color and its proposals
   until one change stamps it and closes them all.
-- A mosaic's title, palette, layers, proposals and sections are only opened for a member of its
-  crew, or by these rules. The check for the crew refuses everyone else in the same way, whatever is
-  saved. That the crew list and the names of layers and sections are kept private is only tested.
+- A mosaic's title, palette, layers, proposals, versions and sections are only opened for a member
+  of its crew, or by these rules. The check for the crew refuses everyone else in the same way,
+  whatever is saved. That the crew list, the names of layers and sections and the number of versions
+  are kept private is only tested.
 
 All but the last two are also checked on every change.
 
@@ -162,9 +207,10 @@ mosaics; and a revision that's read has no stamp later than its own number.
 
 **Only tested:**
 - Whole sessions, which are compared with a plain model. They have three layers that are hidden and
-  restacked, two offline artists, rulings from an old view, and two sections that are laid out,
-  marked, packed and removed. The layers, contests, picture, packing lists and shortages are read
-  as they go.
+  restacked, two offline artists, rulings and approvals from an old view, restores, and two sections
+  that are laid out, marked, packed and removed. The layers, contests, picture, packing lists,
+  shortages, `/work` and `/changes` are read as they go.
+- That the corrections, totals and shortages in `/changes` are those that follow the approval.
 - Adding and restacking layers, the list of contests, an upload's `contested` count, and the other
   quotas.
 - Which refusal a layout gets, and which row `would_lose_marks` names.
@@ -173,8 +219,11 @@ mosaics; and a revision that's read has no stamp later than its own number.
 - That no reply tells an outsider that a mosaic exists. How long a reply takes isn't compared.
 - Which status each role gets, requests that race, and retries after a crash or a bad disk.
 - That small uploads and rulings take little of a layer's history, and that strangers' contests,
-  seats and history don't stay in memory (test/stranger.stet). A member can still fill the disk.
+  seats, history and versions don't stay in memory (test/stranger.stet). A member can still fill
+  the disk.
 - The largest requests, on the built server (test/largest.stet). With 32 full layers of thin
-  stripes on the largest grid, a packing list takes up to a second.
-- That the picture, the packing lists, the shortages and the contests are served when they take
-  about as long as the server's limit on processor time (test/cpu_limit.stet).
+  stripes on the largest grid, flattening them takes up to a second. That's done for the picture,
+  `/changes` and an approval, and for the lists until there's a version. If the layers change during
+  an approval, it's done again, and other writes wait for that.
+- That the picture, the packing lists, the shortages, `/work`, `/changes` and the contests are
+  served when they take about as long as the server's limit on processor time (test/cpu_limit.stet).
