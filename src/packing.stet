@@ -13,7 +13,7 @@ pub data Bag { packed: Tally, add: Tally, remove: Tally }
 
 // The corrections give the bag what's needed, never take out a card that isn't in it, and never
 // have a color go both in and out.
-pub spec fn Bag.is_corrected_to(self, needs: Tally, color: Color) -> Bool {
+spec fn Bag.is_corrected_to(self, needs: Tally, color: Color) -> Bool {
   (packed, added, removed) =
     (cards.count(@packed, color), cards.count(@add, color), cards.count(@remove, color))
   packed + added - removed == cards.count(needs, color)
