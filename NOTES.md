@@ -1,5 +1,11 @@
 # Notes
 
+## Open question
+- Should a copy take `drop_marks`, as a layout does? A copy gives a section exactly the source's
+  seating (rule 15), which could wipe that section's own marks, and rule 9 forbids that. So for now
+  such a copy gets 409 `would_lose_marks`, and the director first has to mark those places as seats,
+  or remove the section. That includes copying again after an aisle of the source has moved.
+
 ## Rules that must always hold
 1. My offline fill affects only the squares that it would have filled on my copy.
 2. Nobody's stroke silently overwrites work that they hadn't seen, and no change that an artist
@@ -10,7 +16,7 @@
 6. Only a mosaic's crew can see it. Only its artists and directors paint, only a director rules on
    a contested square or approves a picture, and a captain only marks and packs their own sections.
 7. A director can always settle a contest, and a ruling changes and closes only its own squares.
-8. A packed bag outlasts a new layout or a mark.
+8. A packed bag outlasts a new layout, a copy or a mark.
 9. A captain's mark is only lost if someone marks that place again, or a director says `drop_marks`
    or removes the section.
 10. While a join code is set, nobody gets an account without it.
@@ -20,6 +26,9 @@
 13. A director approves exactly the picture that she was shown, and a version never changes.
 14. If nothing else changes meanwhile, the corrections, totals and shortages that `/changes` showed
     are exactly those that follow the approval.
+15. After a copy is accepted, the section's seating is exactly the source's, or exactly its mirror
+    image.
+16. A copy changes no other section, and a refused copy changes nothing.
 
 ## Other rules
 - A join's code is checked before its name or password, so a join without the right code always gets
@@ -57,6 +66,14 @@
   or shrinks at its right end. A row or a section can't be removed while a bag of it is packed.
 - A layout that leaves out a packed row gets `bag_packed`, whatever marks it would lose and whatever
   `drop_marks` says. One that would lose marks and is over a quota too gets `would_lose_marks`.
+- When a section is copied over, a row whose name the source has too keeps its own bag. If the
+  source lacks a row that's packed, the copy gets `bag_packed`.
+- A copy loses a mark unless each aisle is still an aisle, and each unusable seat still unusable, at
+  the same place of a row of the same name. It doesn't matter who marked it, or if it came by an
+  earlier copy. A usable seat isn't a mark, even if someone marked it as a seat.
+- A copy's refusals come in this order: 400 for a body that can't be read or a `from` that couldn't
+  be a name, 404 for an outsider, 403, `same_section`, a missing source's 404, `off_grid`,
+  `bag_packed`, `would_lose_marks` and `too_many_seats`.
 - A bag is a count of each color, in no order. If two seats of a row swap colors, the row's cards
   change order and its bag needs no correction.
 - Stock includes the cards in bags, so packing never changes a shortage, and isn't refused for one.
