@@ -220,8 +220,12 @@ pub fn Viewer.packing_picture(self, state: State) -> Picture {
   if number == 0 { @picture(state) } else { @saved_picture(state, number).picture() }
 }
 
+pub fn Viewer.find_section(self, state: State, name: Str) -> Section? {
+  @open(try state.sections.get((@reader.owner, name)))
+}
+
 pub fn Viewer.section(self, state: State, name: Str) -> Section {
-  @open(error.found(state.sections.get((@reader.owner, name))))
+  error.found(@find_section(state, name))
 }
 
 // The sections and their names, in the order of those.

@@ -98,11 +98,6 @@ pub fn Section.lay_out(edit self, plans: [RowPlan]) -> Bool {
     @has_bags_of(old self) and (old self).has_bags_of(self)
   }
 
-  // So a caller can tell beforehand exactly whether a mark would be lost.
-  claim if result and (old self).has_distinct_rows() {
-    @has_marks_of(old self) == ((old self).first_to_lose_marks(plans) is none)
-  }
-
   if @rows.any(row => row.bag is not none and not plans.any(plan => plan.name == row.name)) {
     return false
   }
@@ -117,18 +112,15 @@ pub fn Section.lay_out(edit self, plans: [RowPlan]) -> Bool {
   true
 }
 
-// Whether these plans have a place for each of the row's aisles and unusable seats.
-fn Row.marks_fit(self, plans: [RowPlan]) -> Bool {
-  claim result == every at, place in @places {
-    place is :seat or any plan in plans { plan.name == @name and at < plan.places }
-  }
+// The first row with an aisle or an unusable seat that `next` lacks.
+pub fn Section.first_to_lose_marks(self, next: Section) -> Name? {
+  claim (result is none) == next.has_marks_of(self)
 
-  last = @places.find_last_where(place => place is not :seat) else return true
-  plans.any(plan => plan.name == @name and last < plan.places)
+  @rows.first_where(row => not row.marks_are_in(next.row(row.name)?.places else []))?.name
 }
 
-pub fn Section.first_to_lose_marks(self, plans: [RowPlan]) -> Name? {
-  @rows.first_where(row => not row.marks_fit(plans))?.name
+fn Row.marks_are_in(self, places: [Place]) -> Bool {
+  every at, place in @places { place is :seat or places.get(at) == some(place) }
 }
 
 // Places `first` to `last` of a row, counting from 1.

@@ -5,7 +5,7 @@ import server/http { Request, Response, SignedIn }
 import server/private_rows { Private }
 import server/saved_state { Tx }
 import server/verbs { Verbs }
-import ./access
+import ./access { Viewer }
 import ./names { Name }
 import ./seating { Area, Mark, RowPlan, Section }
 import ./state { State, database, opened }
@@ -64,15 +64,27 @@ fn save_layout(edit state: State, tx: Tx, id: Str, name: Str, plan: Plan) {
 
   writer = access.writer_for(state, tx, id)
   writer.permit(:direct)
-  error.check(plan.area.fits(writer.mosaic(state)), "the area is off the grid", code: "off_grid")
-
-  rows = if state.sections.has((id, name)) { writer.section(state, name).rows } else { [] }
-  var section = Section { area: plan.area, rows }
-  losing = section.first_to_lose_marks(plan.rows)
+  earlier = section_on(state, writer, name, plan.area)
+  var section = copy earlier
   if not section.lay_out(plan.rows) { fail still_packed() }
-  if not plan.drop_marks and losing is some(row) { fail WouldLoseMarks { row } }
+  if not plan.drop_marks and earlier.first_to_lose_marks(section) is some(row) {
+    fail WouldLoseMarks { row }
+  }
+
+  check_quota(state, writer, name, section)
   state.sections.put((id, name), Private(id, section))
-  if not seating.is_within_quota(writer.sections(state).map(named => named.1)) {
+}
+
+// The section's present rows, if it has any, on a new area.
+fn section_on(state: State, writer: Viewer, name: Str, area: Area) -> Section {
+  error.check(area.fits(writer.mosaic(state)), "the area is off the grid", code: "off_grid")
+  Section { area, rows: writer.find_section(state, name)?.rows else [] }
+}
+
+// Fails unless the mosaic has room for `section`, in place of any that has its name.
+fn check_quota(state: State, writer: Viewer, name: Str, section: Section) {
+  others = writer.sections(state).filter(named => named.0 != name).map(named => named.1)
+  if not seating.is_within_quota(others + [section]) {
     fail error.conflict(
       "a mosaic has at most 500 sections, 20,000 rows and 500,000 places",
       code: "too_many_seats",

@@ -185,3 +185,18 @@ test "if a mark races with a layout that cuts off its place, just one is accepte
     }
   })
 }
+
+test "a layout counts toward the quota in place of the section that it replaces" {
+  with_marked_row(club => {
+    names = List.filled_by(200, i => "{i}")
+    (largest, half) =
+      (names.map(name => (name[..], 1_000)), names[..100].map(name => (name[..], 1_000)))
+    for name in ["east", "west", "west"] {
+      expect club.dee.put("{club.home}/sections/{name}", plan(largest)).status() == 204
+    }
+
+    south = "{club.home}/sections/south"
+    expect club.dee.put(south, plan(half)).text_at("error") == "too_many_seats"
+    expect club.dee.get(south).status() == 404
+  })
+}
