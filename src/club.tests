@@ -85,6 +85,14 @@ pub const north = `{"area":{"x":0,"y":0,"width":6,"height":3},"rows":[`
 
 pub fn dropping(layout: Str) -> Text { layout.replace(`"rows"`, `"drop_marks":true,"rows"`) }
 
+pub fn area(x: Int, y: Int, width: Int, height: Int) -> Text {
+  json.object().put("x", x).put("y", y).put("width", width).put("height", height).finish()
+}
+
+pub fn copying(source: Str, bounds: Str) -> Text { "\{\"from\":\"{source}\",\"area\":{bounds}}" }
+
+pub fn mirrored(body: Str) -> Text { body.replace(`"area"`, `"mirror":true,"area"`) }
+
 // The club with its flag, and that section.
 pub fn with_north(scene: fn(Club)) {
   with_flag(club => {

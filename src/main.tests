@@ -5,8 +5,8 @@ import server/request_search
 import server/scenarios { Reply, TestClient }
 import server/two_worlds
 import ./club {
-  approval, at, derby, dropping, fill, marks, north, paint, restoring, ruling, shift, sign_up,
-  upload, with_server,
+  approval, area, at, copying, derby, dropping, fill, marks, mirrored, north, paint, restoring,
+  ruling, shift, sign_up, upload, with_server,
 }
 import ./sketches { pictured }
 
@@ -35,6 +35,7 @@ fn set_up_club(name: Str) -> Customer {
     director.post("{home}/layers/flag/rulings", ruling(3, "R", [at(1, 0)])),
     director.put("{home}/sections/north", stand),
     director.put("{home}/sections/{name}", dropping(stand)),
+    director.post("{home}/sections/east/copy", mirrored(copying("north", area(0, 0, 6, 3)))),
     captain.post("{home}/sections/north/marks", marks([("A", 2, 2, "aisle")])),
     captain.put("{home}/sections/north/rows/A/bag", `{"packed":{"R":2}}`),
     director.post("{home}/versions", approval(director.get("{home}/picture").text_at("draft"))),
@@ -94,6 +95,7 @@ fn writes(director: Str) -> List<(Text, Text, Text)> {
       "sections/A",
       `{"area":{"x":0,"y":0,"width":1,"height":1},"rows":[{"name":"A","places":1}]}`,
     ),
+    ("POST", "sections/B/copy", copying("A", area(0, 0, 1, 1))),
     ("POST", "sections/A/marks", marks([("A", 1, 1, "seat")])),
     ("PUT", "sections/A/rows/A/bag", `{"packed":{"A":1}}`),
     ("POST", "versions", approval(pictured("A").draft())),

@@ -112,6 +112,22 @@ pub fn Section.lay_out(edit self, plans: [RowPlan]) -> Bool {
   true
 }
 
+// Gives the section the source's rows and marks, but not its bags. A row that it already has keeps
+// its own bag. Returns false if that would drop a row whose bag is packed.
+pub fn Section.copy_seating(edit self, source: Section, is_mirrored: Bool) -> Bool {
+  require source.has_distinct_rows()
+
+  if @rows.any(row => row.bag is not none and source.row(row.name) is none) { return false }
+
+  @rows = source.rows.map(theirs => Row {
+    name: theirs.name,
+    places: if is_mirrored { theirs.places.reversed() } else { theirs.places },
+    bag: @row(theirs.name)?.bag,
+  })
+
+  true
+}
+
 // The first row with an aisle or an unusable seat that `next` lacks.
 pub fn Section.first_to_lose_marks(self, next: Section) -> Name? {
   claim (result is none) == next.has_marks_of(self)

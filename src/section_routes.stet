@@ -14,6 +14,7 @@ pub fn add_routes(edit router: http.Router<Text>) {
   router.read("GET /mosaics/:id/sections", list)
   router.read("GET /mosaics/:id/sections/:name", show)
   router.write("PUT /mosaics/:id/sections/:name", lay_out)
+  router.write("POST /mosaics/:id/sections/:name/copy", copy_section)
   router.write("DELETE /mosaics/:id/sections/:name", remove)
   router.write("POST /mosaics/:id/sections/:name/marks", mark)
 }
@@ -47,7 +48,10 @@ fn lay_out(caller: SignedIn<Text>, request: Request, id: Str, name: Name, plan: 
   row_names = Set.of(plan.rows.map(row => row.name))
   error.check(row_names.size == plan.rows.size, "two rows have one name", code: "duplicate_row")
   database.write(request, caller, (state, tx) => {
-    save_layout(edit state, tx, id, name, plan) catch WouldLoseMarks(e) { return e.response() }
+    save_layout(edit state, tx, id, name, plan) catch WouldLoseMarks(e) {
+      return e.response("correct the layout or set drop_marks")
+    }
+
     http.empty(204)
   })
 }
@@ -75,6 +79,38 @@ fn save_layout(edit state: State, tx: Tx, id: Str, name: Str, plan: Plan) {
   state.sections.put((id, name), Private(id, section))
 }
 
+data CopyPlan is Json { from: Name, area: Area, mirror: Bool = false }
+
+fn copy_section(
+  caller: SignedIn<Text>,
+  request: Request,
+  id: Str,
+  name: Name,
+  plan: CopyPlan,
+) -> Response {
+  database.write(request, caller, (state, tx) => {
+    save_copy(edit state, tx, id, name, plan) catch WouldLoseMarks(e) {
+      return e.response("mark those places as seats first, or remove the section")
+    }
+
+    http.empty(204)
+  })
+}
+
+fn save_copy(edit state: State, tx: Tx, id: Str, name: Str, plan: CopyPlan) {
+  writer = access.writer_for(state, tx, id)
+  writer.permit(:direct)
+  error.check(plan.from != name, "a section can't be copied to itself", code: "same_section")
+  source = writer.section(state, plan.from)
+  earlier = section_on(state, writer, name, plan.area)
+  var section = copy earlier
+  if not section.copy_seating(source, plan.mirror) { fail still_packed() }
+  if earlier.first_to_lose_marks(section) is some(row) { fail WouldLoseMarks { row } }
+
+  check_quota(state, writer, name, section)
+  state.sections.put((id, name), Private(id, section))
+}
+
 // The section's present rows, if it has any, on a new area.
 fn section_on(state: State, writer: Viewer, name: Str, area: Area) -> Section {
   error.check(area.fits(writer.mosaic(state)), "the area is off the grid", code: "off_grid")
@@ -95,8 +131,8 @@ fn check_quota(state: State, writer: Viewer, name: Str, section: Section) {
 // This isn't an `error.Error`, whose message is logged and so can't have a row's name in it.
 data WouldLoseMarks { row: Name }
 
-fn WouldLoseMarks.response(self) -> Response {
-  message = "row {@row} would lose marks, so correct the layout or set drop_marks"
+fn WouldLoseMarks.response(self, advice: Str) -> Response {
+  message = "row {@row} would lose marks, so {advice}"
   http.json(409, json.object().put("error", "would_lose_marks").put("message", message).finish())
 }
 

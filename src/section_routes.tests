@@ -1,7 +1,9 @@
 import json
 import tasks
 import server/scenarios { Reply, TestClient }
-import ./club { Club, derby, dropping, marks, north, with_club, with_north }
+import ./club {
+  Club, area, copying, derby, dropping, marks, mirrored, north, with_club, with_north,
+}
 
 with scenarios
 
@@ -69,9 +71,8 @@ test "marks that are made at once all stay, even if the section is laid out agai
 
 // A layout for a grid of 12 by 2.
 fn plan(rows: [(Str, Int)], width: Int = 12) -> Text {
-  area = json.object().put("x", 0).put("y", 0).put("width", width).put("height", 2).finish()
   listed = rows.map(((name, size)) => json.object().put("name", name).put("places", size).finish())
-  "\{\"area\":{area},\"rows\":[{listed.join(",")}]}"
+  "\{\"area\":{area(0, 0, width, 2)},\"rows\":[{listed.join(",")}]}"
 }
 
 fn Club.lay_out(self, by: TestClient, body: Str) -> Reply { by.put("{@home}/sections/north", body) }
@@ -198,5 +199,103 @@ test "a layout counts toward the quota in place of the section that it replaces"
     south = "{club.home}/sections/south"
     expect club.dee.put(south, plan(half)).text_at("error") == "too_many_seats"
     expect club.dee.get(south).status() == 404
+  })
+}
+
+// Lays out "south" afresh, with a character for each place, as in "oo_x".
+fn Club.build_south(self, rows: [(Str, Str)]) {
+  path = "{@home}/sections/south"
+  expect @dee.put(path, dropping(plan(rows.map(((name, layout)) => (name, Int(layout.size))))))
+      .status()
+    == 204
+
+  var ranges = List<(Str, Int, Int, Str)>()
+  for (name, layout) in rows {
+    for at, symbol in layout.bytes { ranges.push((name, at + 1, at + 1, kind_of(symbol))) }
+  }
+
+  expect @dee.post("{path}/marks", marks(ranges)).status() == 204
+}
+
+table kind_of(symbol: u8) -> Str {
+  '_'  => "aisle"
+  'x'  => "unusable"
+  else => "seat"
+}
+
+// Copies "south" over "north", and halves its area.
+fn Club.copy_south(self, is_mirrored: Bool = false) -> Reply {
+  body = copying("south", area(0, 0, 6, 2))
+  @dee.post("{@home}/sections/north/copy", if is_mirrored { mirrored(body) } else { body })
+}
+
+test "a section that's copied over keeps its own bags, and gets none of the source's" {
+  with_marked_row(club => {
+    club.build_south([("C", "o_"), ("A", "xooo_ooooxx")])
+    for row in ["C", "A"] {
+      expect club.dee.put("{club.home}/sections/south/rows/{row}/bag", `{"packed":{"R":1}}`)
+          .status()
+        == 204
+    }
+
+    expect club.copy_south().status() == 204
+    expect layouts(club) == "o_ xooo_ooooxx"
+    expect bag_of_a(club) == `{"packed":{"W":9},"add":{},"remove":{"W":2}}`
+    expect not club.cy.get("{club.home}/sections/north/rows/C").contains(`"bag"`)
+  })
+}
+
+test "a copy doesn't clear a mark, change its kind or cut it off" {
+  with_marked_row(club => {
+    for layout in ["oooooooooxxo", "ooooxooooxxo", "oooo_oooo_xo", "oooo_oooox"] {
+      club.build_south([("A", layout)])
+      expect_kept_for_marks(club.copy_south(), "A")
+      expect_unchanged(club)
+    }
+
+    expect club.mark(club.dee, [("A", 11, 11, "seat")]).status() == 204
+    expect club.copy_south().status() == 204 and layouts(club) == "oooo_oooox"
+  })
+}
+
+test "a copy doesn't leave out a row that's packed or marked" {
+  with_marked_row(club => {
+    club.build_south([("a", "oooo_ooooxxo")])
+    refused = club.copy_south()
+    expect refused.status() == 409 and refused.text_at("error") == "bag_packed"
+    expect_unchanged(club)
+
+    expect club.cy.delete("{club.home}/sections/north/rows/A/bag").status() == 204
+    expect_kept_for_marks(club.copy_south(), "A")
+  })
+}
+
+test "the marks are compared after the source is mirrored" {
+  with_marked_row(club => {
+    club.build_south([("A", "oxxoooo_ooo_")])
+    expect_kept_for_marks(club.copy_south(), "A")
+    expect club.copy_south(is_mirrored: true).status() == 204
+    expect layouts(club) == "_ooo_ooooxxo"
+
+    club.build_south([("A", "_ooo_ooooxxo")])
+    expect_kept_for_marks(club.copy_south(is_mirrored: true), "A")
+  })
+}
+
+test "a mark and a bag that race with a copy both stay" {
+  with_marked_row(club => {
+    club.build_south([("A", "oooo_ooooxxo"), ("B", "xoo")])
+    statuses = simulate(only: [], () => tasks.map_index(3, i => match i {
+      0 => club.mark(club.cy, [("B", 3, 3, "aisle")]).status()
+      1 => club.cy.put("{club.home}/sections/north/rows/A/bag", `{"packed":{"W":8}}`).status()
+      else => club.copy_south().status()
+    }))
+
+    expect bag_of_a(club) == `{"packed":{"W":8},"add":{"W":1},"remove":{}}`
+    expect if statuses == [204, 204, 204] {
+      layouts(club) == "oooo_ooooxxo xo_"
+    } else {
+      statuses == [204, 204, 409] and layouts(club) == "oooo_ooooxxo oo_ooooooooo"
+    }
   })
 }
