@@ -1,0 +1,175 @@
+// The worked cases for copying a section's seating. Each goes on from the one before.
+import server/scenarios { Reply, TestClient, kill, start }
+import ./club { approval, area, copying, marks, mirrored, paint, sign_up, upload, with_server }
+
+with scenarios
+
+const grid = `{"title":"Derby","width":8,"height":2,"background":"W",`
+  + `"palette":{"W":{"name":"white","stock":50},"R":{"name":"red","stock":5}}}`
+
+const left = area(0, 0, 4, 2)
+const right = area(4, 0, 4, 2)
+const whole = area(0, 0, 8, 2)
+
+fn on_the_left(rows: [(Text, Int)]) -> Text {
+  plans = rows.map(((name, places)) => "\{\"name\":\"{name}\",\"places\":{places}}")
+  "\{\"area\":{left},\"rows\":[{plans.join(",")}]}"
+}
+
+// Dee directs, Ann is an artist, and Cal is the captain of "west" and "spare".
+data Crew { home: Text, dee: TestClient, ann: TestClient, cal: TestClient }
+
+fn set_up() -> Crew {
+  (dee, ann, cal) = (sign_up("dee"), sign_up("ann"), sign_up("cal"))
+  home = "/mosaics/{dee.post("/mosaics", grid).text_at("id")}"
+  reds = [(0, 0), (1, 0), (5, 0), (0, 1), (3, 1), (6, 1), (7, 1)]
+  for reply in [
+    dee.put("{home}/crew/ann", `{"role":"artist"}`),
+    dee.put("{home}/crew/cal", `{"role":"captain","sections":["west","spare"]}`),
+    ann.post("{home}/layers", `{"name":"flag"}`),
+    ann.post("{home}/layers/flag/strokes", upload(0, reds.map(((x, y)) => paint("R", x, y)))),
+    dee.put("{home}/sections/west", on_the_left([("B", 4), ("A", 3)])),
+    cal.post("{home}/sections/west/marks", marks([("B", 2, 2, "aisle"), ("A", 3, 3, "unusable")])),
+    cal.put("{home}/sections/west/rows/B/bag", `{"packed":{"R":1,"W":2}}`),
+  ] {
+    expect reply.status() < 300
+  }
+
+  expect cal.get("{home}/picture").json_at("lines") == `["RRWWWRWW","RWWRWWRR"]`
+  Crew { home, dee, ann, cal }
+}
+
+fn Crew.get(self, path: Str) -> Reply { @cal.get("{@home}/{path}") }
+
+fn Crew.copy_to(self, name: Str, body: Str) -> Reply {
+  @dee.post("{@home}/sections/{name}/copy", body)
+}
+
+// As in "B o_oo, A oox".
+fn Crew.seating(self, name: Str) -> Text {
+  shown = @get("sections/{name}")
+  rows = List.filled_by(shown.int_at("rows.size"), i => {
+    "{shown.text_at("rows.{i}.name")} {shown.text_at("rows.{i}.layout")}"
+  })
+
+  rows.join(", ")
+}
+
+// Each card's color and place, as in "W1 R3".
+fn Crew.cards(self, name: Str, row: Str) -> Text {
+  list = @get("sections/{name}/rows/{row}")
+  cards = List.filled_by(list.int_at("cards.size"), i => {
+    "{list.text_at("cards.{i}.color")}{list.int_at("cards.{i}.place")}"
+  })
+
+  cards.join(" ")
+}
+
+// How many red cards are needed, and how many are short.
+fn Crew.red(self) -> (Int, Int) {
+  reply = @get("shortages")
+  (reply.int_at("colors.1.needed"), reply.int_at("colors.1.short"))
+}
+
+fn Crew.lists(self, names: [Str]) -> List<(Text, Text)> {
+  names.map(name => (@get("sections/{name}").body, @get("sections/{name}/packing").body))
+}
+
+fn plain_copy(crew: Crew) {
+  before = crew.lists(["west"])
+  expect crew.copy_to("east", copying("west", right)).status() == 204
+  expect crew.seating("east") == "B o_oo, A oox"
+  expect crew.cards("east", "B") == "W1 W3 W4" and crew.cards("east", "A") == "W1 R2"
+  expect not crew.get("sections/east/packing").contains(`"bag"`)
+  expect crew.lists(["west"]) == before
+  expect crew.get("work").json_at("totals")
+    == `{"unpacked":3,"wrong":0,"ready":1,"add":{},"remove":{}}`
+}
+
+fn mirror_image(crew: Crew) {
+  expect crew.copy_to("corner", mirrored(copying("west", right))).status() == 204
+  expect crew.seating("corner") == "B oo_o, A xoo"
+  expect crew.cards("corner", "B") == "W1 R2 W4" and crew.cards("corner", "A") == "R2 R3"
+  expect crew.red() == (6, 1)
+}
+
+fn copy_over_a_layout(crew: Crew) {
+  expect crew.dee.put("{crew.home}/sections/upper", on_the_left([("A", 6), ("Z", 2)])).status()
+    == 204
+  expect crew.copy_to("upper", mirrored(copying("corner", whole))).status() == 204
+  expect crew.get("sections/upper").json_at("area") == whole
+  expect crew.seating("upper") == "B o_oo, A oox"
+  expect crew.get("sections/upper/rows/Z").status() == 404
+  expect crew.cards("upper", "B") == "R1 R3 W4" and crew.cards("upper", "A") == "W1 W2"
+  expect crew.red() == (8, 3)
+}
+
+fn later_marks(crew: Crew) {
+  (sections, before) = ("{crew.home}/sections", crew.lists(["corner", "upper"]))
+  expect crew.cal.post("{sections}/west/marks", marks([("B", 1, 1, "unusable")])).status() == 204
+  expect crew.dee.post("{sections}/east/marks", marks([("A", 1, 1, "aisle")])).status() == 204
+  expect crew.seating("west") == "B x_oo, A oox" and crew.seating("east") == "B o_oo, A _ox"
+  expect crew.lists(["corner", "upper"]) == before
+}
+
+fn refusals(crew: Crew) {
+  (path, body) = ("{crew.home}/sections/spare/copy", copying("west", left))
+  expect crew.ann.post(path, body).status() == 403 and crew.cal.post(path, body).status() == 403
+  expect sign_up("eve").post(path, body).status() == 404
+  expect crew.copy_to("spare", copying("nowhere", left)).status() == 404
+  expect crew.copy_to("spare", `{"from":"west"}`).status() == 400
+
+  off_grid = crew.copy_to("spare", copying("west", area(5, 0, 4, 2)))
+  expect off_grid.status() == 400 and off_grid.text_at("error") == "off_grid"
+  for name in ["spare", "west"] {
+    to_itself = crew.copy_to(name, copying(name, left))
+    expect to_itself.status() == 400 and to_itself.text_at("error") == "same_section"
+  }
+
+  expect crew.get("sections/spare").status() == 404
+}
+
+fn copy_after_approval(crew: Crew) {
+  seen = approval(crew.get("picture").text_at("draft"))
+  expect crew.dee.post("{crew.home}/versions", seen).int_at("number") == 1
+  expect crew.dee.patch("{crew.home}/layers/flag", `{"hidden":true}`).status() == 204
+  expect crew.copy_to("spare", copying("corner", left)).status() == 204
+  expect crew.get("sections/spare/packing").int_at("version") == 1
+  expect crew.cards("spare", "B") == "R1 R2 W4" and crew.cards("spare", "A") == "W2 R3"
+  expect crew.get("changes")
+    .json_at("rows")
+    .contains(`{"section":"spare","row":"B","seats":2},{"section":"spare","row":"A","seats":1}`)
+
+  names = ["west", "east", "corner", "upper", "spare"]
+  before = crew.lists(names)
+  kill()
+  start([])
+  expect crew.lists(names) == before
+}
+
+test "a director gets one section right, and copies it to the rest" {
+  with_server(() => {
+    crew = set_up()
+    plain_copy(crew)
+    mirror_image(crew)
+    copy_over_a_layout(crew)
+    later_marks(crew)
+    refusals(crew)
+    copy_after_approval(crew)
+  })
+}
+
+test "a copy counts toward the quota in place of the section that it replaces" {
+  with_server(() => {
+    dee = sign_up("dee")
+    sections = "/mosaics/{dee.post("/mosaics", grid).text_at("id")}/sections"
+    largest = on_the_left(List.filled_by(200, i => ("{i}", 1_000)))
+    expect dee.put("{sections}/a", largest).status() == 204
+    expect dee.post("{sections}/b/copy", copying("a", left)).status() == 204
+
+    refused = dee.post("{sections}/c/copy", copying("a", left))
+    expect refused.status() == 409 and refused.text_at("error") == "too_many_seats"
+    expect dee.get("{sections}/c").status() == 404
+    expect dee.post("{sections}/b/copy", copying("a", left)).status() == 204
+  })
+}
