@@ -1,12 +1,12 @@
 // The seats, bags and stock of the plain model in model.tests.
-import json
+import json { Json }
 import random
 import server/scenarios { Reply }
-import ./club { Club, marks, with_version }
+import ./club { Club, copying, marks, mirrored, with_version }
 
 // `layout` has "o", "_" or "x" for each place, and `bag` has a color for each card.
 data PlainRow { name: Text, layout: List<Text>, bag: List<Text>? = none }
-data Patch { x: Int, y: Int, width: Int, height: Int }
+data Patch is Json { x: Int, y: Int, width: Int, height: Int }
 data Stand { area: Patch, rows: List<PlainRow> }
 
 pub data Stadium {
@@ -54,9 +54,13 @@ fn pick(edit rng: random.Rng, choices: [Text]) -> Text { choices[rng.below(choic
 
 fn PlainRow.mark_count(self) -> Int { @layout.count(kind => kind != "o") }
 
-fn Stadium.lay_out(edit self, club: Club, name: Str, edit rng: random.Rng) {
+fn any_patch(edit rng: random.Rng) -> Patch {
   (x, y) = (rng.below(6), rng.below(3))
-  area = Patch { x, y, width: 1 + rng.below(6 - x), height: 1 + rng.below(3 - y) }
+  Patch { x, y, width: 1 + rng.below(6 - x), height: 1 + rng.below(3 - y) }
+}
+
+fn Stadium.lay_out(edit self, club: Club, name: Str, edit rng: random.Rng) {
+  area = any_patch(edit rng)
   var names = copy row_names
   rng.shuffle(edit names)
   names.truncate(1 + rng.below(4))
@@ -72,9 +76,8 @@ fn Stadium.lay_out(edit self, club: Club, name: Str, edit rng: random.Rng) {
   })
 
   plans = rows.map(row => "\{\"name\":\"{row.name}\",\"places\":{row.layout.size}}").join(",")
-  bounds = "\{\"x\":{x},\"y\":{y},\"width\":{area.width},\"height\":{area.height}}"
   consent = pick(edit rng, ["", `,"drop_marks":false`, `,"drop_marks":true`])
-  body = "\{\"area\":{bounds},\"rows\":[{plans}]{consent}}"
+  body = "\{\"area\":{json.encode(area)},\"rows\":[{plans}]{consent}}"
   reply = club.dee.put("{club.home}/sections/{name}", body)
 
   losers = earlier.filter(was => {
@@ -86,6 +89,54 @@ fn Stadium.lay_out(edit self, club: Club, name: Str, edit rng: random.Rng) {
   } else if losers.first() is some(row) and not consent.contains("true") {
     expect reply.status() == 409 and reply.text_at("error") == "would_lose_marks"
     expect reply.text_at("message").starts_with("row {row.name} ")
+  } else {
+    expect reply.status() == 204
+    @stands[name] = Stand { area, rows }
+  }
+}
+
+// Each aisle and unusable seat, by its row's name and its place.
+fn marks_in(rows: [PlainRow]) -> Set<(Text, Int, Text)> {
+  var found = Set<(Text, Int, Text)>()
+  for row in rows {
+    for place, kind in row.layout {
+      if kind != "o" { found.add((row.name, place, kind)) }
+    }
+  }
+
+  found
+}
+
+fn Stadium.copy_to(edit self, club: Club, name: Str, edit rng: random.Rng) {
+  others = stand_names.filter(other => other != name)
+  from = if rng.below(8) == 0 { copy name } else { pick(edit rng, others) }
+  (area, is_mirrored) = (any_patch(edit rng), rng.below(2) == 0)
+  body = copying(from, json.encode(area))
+  reply = club.dee.post(
+    "{club.home}/sections/{name}/copy",
+    if is_mirrored { mirrored(body) } else { body },
+  )
+  if from == name or not @stands.has(from) {
+    expect reply.status() == if from == name { 400 } else { 404 }
+    return
+  }
+
+  earlier = @stands.get(name)?.rows else []
+  rows = @stands[from].rows.map(row => {
+    size = row.layout.size
+    PlainRow {
+      name: row.name,
+      layout: List.filled_by(size, at => row.layout[if is_mirrored { size - 1 - at } else { at }]),
+      bag: earlier.first_where(was => was.name == row.name)?.bag,
+    }
+  })
+
+  lost = marks_in(earlier).difference(marks_in(rows))
+  if rows.count(row => row.bag is not none) < earlier.count(row => row.bag is not none) {
+    expect reply.status() == 409 and reply.text_at("error") == "bag_packed"
+  } else if earlier.first_where(row => lost.any(mark => mark.0 == row.name)) is some(loser) {
+    expect reply.status() == 409 and reply.text_at("error") == "would_lose_marks"
+    expect reply.text_at("message").starts_with("row {loser.name} ")
   } else {
     expect reply.status() == 204
     @stands[name] = Stand { area, rows }
@@ -135,8 +186,10 @@ fn Stand.look_after(edit self, club: Club, name: Str, picture: [Text], edit rng:
 }
 
 pub fn Stadium.take_any_step(edit self, club: Club, picture: [Text], edit rng: random.Rng) {
-  (name, choice) = (pick(edit rng, stand_names), rng.below(10))
-  if choice < 2 or not @stands.has(name) {
+  (name, choice) = (pick(edit rng, stand_names), rng.below(12))
+  if choice >= 10 {
+    @copy_to(club, name, edit rng)
+  } else if choice < 2 or not @stands.has(name) {
     @lay_out(club, name, edit rng)
   } else if choice == 2 {
     @remove(club, name)
@@ -169,6 +222,7 @@ fn Stand.expect_same(self, club: Club, name: Str, version: Int, picture: [Text])
   (shown, packing) = (club.cy.get(path), club.cy.get("{path}/packing"))
   expect shown.int_at("rows.size") == @rows.size and packing.int_at("rows.size") == @rows.size
   expect packing.int_at("version") == version
+  expect shown.json_at("area") == json.encode(@area)
 
   var all_cards = List<Text>()
   for index, row in @rows {
