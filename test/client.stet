@@ -83,11 +83,17 @@ pub fn Site.approve(self, draft: Str) -> Int {
   number(@call("POST", ["versions"], json.object().put("draft", draft).finish()), "number")
 }
 
+fn Site.whole_grid(self) -> Text { "\{\"x\":0,\"y\":0,\"width\":{@width},\"height\":{@height}}" }
+
 // Lays out a section that shows the whole grid.
 pub fn Site.lay_out(self, name: Str, row_count: Int, places: Int) {
   rows = List.filled_by(row_count, row => "\{\"name\":\"{row}\",\"places\":{places}}")
-  area = "\{\"x\":0,\"y\":0,\"width\":{@width},\"height\":{@height}}"
-  _ = @call("PUT", ["sections", name], "\{\"area\":{area},\"rows\":[{rows.join(",")}]}")
+  _ = @call("PUT", ["sections", name], "\{\"area\":{@whole_grid()},\"rows\":[{rows.join(",")}]}")
+}
+
+pub fn Site.mirror(self, source: Str, name: Str) {
+  body = "\{\"from\":\"{source}\",\"area\":{@whole_grid()},\"mirror\":true}"
+  _ = @call("POST", ["sections", name, "copy"], body)
 }
 
 // Every `step`th square, in reading order.

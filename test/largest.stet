@@ -83,6 +83,26 @@ fn check_changes(site: Site) {
   _ = site.call("POST", ["versions"], `{"restore":1}`)
 }
 
+// The second copy is over a section that has as many bags as it can, and nearly as many marks.
+fn mirror_largest_section(site: Site) {
+  site.lay_out("west", 200, 1_000)
+  site.lay_out("end", 100, 1_000)
+  aisles = List.filled_by(200, row => {
+    "\{\"row\":\"{row}\",\"first\":2,\"last\":1000,\"kind\":\"aisle\"}"
+  })
+
+  _ = site.call("POST", ["sections", "west", "marks"], "\{\"marks\":[{aisles.join(",")}]}")
+  site.mirror("west", "east")
+  for row in 0..200 {
+    _ = site.call("PUT", ["sections", "east", "rows", "{row}", "bag"], `{"packed":{"W":1}}`)
+  }
+
+  site.mirror("west", "east")
+  last = json.parse(site.call("GET", ["sections", "east", "rows", "199"]))
+  verify(last.at("cards").json() == `[{"place":1000,"color":"W"}]`, "the row is mirrored")
+  verify(last.at("bag").at("packed").at("W").int() == 1, "its bag is kept")
+}
+
 fn main() {
   var server = start()
   site = start_mosaic(join("dee"), width, height)
@@ -90,6 +110,7 @@ fn main() {
   paint_layers(site)
   contest_bottom_layer(site)
   lay_out_stadium(site)
+  site.mirror("tall-0", "tall-1")
   _ = site.call(
     "POST",
     ["sections", "last", "marks"],
@@ -99,6 +120,7 @@ fn main() {
   check_packing(site)
   approve_during_work(site)
   check_changes(site)
+  mirror_largest_section(start_mosaic(site.api, width, height))
 
   picture = site.call("GET", ["picture"])
   _ = exec.stop(server, :kill, 0s)
