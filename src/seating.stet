@@ -112,10 +112,30 @@ pub fn Section.lay_out(edit self, plans: [RowPlan]) -> Bool {
   true
 }
 
+// Whether it has exactly the source's rows and places, or exactly their mirror image.
+pub spec fn Section.is_copy_of(self, source: Section, is_mirrored: Bool) -> Bool {
+  @rows.size == source.rows.size and every at, theirs in source.rows {
+    size = theirs.places.size
+    @rows[at].name == theirs.name
+      and @rows[at].places.size == size
+      and every i, place in theirs.places {
+        @rows[at].places[if is_mirrored { size - 1 - i } else { i }] == place
+      }
+  }
+}
+
 // Gives the section the source's rows and marks, but not its bags. A row that it already has keeps
 // its own bag. Returns false if that would drop a row whose bag is packed.
 pub fn Section.copy_seating(edit self, source: Section, is_mirrored: Bool) -> Bool {
   require source.has_distinct_rows()
+  claim result == every row in old @rows {
+    row.bag is none or any theirs in source.rows { theirs.name == row.name }
+  }
+
+  claim @area == old @area and if result { @is_copy_of(source, is_mirrored) }
+  claim if result and (old self).has_distinct_rows() {
+    @has_bags_of(old self) and (old self).has_bags_of(self)
+  }
 
   if @rows.any(row => row.bag is not none and source.row(row.name) is none) { return false }
 

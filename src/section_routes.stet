@@ -98,6 +98,26 @@ fn copy_section(
 }
 
 fn save_copy(edit state: State, tx: Tx, id: Str, name: Str, plan: CopyPlan) {
+  claim if succeeds {
+    opened((old state).sections.row((id, plan.from))) is some(original)
+      and opened(state.sections.row((id, name))) is some(now)
+      and now.is_copy_of(original, plan.mirror)
+      and now.area == plan.area
+  }
+
+  // Nobody's marks or bags are lost, and no row passes for packed that wasn't.
+  claim if succeeds and opened(state.sections.row((id, name))) is some(now) {
+    if opened((old state).sections.row((id, name))) is some(was) {
+      now.has_marks_of(was)
+        and if was.has_distinct_rows() { now.has_bags_of(was) and was.has_bags_of(now) }
+    } else {
+      every row in now.rows { row.bag is none }
+    }
+  }
+
+  claim state.sections.differs_only_at((old state).sections, (id, name))
+  claim if fails { identical(state, old state) }
+
   writer = access.writer_for(state, tx, id)
   writer.permit(:direct)
   error.check(plan.from != name, "a section can't be copied to itself", code: "same_section")
