@@ -81,6 +81,7 @@ in the crew may use those that read, and a director may use them all.
 | `GET /versions`, `GET /versions/N` | | Lists the `versions`, oldest first, each with its `number`, `by` and any `restore`, or shows one with its `lines` |
 | `GET /sections`, `GET /sections/NAME` | | Lists the sections, or shows one's rows, as in `oo_oxo`: `o` is a seat, `_` an aisle and `x` unusable |
 | `PUT`, `DELETE /sections/NAME` | | Lays out `{area, rows, drop_marks}`, or removes it |
+| `POST /sections/NAME/copy` | | Gives it another section's seating: `{from, area, mirror}` |
 | `POST /sections/NAME/marks` | Its captains | Marks places `first` to `last` of rows as `seat`, `aisle` or `unusable` |
 | `GET /sections/NAME/packing` | | Gives the section's `needs`, and the following for each row |
 | `GET /sections/NAME/rows/ROW` | | Gives its `cards` in order, its `needs`, and its `bag` with what to `add` and `remove` |
@@ -103,6 +104,18 @@ A layout that would lose an aisle or an unusable seat, by shortening its row or 
 gets 409 `would_lose_marks` and changes nothing. The message names the first such row, in the
 section's present order. With `"drop_marks": true` it goes ahead, and the marks on the places that
 go are gone for good: if the row grows again, its new places are usable seats.
+
+**Copies.** A copy gives a new or an existing section the rows, aisles and unusable seats of the
+section `from`, on an `area` of its own. With `"mirror": true` each row is turned left to right,
+though the picture isn't. The source's bags aren't copied, and the two sections aren't linked. A
+missing source gets 404, a copy of a section to itself 400 `same_section`, an area off the grid 400
+`off_grid`, and a copy that's over the mosaic's limits 409 `too_many_seats`.
+
+A copy never wipes what was done in the section that it replaces. A row that keeps its name keeps
+its bag, and if the source lacks a packed row, the copy gets 409 `bag_packed`. If it would clear,
+change or cut off an aisle or an unusable seat, it gets 409 `would_lose_marks`, which names the
+first such row. A copy has no `drop_marks`, so first mark those places as seats, or remove the
+section.
 
 **Versions.** Until a mosaic has a version, its packing lists, rows, shortages and `/work` follow the
 artists' latest work. After that they use the latest version's picture, while layouts, marks, bags
@@ -151,6 +164,11 @@ history is full.
 **Proved of a layout,** from the saved section to the saved result: unless it has `drop_marks`, every
 aisle and unusable seat is still there, in a row of the same name. No other section changes.
 
+**Proved of a copy,** from the saved sections to the saved result: the section has the area that was
+asked for, and exactly the source's seating or, if asked, its mirror image. It keeps every aisle,
+unusable seat and bag that it had, and gains no bag. No other section changes, and a refused copy
+changes nothing.
+
 **Proved of joining:** if the service has a join code, an account is only made for a request whose
 `code` equals it. No other route may call the library's functions that add a member. Reading the
 code from `JOIN_CODE` is only tested.
@@ -180,7 +198,7 @@ it tells pictures apart is only tested, and so is refusing one that's out of dat
   even with `drop_marks`. A mark changes just its own places, and packing a row changes just its bag.
 
 These stop at the functions that work out each answer. That a route for a list, a ruling, a layout,
-an approval, a mark or a bag hands them the right things is only tested. So is all the JSON,
+a copy, an approval, a mark or a bag hands them the right things is only tested. So is all the JSON,
 including the lines of a layer that an artist fetches.
 
 **Proved of every route,** including any that's added later (`State.rules` in src/state.stet):
@@ -208,12 +226,12 @@ mosaics; and a revision that's read has no stamp later than its own number.
 **Only tested:**
 - Whole sessions, which are compared with a plain model. They have three layers that are hidden and
   restacked, two offline artists, rulings and approvals from an old view, restores, and two sections
-  that are laid out, marked, packed and removed. The layers, contests, picture, packing lists,
-  shortages, `/work` and `/changes` are read as they go.
+  that are laid out, copied, marked, packed and removed. The layers, contests, picture, packing
+  lists, shortages, `/work` and `/changes` are read as they go.
 - That the corrections, totals and shortages in `/changes` are those that follow the approval.
 - Adding and restacking layers, the list of contests, an upload's `contested` count, and the other
   quotas.
-- Which refusal a layout gets, and which row `would_lose_marks` names.
+- Which refusal a layout or a copy gets, and which row `would_lose_marks` names.
 - That a short join code stops the service, that a refused join doesn't show whether its name is
   taken, and that the code is in no reply, log or file.
 - That no reply tells an outsider that a mosaic exists. How long a reply takes isn't compared.
