@@ -139,17 +139,22 @@ as `GET /sections` does, and then in the section's order, with no pages.
 
 ## What's proved, and what's tested
 
-The proofs trust Stet's store to keep the rows that it's given. They say what a request does if it's
-accepted, and apart from a ruling, that a valid one is accepted is only tested. In what they say of
-uploads and rulings, a square moves with its layer when anyone shifts that.
+The proofs trust Stet to keep what's saved, and to say who is signed in. They leave these to tests:
+- That a valid request is accepted. That's only proved of a ruling.
+- Reading and writing the JSON, including the `lines` of a layer or a picture.
+- That a route hands the right things to the proved code, and sends back its answer. For example,
+  it's only tested that `/changes` compares the two pictures that were asked for.
+
+Below, a layer's square is still the same square after a shift has moved it.
 
 **Proved of an upload,** from the saved base to the saved result:
 - The artist's copy is exactly the saved revision that they name, with their strokes made in order.
   Each fill inks exactly the patch that it starts in, on the copy as the strokes before it left it.
 - Nothing is changed or contested that no stroke inked on that copy, whatever others have done.
 - It never overwrites a contested square, or one that an upload has changed or a director has ruled
-  on since the artist's base, even if it's back to the color that they saw. Each revision stamps its
-  squares for this. Work from before there were stamps is only protected if the color differs.
+  on since the artist's base, even if it's back to the color that they saw. For this, each square
+  has a *stamp*: the revision that last worked on it. Work that was saved before there were stamps
+  is only protected if the color differs.
 - Each square that the artist changed either lands or is saved as a proposal, and it lands if it
   isn't in dispute. Their shifts are added to the layer's. No other layer or proposal changes.
 
@@ -167,21 +172,23 @@ aisle and unusable seat is still there, in a row of the same name. No other sect
 **Proved of a copy,** from the saved sections to the saved result: the section has the area that was
 asked for, and exactly the source's seating or, if asked, its mirror image. It keeps every aisle,
 unusable seat and bag that it had, and gains no bag. No other section changes, and a refused copy
-changes nothing.
+changes nothing. A usable seat isn't protected: a copy may make it an aisle or unusable, even if a
+captain marked it as a seat.
 
 **Proved of joining:** if the service has a join code, an account is only made for a request whose
 `code` equals it. No other route may call the library's functions that add a member. Reading the
 code from `JOIN_CODE` is only tested.
 
 **Proved of an approval:** it makes the next version, up to 1,000, in the name of whoever sent it.
-That has exactly a picture whose `draft` is the one that was sent, or else the picture of the version
-that's restored, and reading it gives that picture back. A draft is the SHA-256 of the lines. That
-it tells pictures apart is only tested, and so is refusing one that's out of date.
+The version's picture matches the `draft` that was sent, or is that of the version that's restored,
+and it reads back as it was saved. Two things are only tested: that a draft (a SHA-256 hash) stands
+for just the lines that the director was shown, and that one that's out of date is refused.
 
 **Proved of the lists:**
 - Each square of the picture has the color of the highest visible layer that has one there, or else
   the background.
 - Once there's a version, the picture to pack is the latest version's, whatever the layers show.
+  That it follows the layers until then is only tested.
 - A packing list has exactly one card for each usable seat, in order, and none for other places.
   A card has the picture's color under its seat's middle, and the needs count those cards.
 - A bag plus its additions, less its removals, is its row's needs. No card is removed that isn't
@@ -195,28 +202,26 @@ it tells pictures apart is only tested, and so is refusing one that's out of dat
   `/changes` leaves out has the same cards and corrections for both pictures. Joining the sections'
   rows into one list is only tested.
 - A row that keeps its name in a new layout keeps its bag, and the marks on the places that stay,
-  even with `drop_marks`. A mark changes just its own places, and packing a row changes just its bag.
-
-These stop at the functions that work out each answer. That a route for a list, a ruling, a layout,
-a copy, an approval, a mark or a bag hands them the right things is only tested. So is all the JSON,
-including the lines of a layer that an artist fetches.
+  even with `drop_marks`. A mark changes just its own places. That the layout or mark is then saved
+  as it was asked for is only tested.
+- Packing a row saves its bag, and changes no seat or other bag.
 
 **Proved of every route,** including any that's added later (`State.rules` in src/state.stet):
 - Only a director changes the palette, the crew (though anyone may leave) or a section's area and
   rows, or settles a proposal. Only artists and directors change layers. A captain only marks and
-  packs, and only in their own sections.
+  packs, and only in their own sections. That an artist can't hide or restack a layer is only tested.
 - A packed bag outlasts any change to its section's layout or marks, and its row and its section
   can't be removed.
 - A section is laid out on the grid, with rows of different names. A mosaic keeps its size, its
   background and its colors. A saved revision never changes.
 - Only a director makes a version, and a version never changes. A change that makes one leaves the
   layers, contests, sections, bags and stock alone, so no stroke or ruling can make one.
-- Whatever changes a square's color stamps it. A contested square keeps its color and its proposals
-  until one change stamps it and closes them all.
-- A mosaic's title, palette, layers, proposals, versions and sections are only opened for a member
-  of its crew, or by these rules. The check for the crew refuses everyone else in the same way,
-  whatever is saved. That the crew list, the names of layers and sections and the number of versions
-  are kept private is only tested.
+- Whatever recolors a layer's square stamps it. A contested square keeps its color and its proposals
+  until a director settles them all at once.
+- A mosaic's title, palette, layers, proposals, versions and sections are only read for a member of
+  its crew. That check refuses everyone else in the same way, whether or not the mosaic exists. That
+  the crew list, the names of layers and sections and the number of versions are kept private is
+  only tested.
 
 All but the last two are also checked on every change.
 
