@@ -53,3 +53,57 @@ member can leave you as the only director of their mosaic.
 - Data from two older releases (9eac852 and 6f44af8), each data file cut short, the folder through
   a link, and a second server on it. Each time it served the same lists, or refused to start.
 - Join codes that are empty, too short, not ASCII or nearly right.
+
+## 2027-01-07, a second review, at 12a69c0
+
+The code is the same as above, so that review's bug and questions are still open. I looked where it
+didn't, and found two more bugs.
+
+### Bugs
+1. **About 1,400 one-square uploads can fill a layer's history for good.**
+   - Input: a mosaic of 1,000 by 200, with 1,999 artists. The director paints a dithered picture on a
+     new layer (each square one of five colors at random), and then repaints its top 100 lines in
+     the same way. That's revision 2. Each artist then sends one upload with `base` 2, which paints
+     one square of their own.
+   - Right answer: they all land. NOTES.md says that filling a history takes "tens of thousands of
+     small uploads, or a few hundred that each recolor most of the largest grid", which is what the
+     owner accepted. README.md says that small uploads take little of it.
+   - What it did: 1,389 landed, and the other 610 artists got 409 `history_full`. The data folder
+     grew to about 1 GB, or 700 KB for each square. After 356 more one-square uploads from the latest
+     revision, those were refused too.
+   - To see it with one account, paint (x, y) `W` for even x and `R` for odd x, and then repaint the
+     top 120 lines as `B` and `W`. Send one-square uploads, all with `base` 2. The 1,337th is refused.
+     If each uses the last one's `own_copy` instead, 3,000 land, and the folder is 42 MB.
+2. **A token can stop working before its 30 days, with no logout.** This one is small.
+   - Input: join as `eve` and keep the token. Log in as `eve` 20 more times, as a script might at each
+     run. Then send `GET /mosaics` with the first token.
+   - Right answer: 200. README.md gives a token "for 30 days or until `POST /logout`", and neither it
+     nor NOTES.md has a limit on logins.
+   - What it did: 401 `bad_key`. After 19 logins it still works. She can log in again, so nothing is
+     lost.
+
+### For the owner to decide
+I saw both. Neither counts as a bug.
+1. **Should an offline fill be safe after the data is restored from a backup?** Revision numbers are
+   then given out again. Ann's copy of revision 1 is `..R...`. The data folder is put back to
+   revision 0, and a new stroke makes revision 1 `.....R`. Ann's fill of (0, 0) with B from `base` 1
+   gets 200 and no contest, and leaves `BBBBBR`, though it filled two squares on her copy. That breaks
+   rule 1 with no warning, but README.md doesn't offer backups.
+2. **Are 100,000 `Idempotency-Key`s enough for one member?** Keys are kept for 30 days, so that's
+   about 3,300 writes a day. After that, an upload with a new key gets 429 `too_many`, even after a
+   restart. README.md says to send a key with strokes, and doesn't give this limit.
+
+### What else I tried, on the built server
+None of this went wrong.
+- With 512 MB: a stadium of 20,000 packed rows with 62 colors in each bag, where no list, layout or
+  copy took over 0.4 s. Also 200 callers reading rows at once, 60 reading `/changes`, and approvals
+  of 32 layers of noise while a hidden one was being painted.
+- Approvals racing with strokes, rulings and reads. Each of 657 versions had the lines that were
+  shown, and each list had its version's cards. Two directors leaving or demoting each other at once.
+- Odd keys, one key from two members, and a retry after a new login or an upgrade.
+- Pages of 300 mosaics, another member's cursor, odd titles and paths, and README.md's example.
+- SIGTERM while busy, writes that the disk refuses, and a restart with the memory full.
+- A changed byte in each data file, and the folder moved, replaced or removed while in use. It gave
+  the right answer or an error, or refused to start.
+- Data from the two formats that the first review left out (3562536 and 4fc8a90). Those releases
+  then refused to start on the newer data, and left it whole.
