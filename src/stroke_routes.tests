@@ -136,6 +136,16 @@ test "a detailed layer has room for 50,000 uploads from two artists who send eac
   expect (flag(state).history_size - before) / 200 * 50_000 < max_history_size
 }
 
+test "a repainted layer has room for 50,000 dabs that are all sent from one base" {
+  var state = striped(200, 50)
+  squares = List.filled_by(100 * each(8, 15, 20), n => square(n % 100 * 2, n / 100))
+  base = send(edit state, 1, :paint(Paint { color: ink('W'), squares })).revision
+  before = flag(state).history_size
+  for x in 0..50 { expect send(edit state, base, dab(x, 0)).contested == 0 }
+
+  expect (flag(state).history_size - before) / 50 * 50_000 < max_history_size
+}
+
 // What an artist's device takes as the base of its next upload.
 type Habit = fetches | keeps_own_copy | stays_on_first
 
