@@ -173,3 +173,45 @@ test "small uploads take a small part of the layer's size, whichever copies they
 
   expect flag(state).history_size / flag(state).revision < whole / 4
 }
+
+// Gives about half of the squares in some lines one color.
+fn spray(edit rng: random.Rng, width: Int, height: Int) -> Stroke {
+  top = rng.below(height)
+  line_count = 1 + rng.below(height - top)
+  squares = List.filled_by(line_count * width, n => square(n % width, top + n / width))
+  :paint(Paint {
+    color: ink("WRB."[rng.below(4)]),
+    squares: squares.filter(_ => rng.below(2) == 0),
+  })
+}
+
+fn edition_at(state: State, revision: Int) -> Edition {
+  access.writer_for(state, by_dee(), "m").base_edition(state, "flag", revision)
+}
+
+test "a history has room for 40,000 of any dab, whatever its base and whatever came before" (
+  seed: u32,
+) {
+  set_time_limit(5m)
+  var state = striped(1_000, 12), rng = random.new(seed), base = 1
+  var last = Receipt { revision: 1, own_copy: 1, contested: 0 }
+  for _ in 0..40 {
+    base = [base, last.revision, last.own_copy, 1 + rng.below(last.revision)][rng.below(4)]
+    is_small = rng.below(5) > 0
+    stroke = if is_small {
+      dab(rng.below(1_000), rng.below(12))
+    } else {
+      spray(edit rng, 1_000, 12)
+    }
+
+    (seen, before) = (edition_at(state, base), flag(state).history_size)
+    last = send(edit state, base, stroke)
+
+    if is_small {
+      expect (flag(state).history_size - before) * 40_000 < max_history_size
+    }
+
+    expect edition_at(state, base) == seen
+    expect edition_at(state, last.own_copy).drawing == replayed(seen, [stroke]).drawing
+  }
+}
