@@ -29,6 +29,7 @@
 15. After a copy is accepted, the section's seating is exactly the source's, or exactly its mirror
     image.
 16. A copy changes no other section, and a refused copy changes nothing.
+17. Small uploads take little of a layer's history, whichever revision they start from.
 
 ## Other rules
 - A join's code is checked before its name or password, so a join without the right code always gets
@@ -51,7 +52,8 @@
 - A contested square keeps its color until a director rules. Further strokes on it are proposals.
 - A layer whose history is full takes rulings, but no more uploads, even from an artist who was
   offline. That takes tens of thousands of small uploads, or a few hundred that each recolor most of
-  the largest grid. Old revisions are never forgotten.
+  the largest grid. An upload is small if it changes few squares, so one fill can be a large one.
+  Old revisions are never forgotten.
 - An upload, a ruling or a list of marks with any fault is refused whole.
 - A ruling gets 409 if a square isn't contested, or has a proposal that's newer than its `base`.
 - Proposals stay after their artist has left, and show in no picture until a director picks them.

@@ -12,7 +12,7 @@ import ./layer { Layer }
 import ./mosaic { Mosaic }
 import ./picture { Picture }
 import ./seating { Section }
-import ./snapshot { Ground, Snapshot }
+import ./snapshot { Ground, SavedRevision, Snapshot }
 import ./state { State, opened }
 import ./version { SavedPicture, Version }
 
@@ -83,24 +83,30 @@ pub fn Viewer.stack(self, state: State) -> List<(Text, Layer)> {
   rows.map(((key, stored)) => (key.1, @open(stored))).sorted_by(((_, row)) => row.position)
 }
 
-fn Viewer.stored(self, state: State, name: Str, revision: Int) -> Snapshot? {
+fn Viewer.stored(self, state: State, name: Str, revision: Int) -> SavedRevision? {
   @open(try state.revisions.get((@reader.owner, name, revision)))
 }
 
+fn Viewer.ground_row(self, state: State, name: Str, revision: Int) -> SavedRevision {
+  @stored(state, name, revision) else panic("a patch's ground is saved")
+}
+
 fn Viewer.snapshot(self, state: State, name: Str, revision: Int) -> Snapshot? {
-  stored = try @stored(state, name, revision)
-  ground = stored.patch?.ground else return stored
-  stored.laid_on(@stored(state, name, ground) else panic("a patch's ground is saved"))
+  claim result == state.saved(@mosaic_id(), name, revision)
+
+  top = try @stored(state, name, revision)
+  ground = top.ground().map(earlier => @ground_row(state, name, earlier))
+  top.laid_on(ground)
 }
 
 // What to save a new revision on, if it was made from `parent`.
 pub fn Viewer.ground(self, state: State, name: Str, parent: Int) -> Ground {
-  claim opened(state.revisions.row((@mosaic_id(), name, result.revision))) == some(result.whole)
+  claim state.has_ground(@mosaic_id(), name, result)
 
-  stored = @stored(state, name, parent) else panic("a new revision's parent is saved")
-  patch = stored.patch else return Ground { revision: parent, whole: stored, spent: 0 }
-  whole = @stored(state, name, patch.ground) else panic("a patch's ground is saved")
-  Ground { revision: patch.ground, whole, spent: patch.spent }
+  top = @ground_row(state, name, parent)
+  var ground = top.ground().map(earlier => (earlier, @ground_row(state, name, earlier)))
+  ground.push((parent, top))
+  snapshot.next_ground(ground)
 }
 
 pub fn Viewer.drawing(self, state: State, name: Str, revision: Int) -> Drawing? {

@@ -9,7 +9,7 @@ import ./drawing { Drawing }
 import ./edition { Edition }
 import ./layer { Layer }
 import ./names { Name }
-import ./snapshot { Snapshot }
+import ./snapshot { SavedRevision }
 import ./state { State, database, opened }
 
 pub fn add_routes(edit router: http.Router<Text>) {
@@ -37,7 +37,7 @@ fn add(caller: SignedIn<Text>, request: Request, id: Str, new: NewLayer) -> Resp
 
     grid = writer.mosaic(state)
     row = Layer { position: state.layers.count_under(id) }
-    blank = Snapshot.of(Edition.first(Drawing.blank(grid.width, grid.height)))
+    blank = SavedRevision.of(Edition.first(Drawing.blank(grid.width, grid.height)))
     state.layers.insert((id, new.name), Private(id, row))
     state.revisions.insert((id, new.name, row.revision), Private(id, blank))
     Created(view(new.name, row)).respond()

@@ -60,11 +60,23 @@ fn append<T: Plain + Equal>(edit runs: List<Run<T>>, value: T) {
   }
 }
 
-// Runs that have the value of `lines` where that differs from `earlier`, and none elsewhere.
+// How many times a line's value changes, which is about how many runs it adds to a grid's.
+pub fn break_count<T: Plain + Equal>(line: [T]) -> Int {
+  var count = 0
+  for x in 1..line.size {
+    if line[x] != line[x - 1] { count += 1 }
+  }
+
+  count
+}
+
+// Runs that have the value of `lines` where that differs from `earlier`, and all along the lines
+// that are `swept`, and none elsewhere.
 pub fn encode_changes<T: Plain + Equal>(
   earlier: [List<T>],
   lines: [List<T>],
   width: Size,
+  swept: [Int],
 ) -> List<Run<T?>> {
   proved require earlier.size == lines.size and every line in earlier { line.size == width }
   proved require every line in lines { line.size == width }
@@ -74,9 +86,12 @@ pub fn encode_changes<T: Plain + Equal>(
     }
   }
 
-  changes = List.filled_by(lines.size, y => List.filled_by(width, x => {
-    if lines[y][x] == earlier[y][x] { none } else { some(lines[y][x]) }
-  }))
+  changes = List.filled_by(lines.size, y => {
+    is_swept = swept.has(y)
+    List.filled_by(width, x => {
+      if is_swept or lines[y][x] != earlier[y][x] { some(lines[y][x]) } else { none }
+    })
+  })
 
   encode(changes, width)
 }
@@ -85,10 +100,21 @@ pub spec fn change_at<T: Plain + Equal>(changes: [Run<T?>], width: Int, x: Int, 
   value_at<T?>(changes, width, x, y, none)
 }
 
-// The grid that `runs` hold, with `changes` made to it.
+// What the last of the patches to have a value at (x, y) has there.
+pub spec fn last_change_at<T: Plain + Equal>(
+  patches: [List<Run<T?>>],
+  width: Int,
+  x: Int,
+  y: Int,
+) -> T? {
+  last = try patches.last()
+  change_at(last, width, x, y) else last_change_at(patches[..patches.size - 1], width, x, y)
+}
+
+// The grid that `runs` hold, with the changes in each of the patches made to it in turn.
 pub fn decode<T: Plain + Equal>(
   runs: [Run<T>],
-  changes: [Run<T?>],
+  patches: [List<Run<T?>>],
   width: Size,
   height: Size,
   blank: T,
@@ -96,7 +122,7 @@ pub fn decode<T: Plain + Equal>(
   claim result.size == height and every line in result { line.size == width }
   claim every y in 0..height {
     every x in 0..width {
-      result[y][x] == (change_at(changes, width, x, y) else value_at(runs, width, x, y, blank))
+      result[y][x] == (last_change_at(patches, width, x, y) else value_at(runs, width, x, y, blank))
     }
   }
 
@@ -108,7 +134,17 @@ pub fn decode<T: Plain + Equal>(
   }
 
   values.grow_to(width * height, blank)
-  apply(edit values, changes)
+  for at, changes in patches {
+    invariant values.size >= width * height and every y in 0..height {
+      every x in 0..width {
+        values[y * width + x]
+          == (last_change_at(patches[..at], width, x, y) else value_at(runs, width, x, y, blank))
+      }
+    }
+
+    apply(edit values, changes)
+  }
+
   List.filled_by(height, y => copy values[y * width..(y + 1) * width])
 }
 

@@ -1,50 +1,91 @@
 // An edition as it's stored. Every revision of a layer is kept, so that an artist's copy can be
-// rebuilt exactly however long they were away. Most are stored as a patch on an earlier one that's
-// whole, which is called their *ground*.
+// rebuilt exactly however long they were away.
+//
+// Most are stored as a patch on the revision that they were made from. Unless it's a small one, a
+// patch also *sweeps* the next few lines, which means that it holds them in full. Once the sweep
+// has been all the way round, the rows from before it needn't be read. That keeps reads quick. So
+// would storing a whole revision now and then, but if one small upload had to do that, so would
+// every other from the same base.
+import server/store
 import ./color { Ink, clear }
 import ./drawing { Drawing, Square }
 import ./edition { Edition }
 import ./mosaic { Height, Width }
 import ./runs { Run }
 
-pub data Snapshot {
+pub data SavedRevision {
   width: Width,
   height: Height,
   offset: Square,
   runs: List<Run<Ink>>,
   stamps: List<Run<Size>> = [],  // A revision from before there were stamps has none.
-
-  // If it has a patch, `runs` and `stamps` are its ground's, and are only stored in that one's row.
-  patch: Patch? = none,
+  patch: Patch? = none,          // If it has one, `runs` and `stamps` are empty.
 }
 
-// All that has changed since the ground, so a revision is read from two rows at most.
 pub data Patch {
-  ground: Int,
+  ground: List<Int>,  // the revisions whose rows it's laid on, oldest first
   runs: List<Run<Ink?>>,
   stamps: List<Run<Size?>>,
-  spent: Int,  // the runs in this patch, and in those that led up to it from the ground
+  swept: Int,  // how many lines it and the patches before it have swept, since a whole revision
 }
 
-// A whole revision, and the runs that have been spent on a line of patches on it.
-pub data Ground { revision: Int, whole: Snapshot, spent: Int }
-
-fn Snapshot.changed_runs(self) -> [Run<Ink?>] {
-  if @patch is some(patch) { patch.runs } else { [] }
+pub Patch is store.Row {
+  version = 2
+  fn upgrade(take old: PatchV1) -> Patch {
+    PatchV1 { ground, runs: inks, stamps, .. } = take old
+    Patch { ground: [ground], runs: inks, stamps, swept: 0 }
+  }
 }
 
-fn Snapshot.changed_stamps(self) -> [Run<Size?>] {
-  if @patch is some(patch) { patch.stamps } else { [] }
+data PatchV1 { ground: Int, runs: List<Run<Ink?>>, stamps: List<Run<Size?>>, spent: Int }
+pub PatchV1 is store.Row
+
+// A revision's row, along with those that it's laid on.
+pub data Snapshot {
+  width: Width,
+  height: Height,
+  offset: Square,
+  ground: List<SavedRevision>,  // oldest first. Only the first can be whole.
+  top: SavedRevision,
 }
 
-// Completes a stored patch.
-pub fn Snapshot.laid_on(take self, take ground: Snapshot) -> Snapshot {
-  Snapshot { ..self, runs: take ground.runs, stamps: take ground.stamps }
+// The rows to lay a new patch on, with their revisions, oldest first.
+pub type Ground = List<(Int, SavedRevision)>
+
+// A patch with fewer runs than this isn't worth a read of its own, so the next one repeats it.
+const small_patch = 250
+
+pub fn SavedRevision.ground(self) -> [Int] {
+  if @patch is some(patch) { patch.ground } else { [] }
 }
+
+fn SavedRevision.changed_runs(self) -> List<Run<Ink?>> { @patch?.runs else [] }
+
+fn SavedRevision.changed_stamps(self) -> List<Run<Size?>> { @patch?.stamps else [] }
+
+fn SavedRevision.swept(self) -> Int { @patch?.swept else 0 }
+
+fn Patch.run_count(self) -> Int { @runs.size + @stamps.size }
+
+// Given all of a revision's rows, returns those to lay a patch on it with.
+pub fn next_ground(take rows: Ground) -> Ground {
+  top = rows[rows.size - 1].1
+  (swept, is_small) = (top.swept(), top.patch is some(patch) and patch.run_count() < small_patch)
+  if is_small { _ = rows.pop() }
+  rows.retain(((_, row)) => swept - row.swept() < row.height)
+  rows
+}
+
+pub fn SavedRevision.laid_on(take self, take ground: List<SavedRevision>) -> Snapshot {
+  Snapshot { width: @width, height: @height, offset: @offset, ground, top: self }
+}
+
+fn Snapshot.bottom(self) -> read SavedRevision { @ground.first() else @top }
 
 pub spec fn Snapshot.ink_of(self, spot: Square) -> Ink {
-  runs.change_at(@changed_runs(), @width, spot.x, spot.y)
-    else runs.value_at(@runs, @width, spot.x, spot.y, clear)
+  patches = @ground.map(row => row.changed_runs()) + [@top.changed_runs()]
+  runs.last_change_at(patches, @width, spot.x, spot.y)
+    else runs.value_at(@bottom().runs, @width, spot.x, spot.y, clear)
 }
 
 // The spot that lies on a square.
@@ -56,8 +97,9 @@ pub spec fn Snapshot.spot_on(self, square: Square) -> Square {
 }
 
 pub spec fn Snapshot.stamp_of(self, spot: Square) -> Int {
-  runs.change_at(@changed_stamps(), @width, spot.x, spot.y)
-    else runs.value_at(@stamps, @width, spot.x, spot.y, Size(0))
+  patches = @ground.map(row => row.changed_stamps()) + [@top.changed_stamps()]
+  runs.last_change_at(patches, @width, spot.x, spot.y)
+    else runs.value_at(@bottom().stamps, @width, spot.x, spot.y, Size(0))
 }
 
 pub spec fn Snapshot.shows(self, shown: Drawing) -> Bool {
@@ -75,11 +117,11 @@ pub spec fn Snapshot.holds(self, whole: Edition) -> Bool {
   }
 }
 
-pub fn Snapshot.of(source: Edition) -> Snapshot {
-  claim result.holds(source) and result.patch is none
+pub fn SavedRevision.of(source: Edition) -> SavedRevision {
+  claim result.laid_on([]).holds(source) and result.patch is none
 
   Drawing { width, height, offset, sheet } = source.drawing
-  Snapshot {
+  SavedRevision {
     width,
     height,
     offset,
@@ -88,53 +130,91 @@ pub fn Snapshot.of(source: Edition) -> Snapshot {
   }
 }
 
-// Returns the row to store. Each patch repeats the changes in those before it, so once they have
-// cost as much as their ground, it's cheaper to start again from a whole one.
-pub fn Snapshot.on(ground: Ground, source: Edition) -> Snapshot {
+// Returns the row to store.
+pub fn SavedRevision.on(ground: Ground, source: Edition) -> SavedRevision {
+  require not ground.is_empty()
   claim if result.patch is some(patch) {
-    patch.ground == ground.revision and result.laid_on(ground.whole).holds(source)
+    patch.ground == ground.map(each => each.0)
+      and result.laid_on(ground.map(each => each.1)).holds(source)
   } else {
-    result.holds(source)
+    result.laid_on([]).holds(source)
   }
 
   Drawing { width, height, offset, sheet } = source.drawing
-  whole = ground.whole
-  inks = runs.encode_changes(runs.decode(whole.runs, [], width, height, clear), sheet, width)
-  stamps =
-    runs.encode_changes(runs.decode(whole.stamps, [], width, height, Size(0)), source.stamps, width)
+  bottom = ground[0].1
+  old_inks =
+    runs.decode(bottom.runs, ground.map(each => each.1.changed_runs()), width, height, clear)
+  old_stamps =
+    runs.decode(bottom.stamps, ground.map(each => each.1.changed_stamps()), width, height, Size(0))
+  var patch = Patch {
+    ground: ground.map(each => each.0),
+    runs: runs.encode_changes(old_inks, sheet, width, []),
+    stamps: runs.encode_changes(old_stamps, source.stamps, width, []),
+    swept: ground[ground.size - 1].1.swept(),
+  }
 
-  spent = ground.spent + inks.size + stamps.size
-  if spent >= whole.run_count() { return Snapshot.of(source) }
-  patch = Patch { ground: ground.revision, runs: inks, stamps, spent }
-  Snapshot { width, height, offset, runs: [], patch }
+  lines = lines_to_sweep(source, patch) else return SavedRevision.of(source)
+  if not lines.is_empty() {
+    patch.runs = runs.encode_changes(old_inks, sheet, width, lines)
+    patch.stamps = runs.encode_changes(old_stamps, source.stamps, width, lines)
+    patch.swept += lines.size
+  }
+
+  SavedRevision { width, height, offset, runs: [], patch }
+}
+
+// A patch sweeps as many runs as it changes, so that a revision's rows come to a few times the
+// layer's size at most. Returns none if the edition would be no larger whole.
+fn lines_to_sweep(source: Edition, patch: Patch) -> List<Int>? {
+  sizes = List.filled_by(source.drawing.height, y => {
+    runs.break_count(source.drawing.sheet[y]) + runs.break_count(source.stamps[y])
+  })
+
+  wanted = if patch.run_count() < small_patch { 0 } else { patch.run_count() }
+  if sizes.sum() <= patch.run_count() + wanted { return none }
+
+  var lines = List<Int>(), total = 0
+  while total < wanted {
+    y = (patch.swept + lines.size) % sizes.size
+    lines.push(y)
+    total += sizes[y]
+  }
+
+  lines
 }
 
 // Just what it shows, which is quicker than restoring all of it.
 pub fn Snapshot.drawing(self) -> Drawing {
   claim @shows(result)
 
-  Drawing(@width, @height, runs.decode(@runs, @changed_runs(), @width, @height, clear), @offset)
+  patches = @ground.map(row => row.changed_runs()) + [@top.changed_runs()]
+  Drawing(@width, @height, runs.decode(@bottom().runs, patches, @width, @height, clear), @offset)
 }
 
 pub fn Snapshot.restored(self, revision: Size) -> Edition {
   claim @holds(result) and result.revision == revision
 
-  Edition(revision, @drawing(), runs.decode(@stamps, @changed_stamps(), @width, @height, Size(0)))
+  patches = @ground.map(row => row.changed_stamps()) + [@top.changed_stamps()]
+  Edition(revision, @drawing(), runs.decode(@bottom().stamps, patches, @width, @height, Size(0)))
 }
 
 // What an artist fetched is what their strokes are replayed on.
 pub proof fn reads_back(saved: Edition, spot: Square) {
   require saved.drawing.has(spot)
-  claim if Snapshot.of(saved).restored(saved.revision) returns restored {
+  claim if SavedRevision.of(saved).laid_on([]).restored(saved.revision) returns restored {
     restored.drawing.is_size_of(saved.drawing)
       and restored.drawing.offset == saved.drawing.offset
       and restored.agrees_with(saved, spot)
   }
 }
 
-fn Snapshot.run_count(self) -> Int {
-  @runs.size + @stamps.size + @changed_runs().size + @changed_stamps().size
-}
-
 // Roughly how many bytes it takes to store.
-pub fn Snapshot.stored_size(self) -> Int { 100 + 4 * @run_count() }
+pub fn SavedRevision.stored_size(self) -> Int {
+  in_patch = if @patch is some(patch) {
+    patch.ground.size + patch.runs.size + patch.stamps.size
+  } else {
+    0
+  }
+
+  100 + 4 * (@runs.size + @stamps.size + in_patch)
+}

@@ -13,7 +13,7 @@ import ./edition { Edition }
 import ./layer { Layer }
 import ./mosaic { Mosaic }
 import ./seating { Section }
-import ./snapshot { Ground, Snapshot }
+import ./snapshot { Ground, SavedRevision, Snapshot }
 import ./version { SavedPicture, Version }
 
 // A few bytes of strokes or of a layout can make a very large row. So such rows are on disk, where
@@ -23,7 +23,8 @@ pub type State {
 
   // By mosaic and the layer's name, and then by revision.
   pub layers: store.Table<(Text, Text), Private<Layer>> = store.Table(),
-  pub revisions: store.Table<(Text, Text, Int), Private<Snapshot>, store.OnDisk> = store.Table(),
+  pub revisions: store.Table<(Text, Text, Int), Private<SavedRevision>, store.OnDisk> =
+    store.Table(),
   pub proposals: store.Table<(Text, Text, Int), Private<Proposal>, store.OnDisk> = store.Table(),
 
   // By mosaic and the version's number. The pictures are apart, so that a list needn't read them.
@@ -77,16 +78,14 @@ pub fn State.add_revision(
   ground: Ground,
 ) {
   require shown.revision == row.revision + 1
-  proved require opened(@revisions.row((id, name, ground.revision))) == some(ground.whole)
+  proved require @has_ground(id, name, ground)
   claim row.revision == shown.revision and opened(@layers.row((id, name))) == some(row)
   claim @saved(id, name, shown.revision) is some(saved) and saved.holds(shown)
   claim @layers.differs_only_at(old @layers, (id, name))
   claim @revisions.differs_only_at(old @revisions, (id, name, shown.revision))
-  claim every earlier: Int {
-    if (old self).saved(id, name, earlier) is some(was) { @saved(id, name, earlier) == some(was) }
-  }
+  claim @keeps_revisions_of(old self)
 
-  saved = Snapshot.on(ground, shown)
+  saved = SavedRevision.on(ground, shown)
   row.revision = shown.revision
   row.history_size += saved.stored_size()
   @revisions.insert((id, name, row.revision), Private(id, saved))

@@ -28,7 +28,7 @@ fn put_layer(edit state: State, name: Str) {
 }
 
 fn put_revision(edit state: State, revision: Int, lines: Str) {
-  state.revisions.put(("m", "flag", revision), Private("m", Snapshot.of(first(lines))))
+  state.revisions.put(("m", "flag", revision), Private("m", SavedRevision.of(first(lines))))
 }
 
 fn put_proposal(edit state: State, revision: Int) {

@@ -7,9 +7,13 @@ pub spec fn opened<T: Copy + Owned>(stored: Private<T>?) -> T? {
 }
 
 pub spec fn State.saved(self, id: Str, name: Str, revision: Int) -> Snapshot? {
-  stored = try opened(@revisions.row((id, name, revision)))
-  patch = stored.patch else return stored
-  stored.laid_on(try opened(@revisions.row((id, name, patch.ground))))
+  top = try opened(@revisions.row((id, name, revision)))
+  if any earlier in top.ground() { @revisions.row((id, name, earlier)) is none } { return none }
+  top.laid_on(top.ground().map(earlier => opened(@revisions.row((id, name, earlier))) else top))
+}
+
+pub spec fn State.has_ground(self, id: Str, name: Str, ground: Ground) -> Bool {
+  every (revision, row) in ground { opened(@revisions.row((id, name, revision))) == some(row) }
 }
 
 // The number of the revision that a layer shows now, or -1 if there's no such layer.
@@ -36,6 +40,17 @@ pub spec fn State.keeps_other_layers(self, before: State, id: Str, name: Str) ->
       @layers.row((key.0, key.1)) == before.layers.row((key.0, key.1))
         and @revisions.row(key) == before.revisions.row(key)
         and @proposals.row(key) == before.proposals.row(key)
+    }
+  }
+}
+
+// Whether each revision of any layer that could be read `before` still reads the same.
+pub spec fn State.keeps_revisions_of(self, before: State) -> Bool {
+  every id: Text {
+    every name: Text {
+      every revision: Int {
+        if before.saved(id, name, revision) is some(was) { @saved(id, name, revision) == some(was) }
+      }
     }
   }
 }

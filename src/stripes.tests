@@ -9,7 +9,7 @@ import ./edition { Edition }
 import ./layer { Layer }
 import ./mosaic { Height, Mosaic, Swatch, Width }
 import ./sketches { ink, square }
-import ./snapshot { Snapshot }
+import ./snapshot { SavedRevision }
 import ./state { State }
 
 pub fn by_dee() -> Tx { saved_state.fake_tx("dee", Moment.epoch()) }
@@ -27,7 +27,7 @@ pub fn striped(width: Width, height: Height) -> State {
   }
 
   grid = Mosaic { title: "Derby", width, height, background: ink('W'), palette }
-  saved = Snapshot.of(shown)
+  saved = SavedRevision.of(shown)
   row = Layer { position: 0, revision: 1, history_size: saved.stored_size() }
   state.mosaics.put("m", Private("m", grid))
   state.set_post("m", "dee", Post { name: "dee", role: :director })

@@ -136,6 +136,7 @@ fn land(edit state: State, tx: Tx, id: Str, name: Str, mine: Replay) -> Receipt 
   }
 
   claim if succeeds { state.keeps_other_layers(old state, id, name) }
+  claim if succeeds { state.keeps_revisions_of(old state) }
 
   writer = access.writer_for(state, tx, id)
   writer.permit(:paint)
