@@ -112,3 +112,8 @@ pub fn marks(ranges: [(Str, Int, Int, Str)]) -> Text {
 pub fn Club.mark(self, by: TestClient, ranges: [(Str, Int, Int, Str)]) -> Reply {
   by.post("{@home}/sections/north/marks", marks(ranges))
 }
+
+pub fn expect_kept_for_marks(reply: Reply, row: Str) {
+  expect reply.status() == 409 and reply.text_at("error") == "would_lose_marks"
+  expect reply.text_at("message").starts_with("row {row} ")
+}

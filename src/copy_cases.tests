@@ -1,6 +1,9 @@
 // The worked cases for copying a section's seating. Each goes on from the one before.
 import server/scenarios { Reply, TestClient, kill, start }
-import ./club { approval, area, copying, marks, mirrored, paint, sign_up, upload, with_server }
+import ./club {
+  approval, area, copying, expect_kept_for_marks, marks, mirrored, paint, sign_up, upload,
+  with_server,
+}
 
 with scenarios
 
@@ -171,5 +174,48 @@ test "a copy counts toward the quota in place of the section that it replaces" {
     expect refused.status() == 409 and refused.text_at("error") == "too_many_seats"
     expect dee.get("{sections}/c").status() == 404
     expect dee.post("{sections}/b/copy", copying("a", left)).status() == 204
+  })
+}
+
+// A blank mosaic, in which Cal is the captain of "east" instead.
+fn set_up_for_east() -> Crew {
+  (dee, ann, cal) = (sign_up("dee"), sign_up("ann"), sign_up("cal"))
+  home = "/mosaics/{dee.post("/mosaics", grid).text_at("id")}"
+  for reply in [
+    dee.put("{home}/crew/ann", `{"role":"artist"}`),
+    dee.put("{home}/crew/cal", `{"role":"captain","sections":["east"]}`),
+    dee.put("{home}/sections/west", on_the_left([("B", 4), ("A", 3)])),
+    dee.post("{home}/sections/west/marks", marks([("B", 2, 2, "aisle"), ("A", 1, 1, "unusable")])),
+  ] {
+    expect reply.status() == 204
+  }
+
+  Crew { home, dee, ann, cal }
+}
+
+fn Crew.mark(self, by: TestClient, name: Str, row: Str, place: Int, kind: Str) {
+  expect by.post("{@home}/sections/{name}/marks", marks([(row, place, place, kind)])).status()
+    == 204
+}
+
+fn copy_over_a_seat_mark(crew: Crew) {
+  body = copying("west", right)
+  expect crew.copy_to("east", body).status() == 204
+  crew.mark(crew.cal, "east", "A", 1, "seat")
+  expect crew.cal.put("{crew.home}/sections/east/rows/A/bag", `{"packed":{"W":3}}`).status() == 204
+
+  expect_kept_for_marks(crew.copy_to("east", body), "A")
+  kill()
+  start([])
+  expect_kept_for_marks(crew.copy_to("east", body), "A")
+  expect crew.seating("east") == "B o_oo, A ooo"
+  expect crew.get("sections/east/rows/A").json_at("bag")
+    == `{"packed":{"W":3},"add":{},"remove":{}}`
+}
+
+test "a copy doesn't undo a captain's word that a place is a seat" {
+  with_server(() => {
+    crew = set_up_for_east()
+    copy_over_a_seat_mark(crew)
   })
 }

@@ -2,7 +2,8 @@ import json
 import tasks
 import server/scenarios { Reply, TestClient }
 import ./club {
-  Club, area, copying, derby, dropping, marks, mirrored, north, with_club, with_north,
+  Club, area, copying, derby, dropping, expect_kept_for_marks, marks, mirrored, north, with_club,
+  with_north,
 }
 
 with scenarios
@@ -104,11 +105,6 @@ fn expect_unchanged(club: Club) {
   expect club.cy.get("{club.home}/sections/north").int_at("area.width") == 12
   expect layouts(club) == "oooo_ooooxxo oooooooooooo"
   expect bag_of_a(club) == `{"packed":{"W":9},"add":{},"remove":{}}`
-}
-
-fn expect_kept_for_marks(reply: Reply, row: Str) {
-  expect reply.status() == 409 and reply.text_at("error") == "would_lose_marks"
-  expect reply.text_at("message").starts_with("row {row} ")
 }
 
 test "a slip in a layout doesn't wipe a captain's marks" {
