@@ -5,7 +5,13 @@ import server/scenarios { Reply }
 import ./club { Club, copying, marks, mirrored, with_version }
 
 // `layout` has "o", "_" or "x" for each place, and `bag` has a color for each card.
-data PlainRow { name: Text, layout: List<Text>, bag: List<Text>? = none }
+data PlainRow {
+  name: Text,
+  layout: List<Text>,
+  bag: List<Text>? = none,
+  seat_marks: List<Int> = [],  // the places that someone marked as seats
+}
+
 data Patch is Json { x: Int, y: Int, width: Int, height: Int }
 data Stand { area: Patch, rows: List<PlainRow> }
 
@@ -54,6 +60,14 @@ fn pick(edit rng: random.Rng, choices: [Text]) -> Text { choices[rng.below(choic
 
 fn PlainRow.mark_count(self) -> Int { @layout.count(kind => kind != "o") }
 
+// A seat mark lasts as long as its place stays a usable seat.
+fn PlainRow.settled(self) -> PlainRow {
+  PlainRow {
+    ..self,
+    seat_marks: @seat_marks.filter(at => at < @layout.size and @layout[at] == "o"),
+  }
+}
+
 fn any_patch(edit rng: random.Rng) -> Patch {
   (x, y) = (rng.below(6), rng.below(3))
   Patch { x, y, width: 1 + rng.below(6 - x), height: 1 + rng.below(3 - y) }
@@ -91,7 +105,7 @@ fn Stadium.lay_out(edit self, club: Club, name: Str, edit rng: random.Rng) {
     expect reply.text_at("message").starts_with("row {row.name} ")
   } else {
     expect reply.status() == 204
-    @stands[name] = Stand { area, rows }
+    @stands[name] = Stand { area, rows: rows.map(row => row.settled()) }
   }
 }
 
@@ -128,10 +142,17 @@ fn Stadium.copy_to(edit self, club: Club, name: Str, edit rng: random.Rng) {
       name: row.name,
       layout: List.filled_by(size, at => row.layout[if is_mirrored { size - 1 - at } else { at }]),
       bag: earlier.first_where(was => was.name == row.name)?.bag,
+      seat_marks: earlier.first_where(was => was.name == row.name)?.seat_marks else [],
     }
   })
 
-  lost = marks_in(earlier).difference(marks_in(rows))
+  var lost = marks_in(earlier).difference(marks_in(rows))
+  for row in rows {
+    for at in row.seat_marks {
+      if at < row.layout.size and row.layout[at] != "o" { lost.add((row.name, at, "o")) }
+    }
+  }
+
   if rows.count(row => row.bag is not none) < earlier.count(row => row.bag is not none) {
     expect reply.status() == 409 and reply.text_at("error") == "bag_packed"
   } else if earlier.first_where(row => lost.any(mark => mark.0 == row.name)) is some(loser) {
@@ -139,7 +160,7 @@ fn Stadium.copy_to(edit self, club: Club, name: Str, edit rng: random.Rng) {
     expect reply.text_at("message").starts_with("row {loser.name} ")
   } else {
     expect reply.status() == 204
-    @stands[name] = Stand { area, rows }
+    @stands[name] = Stand { area, rows: rows.map(row => row.settled()) }
   }
 }
 
@@ -160,7 +181,11 @@ fn Stand.look_after(edit self, club: Club, name: Str, picture: [Text], edit rng:
       first = rng.below(row.layout.size)
       last = first + rng.below(row.layout.size - first)
       (kind, symbol) = kinds[rng.below(3)]
-      for at in first..=last { row.layout[at] = symbol }
+      for at in first..=last {
+        row.layout[at] = symbol
+        if kind == "seat" { row.seat_marks.push(at) }
+      }
+
       by.post("{path}/marks", marks([(row.name[..], first + 1, last + 1, kind[..])]))
     }
     2 | 3 => {
@@ -182,7 +207,7 @@ fn Stand.look_after(edit self, club: Club, name: Str, picture: [Text], edit rng:
 
   is_allowed = not is_cy or name == "north"
   expect reply.status() == if is_allowed { 204 } else { 403 }
-  if is_allowed { @rows[index] = row }
+  if is_allowed { @rows[index] = row.settled() }
 }
 
 pub fn Stadium.take_any_step(edit self, club: Club, picture: [Text], edit rng: random.Rng) {
