@@ -18,7 +18,7 @@
 7. A director can always settle a contest, and a ruling changes and closes only its own squares.
 8. A packed bag outlasts a new layout, a copy or a mark.
 9. A captain's mark is only lost if someone marks that place again, or a director says `drop_marks`
-   or removes the section.
+   or removes the section. A seat mark also goes when its place does.
 10. While a join code is set, nobody gets an account without it.
 11. The join code appears in no reply and no log.
 12. Once there's a version, no stroke, ruling or change to the layers alters a packing list, a
@@ -72,7 +72,9 @@
   source lacks a row that's packed, the copy gets `bag_packed`.
 - A copy loses a mark unless each aisle is still an aisle, and each unusable seat still unusable, at
   the same place of a row of the same name. It doesn't matter who marked it, or if it came by an
-  earlier copy. A usable seat isn't a mark, even if someone marked it as a seat.
+  earlier copy.
+- Marking a place as a seat counts even if it already was one. A seat mark shows as `o`, like any
+  usable seat, and stays at its own place number when a copy is mirrored.
 - A copy's refusals come in this order: 400 for a body that can't be read or a `from` that couldn't
   be a name, 404 for an outsider, 403, `same_section`, a missing source's 404, `off_grid`,
   `bag_packed`, `would_lose_marks` and `too_many_seats`.

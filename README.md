@@ -107,15 +107,19 @@ go are gone for good: if the row grows again, its new places are usable seats.
 
 **Copies.** A copy gives a new or an existing section the rows, aisles and unusable seats of the
 section `from`, on an `area` of its own. With `"mirror": true` each row is turned left to right,
-though the picture isn't. The source's bags aren't copied, and the two sections aren't linked. A
-missing source gets 404, a copy of a section to itself 400 `same_section`, an area off the grid 400
-`off_grid`, and a copy that's over the mosaic's limits 409 `too_many_seats`.
+though the picture isn't. The source's bags aren't copied, its seat marks are copied as plain seats,
+and the two sections aren't linked. A missing source gets 404, a copy of a section to itself 400
+`same_section`, an area off the grid 400 `off_grid`, and a copy that's over the mosaic's limits 409
+`too_many_seats`.
 
 A copy never wipes what was done in the section that it replaces. A row that keeps its name keeps
 its bag, and if the source lacks a packed row, the copy gets 409 `bag_packed`. If it would clear,
-change or cut off an aisle or an unusable seat, it gets 409 `would_lose_marks`, which names the
-first such row. A copy has no `drop_marks`, so first mark those places as seats, or remove the
-section.
+change or cut off an aisle or an unusable seat, or make one of a place that's marked as a seat, it
+gets 409 `would_lose_marks`, which names the first such row in the section's present order.
+
+A seat mark lasts through layouts and copies, as long as its place stays a usable seat in a row of
+that name. It doesn't stop a row from being shortened or left out. Earlier releases didn't save seat
+marks, so a seat that was marked under one counts as plain until it's marked again.
 
 **Versions.** Until a mosaic has a version, its packing lists, rows, shortages and `/work` follow the
 artists' latest work. After that they use the latest version's picture, while layouts, marks, bags
@@ -171,9 +175,8 @@ aisle and unusable seat is still there, in a row of the same name. No other sect
 
 **Proved of a copy,** from the saved sections to the saved result: the section has the area that was
 asked for, and exactly the source's seating or, if asked, its mirror image. It keeps every aisle,
-unusable seat and bag that it had, and gains no bag. No other section changes, and a refused copy
-changes nothing. A usable seat isn't protected: a copy may make it an aisle or unusable, even if a
-captain marked it as a seat.
+unusable seat and bag that it had, and every seat mark whose place is still there. It gains no bag
+or seat mark. No other section changes, and a refused copy changes nothing.
 
 **Proved of joining:** if the service has a join code, an account is only made for a request whose
 `code` equals it. No other route may call the library's functions that add a member. Reading the

@@ -14,9 +14,9 @@ const left = area(0, 0, 4, 2)
 const right = area(4, 0, 4, 2)
 const whole = area(0, 0, 8, 2)
 
-fn on_the_left(rows: [(Text, Int)]) -> Text {
+fn laid_out(bounds: Str, rows: [(Text, Int)]) -> Text {
   plans = rows.map(((name, places)) => "\{\"name\":\"{name}\",\"places\":{places}}")
-  "\{\"area\":{left},\"rows\":[{plans.join(",")}]}"
+  "\{\"area\":{bounds},\"rows\":[{plans.join(",")}]}"
 }
 
 // Dee directs, Ann is an artist, and Cal is the captain of "west" and "spare".
@@ -31,7 +31,7 @@ fn set_up() -> Crew {
     dee.put("{home}/crew/cal", `{"role":"captain","sections":["west","spare"]}`),
     ann.post("{home}/layers", `{"name":"flag"}`),
     ann.post("{home}/layers/flag/strokes", upload(0, reds.map(((x, y)) => paint("R", x, y)))),
-    dee.put("{home}/sections/west", on_the_left([("B", 4), ("A", 3)])),
+    dee.put("{home}/sections/west", laid_out(left, [("B", 4), ("A", 3)])),
     cal.post("{home}/sections/west/marks", marks([("B", 2, 2, "aisle"), ("A", 3, 3, "unusable")])),
     cal.put("{home}/sections/west/rows/B/bag", `{"packed":{"R":1,"W":2}}`),
   ] {
@@ -97,7 +97,7 @@ fn mirror_image(crew: Crew) {
 }
 
 fn copy_over_a_layout(crew: Crew) {
-  expect crew.dee.put("{crew.home}/sections/upper", on_the_left([("A", 6), ("Z", 2)])).status()
+  expect crew.dee.put("{crew.home}/sections/upper", laid_out(left, [("A", 6), ("Z", 2)])).status()
     == 204
   expect crew.copy_to("upper", mirrored(copying("corner", whole))).status() == 204
   expect crew.get("sections/upper").json_at("area") == whole
@@ -166,7 +166,7 @@ test "a copy counts toward the quota in place of the section that it replaces" {
   with_server(() => {
     dee = sign_up("dee")
     sections = "/mosaics/{dee.post("/mosaics", grid).text_at("id")}/sections"
-    largest = on_the_left(List.filled_by(200, i => ("{i}", 1_000)))
+    largest = laid_out(left, List.filled_by(200, i => ("{i}", 1_000)))
     expect dee.put("{sections}/a", largest).status() == 204
     expect dee.post("{sections}/b/copy", copying("a", left)).status() == 204
 
@@ -184,7 +184,7 @@ fn set_up_for_east() -> Crew {
   for reply in [
     dee.put("{home}/crew/ann", `{"role":"artist"}`),
     dee.put("{home}/crew/cal", `{"role":"captain","sections":["east"]}`),
-    dee.put("{home}/sections/west", on_the_left([("B", 4), ("A", 3)])),
+    dee.put("{home}/sections/west", laid_out(left, [("B", 4), ("A", 3)])),
     dee.post("{home}/sections/west/marks", marks([("B", 2, 2, "aisle"), ("A", 1, 1, "unusable")])),
   ] {
     expect reply.status() == 204
@@ -213,9 +213,26 @@ fn copy_over_a_seat_mark(crew: Crew) {
     == `{"packed":{"W":3},"add":{},"remove":{}}`
 }
 
+fn lasting_seat_marks(crew: Crew) {
+  (far, body) = ("{crew.home}/sections/far", copying("west", right))
+  expect crew.dee.put(far, laid_out(right, [("B", 4), ("A", 3)])).status() == 204
+  crew.mark(crew.dee, "west", "A", 2, "seat")
+  expect crew.copy_to("far", body).status() == 204
+
+  crew.mark(crew.dee, "far", "B", 4, "seat")
+  crew.mark(crew.dee, "west", "A", 2, "unusable")
+  expect crew.copy_to("far", body).status() == 204 and crew.seating("far") == "B o_oo, A xxo"
+
+  crew.mark(crew.dee, "west", "B", 4, "aisle")
+  expect_kept_for_marks(crew.copy_to("far", body), "B")
+  expect crew.dee.put(far, laid_out(right, [("B", 3), ("A", 3)])).status() == 204
+  expect crew.copy_to("far", body).status() == 204 and crew.seating("far") == "B o_o_, A xxo"
+}
+
 test "a copy doesn't undo a captain's word that a place is a seat" {
   with_server(() => {
     crew = set_up_for_east()
     copy_over_a_seat_mark(crew)
+    lasting_seat_marks(crew)
   })
 }

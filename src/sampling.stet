@@ -30,7 +30,7 @@ spec fn under_middle(index: Int, count: Int, size: Int) -> Int {
 pub spec fn color_for(section: Section, index: Int, at: Int, whole: Picture) -> Color? {
   opaque
   places = (try section.rows.get(index)).places
-  if places.get(at) != some(Place.seat) { return none }
+  if places.get(at) is none | some(:aisle | :unusable) { return none }
   line = try whole.colors.get(
     section.area.y + under_middle(index, section.rows.size, section.area.height)
   )
@@ -47,10 +47,10 @@ pub spec fn seats_with(color: Color, section: Section, index: Int, whole: Pictur
 // order.
 pub spec fn is_one_each(cards: [Card], places: [Place]) -> Bool {
   every card in cards {
-    1 <= card.place <= places.size and places[card.place - 1] is :seat
+    1 <= card.place <= places.size and places[card.place - 1] is :seat | :marked_seat
   }
     and every at in 0..places.size {
-      if places[at] is :seat { cards.count(card => card.place == at + 1) == 1 }
+      if places[at] is :seat | :marked_seat { cards.count(card => card.place == at + 1) == 1 }
     }
     and every i in 1..cards.size { cards[i - 1].place < cards[i].place }
 }
@@ -76,7 +76,7 @@ pub fn cards_for(section: Section, index: Int, whole: Picture) -> List<Card> {
         == range_list(0, at).count(i => color_for(section, index, i, whole) == some(color))
     }
 
-    if place is :seat {
+    if place.is_usable {
       cards.push(Card {
         place: at + 1,
         color: colors[area.x + sample(at, places.size, area.width)],
@@ -110,7 +110,7 @@ pub fn changed_seats(section: Section, index: Int, first: Picture, second: Pictu
       .count(i => color_for(section, index, i, first) != color_for(section, index, i, second))
 
     x = area.x + sample(at, places.size, area.width)
-    if place is :seat and first.colors[y][x] != second.colors[y][x] { changed += 1 }
+    if place.is_usable and first.colors[y][x] != second.colors[y][x] { changed += 1 }
   }
 
   changed

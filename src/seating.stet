@@ -4,10 +4,11 @@ import ./mosaic { Height, Mosaic, Width }
 import ./names { Name }
 
 // One seat's width of a row. An aisle or an unusable seat takes up room, but gets no card.
-pub table Place | symbol: u8 {
-  seat          | 'o'
-  aisle         | '_'
-  unusable      | 'x'
+pub table Place | symbol: u8 | is_usable: Bool {
+  seat          | 'o'        | true
+  aisle         | '_'        | false
+  unusable      | 'x'        | false
+  marked_seat   | 'o'        | true  // Someone has said that it's a seat.
 }
 
 pub type Left = Int where 0 <= it < 1_000
@@ -53,12 +54,28 @@ pub fn Section.has_bags_of(self, other: Section) -> Bool {
   })
 }
 
-// Whether each aisle and unusable seat of `other` is here too, in a row of the same name.
+// What the row of that name has at an index, if there's such a place.
+pub spec fn Section.place(self, name: Str, at: Int) -> Place? { (try @row(name)).places.get(at) }
+
+// Whether each mark of `other` is here too, in a row of the same name. A seat's may go with its
+// place.
 pub spec fn Section.has_marks_of(self, other: Section) -> Bool {
   every theirs in other.rows {
     every at, place in theirs.places {
       place is :seat
-        or (@row(theirs.name) is some(row) and at < row.places.size and row.places[at] == place)
+        or @place(theirs.name, at) == some(place)
+        or (place is :marked_seat and @place(theirs.name, at) is none)
+    }
+  }
+}
+
+// Whether its seat marks are exactly those of `other` whose places are usable seats here.
+pub spec fn Section.has_seat_marks_of(self, other: Section) -> Bool {
+  every row in @rows {
+    every at, place in row.places {
+      if place is :seat | :marked_seat {
+        (place is :marked_seat) == (other.place(row.name, at) == some(Place.marked_seat))
+      }
     }
   }
 }
@@ -119,13 +136,14 @@ pub spec fn Section.is_copy_of(self, source: Section, is_mirrored: Bool) -> Bool
     @rows[at].name == theirs.name
       and @rows[at].places.size == size
       and every i, place in theirs.places {
-        @rows[at].places[if is_mirrored { size - 1 - i } else { i }] == place
+        copied = @rows[at].places[if is_mirrored { size - 1 - i } else { i }]
+        if place is :seat | :marked_seat { copied is :seat | :marked_seat } else { copied == place }
       }
   }
 }
 
-// Gives the section the source's rows and marks, but not its bags. A row that it already has keeps
-// its own bag. Returns false if that would drop a row whose bag is packed.
+// Gives the section the source's rows, but not their bags or seat marks. A row that it already has
+// keeps its own. Returns false if that would drop a row whose bag is packed.
 pub fn Section.copy_seating(edit self, source: Section, is_mirrored: Bool) -> Bool {
   require source.has_distinct_rows()
   claim result == every row in old @rows {
@@ -133,22 +151,31 @@ pub fn Section.copy_seating(edit self, source: Section, is_mirrored: Bool) -> Bo
   }
 
   claim @area == old @area and if result { @is_copy_of(source, is_mirrored) }
+  claim if result { @has_seat_marks_of(old self) }
   claim if result and (old self).has_distinct_rows() {
     @has_bags_of(old self) and (old self).has_bags_of(self)
   }
 
   if @rows.any(row => row.bag is not none and source.row(row.name) is none) { return false }
 
-  @rows = source.rows.map(theirs => Row {
-    name: theirs.name,
-    places: if is_mirrored { theirs.places.reversed() } else { theirs.places },
-    bag: @row(theirs.name)?.bag,
+  @rows = source.rows.map(theirs => {
+    own = @row(theirs.name) else Row { name: theirs.name, places: [] }
+    own.with_seating(if is_mirrored { theirs.places.reversed() } else { theirs.places })
   })
 
   true
 }
 
-// The first row with an aisle or an unusable seat that `next` lacks.
+fn Row.with_seating(self, seating: [Place]) -> Row {
+  places = List.filled_by(seating.size, at => {
+    if not seating[at].is_usable { return seating[at] }
+    if @places.get(at) == some(Place.marked_seat) { Place.marked_seat } else { Place.seat }
+  })
+
+  Row { ..self, places }
+}
+
+// The first row with a mark that `next` loses.
 pub fn Section.first_to_lose_marks(self, next: Section) -> Name? {
   claim (result is none) == next.has_marks_of(self)
 
@@ -156,11 +183,20 @@ pub fn Section.first_to_lose_marks(self, next: Section) -> Name? {
 }
 
 fn Row.marks_are_in(self, places: [Place]) -> Bool {
-  every at, place in @places { place is :seat or places.get(at) == some(place) }
+  every at, place in @places {
+    place is :seat or places.get(at) == some(place) or (place is :marked_seat and at >= places.size)
+  }
+}
+
+// What a place may be marked as, and what that makes it.
+pub table Kind | place: Place {
+  seat         | :marked_seat
+  aisle        | :aisle
+  unusable     | :unusable
 }
 
 // Places `first` to `last` of a row, counting from 1.
-pub data Mark { row: Name, first: Int, last: Int, kind: Place }
+pub data Mark { row: Name, first: Int, last: Int, kind: Kind }
 
 // Returns false if the section has no such places.
 pub fn Section.mark(edit self, mark: Mark) -> Bool {
@@ -174,7 +210,7 @@ pub fn Section.mark(edit self, mark: Mark) -> Bool {
       every i, place in row.places {
         place
           == if result and row.name == mark.row and mark.first <= i + 1 <= mark.last {
-            mark.kind
+            mark.kind.place
           } else {
             old @rows[at].places[i]
           }
@@ -184,7 +220,7 @@ pub fn Section.mark(edit self, mark: Mark) -> Bool {
 
   edit row = @rows.first_where(each => each.name == mark.row) else return false
   if not (1 <= mark.first <= mark.last <= row.places.size) { return false }
-  for at in mark.first - 1..mark.last { row.places[at] = mark.kind }
+  for at in mark.first - 1..mark.last { row.places[at] = mark.kind.place }
   true
 }
 

@@ -105,13 +105,14 @@ fn save_copy(edit state: State, tx: Tx, id: Str, name: Str, plan: CopyPlan) {
       and now.area == plan.area
   }
 
-  // Nobody's marks or bags are lost, and no row passes for packed that wasn't.
+  // Nobody's marks or bags are lost, and the source's bags and seat marks don't come along.
   claim if succeeds and opened(state.sections.row((id, name))) is some(now) {
     if opened((old state).sections.row((id, name))) is some(was) {
       now.has_marks_of(was)
+        and now.has_seat_marks_of(was)
         and if was.has_distinct_rows() { now.has_bags_of(was) and was.has_bags_of(now) }
     } else {
-      every row in now.rows { row.bag is none }
+      every row in now.rows { row.bag is none and not row.places.has(:marked_seat) }
     }
   }
 

@@ -18,7 +18,10 @@ spec fn lacks(color: Color, section: Section, index: Int, whole: Picture) -> Int
 
 spec fn progress_of(section: Section, index: Int, whole: Picture) -> Progress {
   row = section.rows.get(index) else return :ready
-  if row.bag is none and row.places.has(:seat) { return :unpacked }
+  if row.bag is none and (row.places.has(:seat) or row.places.has(:marked_seat)) {
+    return :unpacked
+  }
+
   if any color: Color { lacks(color, section, index, whole) != 0 } { :wrong } else { :ready }
 }
 
