@@ -1,11 +1,5 @@
 # Notes
 
-## Open question
-- Should a copy take `drop_marks`, as a layout does? A copy gives a section exactly the source's
-  seating (rule 15), which could wipe that section's own marks, and rule 9 forbids that. So for now
-  such a copy gets 409 `would_lose_marks`, and the director first has to mark those places as seats,
-  or remove the section. That includes copying again after an aisle of the source has moved.
-
 ## Rules that must always hold
 1. My offline fill affects only the squares that it would have filled on my copy.
 2. Nobody's stroke silently overwrites work that they hadn't seen, and no change that an artist
@@ -30,6 +24,8 @@
     image.
 16. A copy changes no other section, and a refused copy changes nothing.
 17. Small uploads take little of a layer's history, whichever revision they start from.
+18. Unless the director says `drop_marks`, no copy turns a seat that a captain marked into an aisle
+    or an unusable seat.
 
 ## Other rules
 - A join's code is checked before its name or password, so a join without the right code always gets

@@ -81,7 +81,7 @@ in the crew may use those that read, and a director may use them all.
 | `GET /versions`, `GET /versions/N` | | Lists the `versions`, oldest first, each with its `number`, `by` and any `restore`, or shows one with its `lines` |
 | `GET /sections`, `GET /sections/NAME` | | Lists the sections, or shows one's rows, as in `oo_oxo`: `o` is a seat, `_` an aisle and `x` unusable |
 | `PUT`, `DELETE /sections/NAME` | | Lays out `{area, rows, drop_marks}`, or removes it |
-| `POST /sections/NAME/copy` | | Gives it another section's seating: `{from, area, mirror}` |
+| `POST /sections/NAME/copy` | | Gives it another section's seating: `{from, area, mirror, drop_marks}` |
 | `POST /sections/NAME/marks` | Its captains | Marks places `first` to `last` of rows as `seat`, `aisle` or `unusable` |
 | `GET /sections/NAME/packing` | | Gives the section's `needs`, and the following for each row |
 | `GET /sections/NAME/rows/ROW` | | Gives its `cards` in order, its `needs`, and its `bag` with what to `add` and `remove` |
@@ -112,10 +112,11 @@ and the two sections aren't linked. A missing source gets 404, a copy of a secti
 `same_section`, an area off the grid 400 `off_grid`, and a copy that's over the mosaic's limits 409
 `too_many_seats`.
 
-A copy never wipes what was done in the section that it replaces. A row that keeps its name keeps
-its bag, and if the source lacks a packed row, the copy gets 409 `bag_packed`. If it would clear,
+A copy never silently wipes what was done in the section. A row that keeps its name keeps its
+bag, and if the source lacks a packed row, the copy gets 409 `bag_packed`. If it would clear,
 change or cut off an aisle or an unusable seat, or make one of a place that's marked as a seat, it
-gets 409 `would_lose_marks`, which names the first such row in the section's present order.
+gets 409 `would_lose_marks`, which names the first such row in the section's present order. With
+`"drop_marks": true` it goes ahead whatever marks it replaces, and the other refusals still apply.
 
 A seat mark lasts through layouts and copies, as long as its place stays a usable seat in a row of
 that name. It doesn't stop a row from being shortened or left out. Earlier releases didn't save seat
@@ -174,9 +175,10 @@ history is full.
 aisle and unusable seat is still there, in a row of the same name. No other section changes.
 
 **Proved of a copy,** from the saved sections to the saved result: the section has the area that was
-asked for, and exactly the source's seating or, if asked, its mirror image. It keeps every aisle,
-unusable seat and bag that it had, and every seat mark whose place is still there. It gains no bag
-or seat mark. No other section changes, and a refused copy changes nothing.
+asked for, and exactly the source's seating or, if asked, its mirror image. It keeps every bag, and
+every seat mark whose place is still a usable seat, and gains none of either. Unless it has
+`drop_marks`, it keeps every aisle and unusable seat, and makes no marked seat into one. No other
+section changes, and a refused copy changes nothing.
 
 **Proved of joining:** if the service has a join code, an account is only made for a request whose
 `code` equals it. No other route may call the library's functions that add a member. Reading the

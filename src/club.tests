@@ -83,7 +83,9 @@ pub fn with_version(number: Int, row: Str) -> Text { "\{\"version\":{number},{ro
 pub const north = `{"area":{"x":0,"y":0,"width":6,"height":3},"rows":[`
   + `{"name":"C","places":12},{"name":"B","places":6},{"name":"A","places":3}]}`
 
-pub fn dropping(layout: Str) -> Text { layout.replace(`"rows"`, `"drop_marks":true,"rows"`) }
+pub fn dropping(body: Str, is_allowed: Bool = true) -> Text {
+  body.replace(`"area"`, "\"drop_marks\":{is_allowed},\"area\"")
+}
 
 pub fn area(x: Int, y: Int, width: Int, height: Int) -> Text {
   json.object().put("x", x).put("y", y).put("width", width).put("height", height).finish()
@@ -116,4 +118,5 @@ pub fn Club.mark(self, by: TestClient, ranges: [(Str, Int, Int, Str)]) -> Reply 
 pub fn expect_kept_for_marks(reply: Reply, row: Str) {
   expect reply.status() == 409 and reply.text_at("error") == "would_lose_marks"
   expect reply.text_at("message").starts_with("row {row} ")
+  expect reply.text_at("message").ends_with("set drop_marks")
 }

@@ -1,7 +1,7 @@
 // The worked cases for copying a section's seating. Each goes on from the one before.
 import server/scenarios { Reply, TestClient, kill, start }
 import ./club {
-  approval, area, copying, expect_kept_for_marks, marks, mirrored, paint, sign_up, upload,
+  approval, area, copying, dropping, expect_kept_for_marks, marks, mirrored, paint, sign_up, upload,
   with_server,
 }
 
@@ -184,7 +184,7 @@ fn set_up_for_east() -> Crew {
   for reply in [
     dee.put("{home}/crew/ann", `{"role":"artist"}`),
     dee.put("{home}/crew/cal", `{"role":"captain","sections":["east"]}`),
-    dee.put("{home}/sections/west", laid_out(left, [("B", 4), ("A", 3)])),
+    dee.put("{home}/sections/west", laid_out(right, [("B", 4), ("A", 3)])),
     dee.post("{home}/sections/west/marks", marks([("B", 2, 2, "aisle"), ("A", 1, 1, "unusable")])),
   ] {
     expect reply.status() == 204
@@ -205,12 +205,31 @@ fn copy_over_a_seat_mark(crew: Crew) {
   expect crew.cal.put("{crew.home}/sections/east/rows/A/bag", `{"packed":{"W":3}}`).status() == 204
 
   expect_kept_for_marks(crew.copy_to("east", body), "A")
+  expect_kept_for_marks(crew.copy_to("east", dropping(body, false)), "A")
   kill()
   start([])
   expect_kept_for_marks(crew.copy_to("east", body), "A")
   expect crew.seating("east") == "B o_oo, A ooo"
   expect crew.get("sections/east/rows/A").json_at("bag")
     == `{"packed":{"W":3},"add":{},"remove":{}}`
+}
+
+fn copy_with_drop_marks(crew: Crew) {
+  (body, bag) = (copying("west", right), `{"packed":{"W":3},"add":{},"remove":{"W":1}}`)
+  expect crew.copy_to("east", dropping(body)).status() == 204
+  expect crew.seating("east") == "B o_oo, A xoo"
+  expect crew.get("sections/east/rows/A").json_at("bag") == bag
+
+  expect_kept_for_marks(crew.copy_to("east", mirrored(body)), "B")
+  expect crew.copy_to("east", dropping(mirrored(body))).status() == 204
+  expect crew.seating("east") == "B oo_o, A oox"
+  expect crew.get("sections/east/rows/A").json_at("bag") == bag
+
+  before = crew.lists(["east"])
+  expect crew.dee.put("{crew.home}/sections/small", laid_out(right, [("B", 4)])).status() == 204
+  refused = crew.copy_to("east", dropping(copying("small", right)))
+  expect refused.status() == 409 and refused.text_at("error") == "bag_packed"
+  expect crew.lists(["east"]) == before
 }
 
 fn lasting_seat_marks(crew: Crew) {
@@ -233,6 +252,21 @@ test "a copy doesn't undo a captain's word that a place is a seat" {
   with_server(() => {
     crew = set_up_for_east()
     copy_over_a_seat_mark(crew)
+    copy_with_drop_marks(crew)
     lasting_seat_marks(crew)
+  })
+}
+
+test "a seat mark outlasts layouts and copies that leave it a seat, even with drop_marks" {
+  with_server(() => {
+    (crew, body) = (set_up_for_east(), copying("west", right))
+    expect crew.copy_to("east", body).status() == 204
+    crew.mark(crew.cal, "east", "A", 2, "seat")
+    reordered = laid_out(right, [("A", 2), ("B", 5)])
+    expect crew.dee.put("{crew.home}/sections/east", dropping(reordered)).status() == 204
+    expect crew.copy_to("east", dropping(mirrored(body))).status() == 204
+
+    crew.mark(crew.dee, "west", "A", 2, "aisle")
+    expect_kept_for_marks(crew.copy_to("east", mirrored(body)), "A")
   })
 }

@@ -2,7 +2,7 @@
 import json { Json }
 import random
 import server/scenarios { Reply }
-import ./club { Club, copying, marks, mirrored, with_version }
+import ./club { Club, copying, dropping, marks, mirrored, with_version }
 
 // `layout` has "o", "_" or "x" for each place, and `bag` has a color for each card.
 data PlainRow {
@@ -125,7 +125,9 @@ fn Stadium.copy_to(edit self, club: Club, name: Str, edit rng: random.Rng) {
   others = stand_names.filter(other => other != name)
   from = if rng.below(8) == 0 { copy name } else { pick(edit rng, others) }
   (area, is_mirrored) = (any_patch(edit rng), rng.below(2) == 0)
-  body = copying(from, json.encode(area))
+  var body = copying(from, json.encode(area))
+  drops_marks = rng.below(3) == 0
+  if drops_marks or rng.below(2) == 0 { body = dropping(body, drops_marks) }
   reply = club.dee.post(
     "{club.home}/sections/{name}/copy",
     if is_mirrored { mirrored(body) } else { body },
@@ -155,7 +157,8 @@ fn Stadium.copy_to(edit self, club: Club, name: Str, edit rng: random.Rng) {
 
   if rows.count(row => row.bag is not none) < earlier.count(row => row.bag is not none) {
     expect reply.status() == 409 and reply.text_at("error") == "bag_packed"
-  } else if earlier.first_where(row => lost.any(mark => mark.0 == row.name)) is some(loser) {
+  } else if not drops_marks
+      and earlier.first_where(row => lost.any(mark => mark.0 == row.name)) is some(loser) {
     expect reply.status() == 409 and reply.text_at("error") == "would_lose_marks"
     expect reply.text_at("message").starts_with("row {loser.name} ")
   } else {

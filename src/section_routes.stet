@@ -79,7 +79,7 @@ fn save_layout(edit state: State, tx: Tx, id: Str, name: Str, plan: Plan) {
   state.sections.put((id, name), Private(id, section))
 }
 
-data CopyPlan is Json { from: Name, area: Area, mirror: Bool = false }
+data CopyPlan is Json { from: Name, area: Area, mirror: Bool = false, drop_marks: Bool = false }
 
 fn copy_section(
   caller: SignedIn<Text>,
@@ -90,7 +90,7 @@ fn copy_section(
 ) -> Response {
   database.write(request, caller, (state, tx) => {
     save_copy(edit state, tx, id, name, plan) catch WouldLoseMarks(e) {
-      return e.response("mark those places as seats first, or remove the section")
+      return e.response("correct the copy or set drop_marks")
     }
 
     http.empty(204)
@@ -105,10 +105,11 @@ fn save_copy(edit state: State, tx: Tx, id: Str, name: Str, plan: CopyPlan) {
       and now.area == plan.area
   }
 
-  // Nobody's marks or bags are lost, and the source's bags and seat marks don't come along.
+  // No bag is lost, nor any mark unless the director says so. The source's bags and seat marks
+  // don't come along.
   claim if succeeds and opened(state.sections.row((id, name))) is some(now) {
     if opened((old state).sections.row((id, name))) is some(was) {
-      now.has_marks_of(was)
+      (plan.drop_marks or now.has_marks_of(was))
         and now.has_seat_marks_of(was)
         and if was.has_distinct_rows() { now.has_bags_of(was) and was.has_bags_of(now) }
     } else {
@@ -126,7 +127,9 @@ fn save_copy(edit state: State, tx: Tx, id: Str, name: Str, plan: CopyPlan) {
   earlier = section_on(state, writer, name, plan.area)
   var section = copy earlier
   if not section.copy_seating(source, plan.mirror) { fail still_packed() }
-  if earlier.first_to_lose_marks(section) is some(row) { fail WouldLoseMarks { row } }
+  if not plan.drop_marks and earlier.first_to_lose_marks(section) is some(row) {
+    fail WouldLoseMarks { row }
+  }
 
   check_quota(state, writer, name, section)
   state.sections.put((id, name), Private(id, section))
