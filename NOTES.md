@@ -26,6 +26,7 @@
 17. Small uploads take little of a layer's history, whichever revision they start from.
 18. Unless the director says `drop_marks`, no copy turns a seat that a captain marked into an aisle
     or an unusable seat.
+19. One member's appointments can't use up the memory that other clubs need.
 
 ## Other rules
 - A join's code is checked before its name or password, so a join without the right code always gets

@@ -19,10 +19,16 @@ import ./version { SavedPicture, Version }
 // A member of one mosaic's crew, who may see all of that mosaic.
 pub check Viewer { reader: Reader, post: Post }
 
+// An outsider is refused in this one way whatever is saved, and even if there's no such mosaic.
+spec fn is_plain_404(refusal: error.Error) -> Bool {
+  error.found<Post>(none) fails missing and identical(refusal, missing)
+}
+
 // To anyone outside its crew, a mosaic doesn't exist.
 pub fn viewer_for(state: State, caller: http.SignedIn<Text>, id: Str) -> Viewer {
-  claim if succeeds { state.post(result.reader.owner, caller.id) is not none }
-  claim succeeds == (state.post(id, caller.id) is not none)
+  claim if succeeds { state.post_of(result.reader.owner, caller.id) is not none }
+  claim succeeds == (state.post_of(id, caller.id) is not none)
+  claim if fails refusal { is_plain_404(refusal) }
 
   post = error.found(state.post(id, caller.id))
   Viewer { reader: private_rows.read_as(id), post }
@@ -30,8 +36,13 @@ pub fn viewer_for(state: State, caller: http.SignedIn<Text>, id: Str) -> Viewer 
 
 // The same inside a change, for whoever is making it.
 pub fn writer_for(state: State, tx: Tx, id: Str) -> Viewer {
-  claim if succeeds { state.post(result.reader.owner, tx.user_id) is not none }
-  claim succeeds == (state.post(id, tx.user_id) is not none)
+  claim if succeeds { state.post_of(result.reader.owner, tx.user_id) is not none }
+  claim if succeeds {
+    state.post_of(id, tx.user_id)?.role == some(result.post.role)
+  }
+
+  claim succeeds == (state.post_of(id, tx.user_id) is not none)
+  claim if fails refusal { is_plain_404(refusal) }
 
   post = error.found(state.post(id, tx.user_id))
   Viewer { reader: private_rows.read_as(id), post }
@@ -253,21 +264,4 @@ pub fn Viewer.sections(self, state: State) -> List<(Text, Section)> {
 
   rows = state.sections.all().under(@reader.owner).to_list()
   rows.map(((key, stored)) => (key.1, @open(stored)))
-}
-
-// An outsider is refused in the same way whatever is saved, and even if there's no such mosaic.
-pub proof fn refusal_says_nothing(
-  one: State,
-  other: State,
-  caller: http.SignedIn<Text>,
-  tx: Tx,
-  id: Str,
-) {
-  claim if viewer_for(one, caller, id) fails first and viewer_for(other, caller, id) fails second {
-    identical(first, second)
-  }
-
-  claim if writer_for(one, tx, id) fails first and writer_for(other, tx, id) fails second {
-    identical(first, second)
-  }
 }

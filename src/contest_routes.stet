@@ -74,7 +74,7 @@ spec fn Ruling.is_timely(self, state: State, id: Str, name: Str, seen: Snapshot)
 // Returns the revision that the ruling makes.
 fn settle(edit state: State, tx: Tx, id: Str, name: Str, ruling: Ruling) -> Int {
   // Whatever else has happened to the layer, a director can settle its contests.
-  claim if (old state).post(id, tx.user_id) is some(post)
+  claim if (old state).post_of(id, tx.user_id) is some(post)
       and post.role is :director
       and opened((old state).mosaics.row(id)) is some(grid)
       and (ruling.color == clear or any color, _ in grid.palette { color == ruling.color })
@@ -144,6 +144,8 @@ fn settle(edit state: State, tx: Tx, id: Str, name: Str, ruling: Ruling) -> Int 
     and every spot: Square { spots.has(spot) == ruling.names(saved, spot) }
   open = writer.contests(state, name)
   if open.refusal(spots, ruling.base) is some(refusal) {
+    prove state.saved(id, name, ruling.base) is some(saved)
+      and not ruling.is_timely(state, id, name, saved)
     fail match refusal {
       :not_contested => error.conflict("a square isn't contested", code: "not_contested")
       :unseen_proposal =>

@@ -16,8 +16,8 @@ import ./seating { Section }
 import ./snapshot { Ground, SavedRevision, Snapshot }
 import ./version { SavedPicture, Version }
 
-// A few bytes of strokes or of a layout can make a very large row. So such rows are on disk, where
-// one member's can't use up the memory that every club needs.
+// A table is on disk unless quotas hold one member's rows in it to a few MB, so that nobody can use
+// up the memory that every club needs.
 pub type State {
   pub mosaics: store.Table<Text, Private<Mosaic>> = store.Table(),
 
@@ -36,7 +36,7 @@ pub type State {
   pub sections: store.Table<(Text, Text), Private<Section>, store.OnDisk> = store.Table(),
 
   // By mosaic and member.
-  crew: store.Table<(Text, Text), Post, store.InMemory, CrewIndexes> = store.Table(),
+  crew: store.Table<(Text, Text), Post, store.OnDisk, CrewIndexes> = store.Table(),
 
   // How many mosaics each member has started.
   started: store.Table<Text, Int> = store.Table(),

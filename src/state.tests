@@ -225,9 +225,11 @@ test "a member starts at most 200 mosaics" {
   expect not is_allowed("dee", state => state.started.put("dee", 201))
 }
 
-fn expect_on_disk<K: store.SavedKey, V: Copy + Owned + store.DiskRow, By: store.Indexes<K, V>>(
+fn is_on_disk<K: store.SavedKey, V: Copy + Owned + store.DiskRow, By: store.Indexes<K, V>>(
   _: store.Table<K, V, store.OnDisk, By>,
-) {}
+) -> Bool {
+  true
+}
 
 // The compiler does the checking, and a new table won't compile until it's listed here.
 test "every table is on disk, but for three in which quotas hold a member to a few MB" {
@@ -243,10 +245,10 @@ test "every table is on disk, but for three in which quotas hold a member to a f
     crew,
   } = State {}
 
-  expect_on_disk(revisions)
-  expect_on_disk(proposals)
-  expect_on_disk(versions)
-  expect_on_disk(pictures)
-  expect_on_disk(sections)
-  expect_on_disk(crew)
+  expect is_on_disk(revisions)
+  expect is_on_disk(proposals)
+  expect is_on_disk(versions)
+  expect is_on_disk(pictures)
+  expect is_on_disk(sections)
+  expect is_on_disk(crew)
 }

@@ -6,6 +6,8 @@ pub spec fn opened<T: Copy + Owned>(stored: Private<T>?) -> T? {
   row.read(private_rows.read_as(row.owner))
 }
 
+pub spec fn State.post_of(self, id: Str, member: Str) -> Post? { @crew.row((id, member)) }
+
 pub spec fn State.saved(self, id: Str, name: Str, revision: Int) -> Snapshot? {
   top = try opened(@revisions.row((id, name, revision)))
   if any earlier in top.ground() { @revisions.row((id, name, earlier)) is none } { return none }

@@ -72,7 +72,7 @@ fn save_version(edit state: State, tx: Tx, id: Str, sent: Approval, earlier: Fla
       and result == state.version_of(id)
       and result <= 1_000
       and opened(state.versions.row((id, result))) is some(row)
-      and (old state).post(id, tx.user_id)?.name == some(row.by)
+      and (old state).post_of(id, tx.user_id)?.name == some(row.by)
       and row.restore == sent.restore
   }
 

@@ -2,7 +2,8 @@
 // hold 50 MB of them, and they have to read back while another club works.
 import exec
 import json
-import ./client { join, start, start_mosaic, verify }
+import web
+import ./client { Site, join, start, start_mosaic, verify }
 
 fn memory(limit: Setting) -> List<exec.EnvVar> {
   [exec.EnvVar { name: "STET_MEMORY", value: limit }]
@@ -13,18 +14,23 @@ fn section_names(mosaic: Int, captain: Int) -> Text {
   json.encode(List.filled_by(500, i => "{mosaic}-{captain}-{i}".pad_end(40, '_')))
 }
 
+fn start_with_captains(director: web.Client, mosaic: Int) -> Site {
+  site = start_mosaic(director, 8, 2)
+  for captain in 0..50 {
+    job = "\{\"role\":\"captain\",\"sections\":{section_names(mosaic, captain)}}"
+    _ = site.call("PUT", ["crew", "captain-{captain}"], job)
+  }
+
+  site
+}
+
 fn main() {
   var server = start(memory("512M"))
   for captain in 0..50 { _ = join("captain-{captain}") }
 
-  var site = start_mosaic(join("dee"), 8, 2)
-  for mosaic in 0..200 {
-    if mosaic > 0 { site = start_mosaic(site.api, 8, 2) }
-    for captain in 0..50 {
-      job = "\{\"role\":\"captain\",\"sections\":{section_names(mosaic, captain)}}"
-      _ = site.call("PUT", ["crew", "captain-{captain}"], job)
-    }
-  }
+  dee = join("dee")
+  for mosaic in 0..199 { _ = start_with_captains(dee, mosaic) }
+  site = start_with_captains(dee, 199)
 
   verify(exec.stop(server, :term, 60s) is :exited(0), "the server stops cleanly")
   server = start(memory("64M"))
