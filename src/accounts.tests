@@ -1,7 +1,7 @@
 import json
 import tasks
 import server/scenarios {
-  Reply, anonymous, as_user, checkpoint, count_writes_containing, run_command, start,
+  Reply, TestClient, anonymous, as_user, checkpoint, count_writes_containing, run_command, start,
 }
 import ./club { with_server }
 import ./main
@@ -143,5 +143,22 @@ test "the code is in no reply, no log and no file" {
     expect since.was_logged("POST /join") and count_writes_containing("dee") > 0
     expect since.places_reached(north_code) == [] and not since.output().contains(north_code)
     expect count_writes_containing(north_code) == 0
+  })
+}
+
+fn token_from(path: Str, name: Str) -> TestClient {
+  as_user(name).with_login(anonymous().post(path, login(name).finish()))
+}
+
+test "a token outlasts 20 more logins, and only the 101st token ends one" {
+  with_server(() => {
+    eve = token_from("/join", "eve")
+    for _ in 0..20 { _ = token_from("/login", "eve") }
+    expect eve.get("/mosaics").status() == 200
+
+    fay = token_from("/join", "fay")
+    later = List.filled_by(100, _ => token_from("/login", "fay"))
+    expect fay.get("/mosaics").status() == 401
+    expect later.all(token => token.get("/mosaics").status() == 200)
   })
 }
