@@ -1,7 +1,9 @@
 import json
+import random
 import tasks
 import server/scenarios {
   Reply, TestClient, anonymous, as_user, checkpoint, count_writes_containing, run_command, start,
+  wait,
 }
 import ./club { with_server }
 import ./main
@@ -160,5 +162,38 @@ test "a token outlasts 20 more logins, and only the 101st token ends one" {
     later = List.filled_by(100, _ => token_from("/login", "fay"))
     expect fay.get("/mosaics").status() == 401
     expect later.all(token => token.get("/mosaics").status() == 200)
+  })
+}
+
+test "of a member's tokens, a login ends just the least recently used, and only beyond 100" (
+  seed: u32,
+) {
+  set_time_limit(5m)
+  with_server(() => {
+    // From the least recently used.
+    var held: List<TestClient> = [token_from("/join", "eve")], rng = random.new(seed)
+    for _ in 1..100 { held.push(token_from("/login", "eve")) }
+    rng.shuffle(edit held)
+    for token in held {
+      wait(1s)
+      expect token.get("/mosaics").status() == 200
+    }
+
+    for _ in 0..30 {
+      wait(1s)
+      match rng.below(10) {
+        0 => expect held.remove(rng.below(held.size)).post("/logout", "").status() == 204
+        1..=4 => {
+          token = held.remove(rng.below(3))
+          expect token.get("/mosaics").status() == 200
+          held.push(token)
+        }
+        else => held.push(token_from("/login", "eve"))
+      }
+
+      if held.size > 100 { expect held.remove(0).get("/mosaics").status() == 401 }
+    }
+
+    expect held.all(token => token.get("/mosaics").status() == 200)
   })
 }
