@@ -1,5 +1,12 @@
 # Notes
 
+## Open question
+- Is it enough that a login beyond 100 tokens ends the least recently used of the member's 32
+  oldest? The owner asked for the least recently used of all. The two differ only if each of those
+  32 has been used more recently than some newer token. Stet's accounts library makes that choice,
+  and doesn't let a login list the member's tokens, so the exact rule would mean issuing and
+  checking tokens ourselves.
+
 ## Rules that must always hold
 1. My offline fill affects only the squares that it would have filled on my copy.
 2. Nobody's stroke silently overwrites work that they hadn't seen, and no change that an artist

@@ -55,6 +55,9 @@ or it gets 403 `bad_join_code`. A write that's retried within 30 days under the 
 `Idempotency-Key` header is done only once. Send one with strokes, or a retried shift moves the
 layer twice.
 
+A member may hold 100 tokens at once. Only a login beyond that ends one early: of her 32 oldest,
+the one that was used least recently.
+
 A color is one letter or digit, and `.` is no color. Squares count from 0 at the top left. Layers,
 sections and rows have names of up to 40 letters, digits, dashes and underscores.
 

@@ -2,8 +2,8 @@ import json
 import random
 import tasks
 import server/scenarios {
-  Reply, TestClient, anonymous, as_user, checkpoint, count_writes_containing, run_command, start,
-  wait,
+  Reply, TestClient, anonymous, as_user, checkpoint, count_writes_containing, day, run_command,
+  start, wait,
 }
 import ./club { with_server }
 import ./main
@@ -165,35 +165,71 @@ test "a token outlasts 20 more logins, and only the 101st token ends one" {
   })
 }
 
-test "of a member's tokens, a login ends just the least recently used, and only beyond 100" (
+// One of Eve's.
+data Token { client: TestClient, used_at: Moment }
+
+fn Token.of(path: Str) -> Token {
+  wait(1s)
+  Token { client: token_from(path, "eve"), used_at: Clock.now() }
+}
+
+fn Token.expect_working(edit self) {
+  wait(1s)
+  expect @client.get("/mosaics").status() == 200
+  @used_at = Clock.now()
+}
+
+// The library only looks at the 32 oldest. See the open question in NOTES.md.
+test "only a login beyond 100 tokens ends one, the least recently used of the 32 oldest" (
   seed: u32,
 ) {
   set_time_limit(5m)
   with_server(() => {
-    // From the least recently used.
-    var held: List<TestClient> = [token_from("/join", "eve")], rng = random.new(seed)
-    for _ in 1..100 { held.push(token_from("/login", "eve")) }
-    rng.shuffle(edit held)
-    for token in held {
-      wait(1s)
-      expect token.get("/mosaics").status() == 200
-    }
+    var held: List<Token> = [Token.of("/join")], rng = random.new(seed)
+    for _ in 1..100 { held.push(Token.of("/login")) }
+    for _ in 0..rng.below(200) { held[rng.below(100)].expect_working() }
 
     for _ in 0..30 {
-      wait(1s)
       match rng.below(10) {
-        0 => expect held.remove(rng.below(held.size)).post("/logout", "").status() == 204
-        1..=4 => {
-          token = held.remove(rng.below(3))
-          expect token.get("/mosaics").status() == 200
-          held.push(token)
-        }
-        else => held.push(token_from("/login", "eve"))
+        0 => expect held.remove(rng.below(held.size)).client.post("/logout", "").status() == 204
+        1..=4 => held[rng.below(held.size)].expect_working()
+        else => held.push(Token.of("/login"))
       }
 
-      if held.size > 100 { expect held.remove(0).get("/mosaics").status() == 401 }
+      if held.size > 100 and held[..32].find_min_by(token => token.used_at) is some(idlest) {
+        expect held.remove(idlest).client.get("/mosaics").status() == 401
+      }
     }
 
-    expect held.all(token => token.get("/mosaics").status() == 200)
+    for edit token in held { token.expect_working() }
+  })
+}
+
+test "logins that race each end one idle token, even after a restart" {
+  with_server(() => {
+    held = [token_from("/join", "eve")] + List.filled_by(99, _ => token_from("/login", "eve"))
+    wait(1s)
+    expect held[..20].all(token => token.get("/mosaics").status() == 200)
+    start([])
+
+    newest = simulate(only: [], () => tasks.map_index(3, _ => token_from("/login", "eve")))
+    for at, token in held + newest {
+      expect token.get("/mosaics").status() == if 20 <= at < 23 { 401 } else { 200 }
+    }
+  })
+}
+
+test "a token lasts for 30 days, and then doesn't count toward the 100" {
+  with_server(() => {
+    first = token_from("/join", "eve")
+    wait(30 * day - 1h)
+    later = List.filled_by(99, _ => token_from("/login", "eve"))
+    wait(1s)
+    expect first.get("/mosaics").status() == 200
+
+    wait(1h)
+    _ = token_from("/login", "eve")
+    expect first.get("/mosaics").status() == 401
+    expect later.all(token => token.get("/mosaics").status() == 200)
   })
 }

@@ -71,8 +71,12 @@ fn main() {
   http_config.validate(host)
   door = Door.from_settings()
 
-  // An artist who lost a reply may be offline for weeks before they retry.
-  options = saved_state.Options { idempotency_key_ttl: 30 * 24h }
+  options = saved_state.Options {
+    // An artist who lost a reply may be offline for weeks before they retry.
+    idempotency_key_ttl: 30 * 24h,
+    members: members.Options { max_sessions_per_member: 100 },
+  }
+
   with saved_state.Store = saved_state_disk.open(database, options),
       settings.Given = settings.give(door) {
     // Up to four cores serve requests. They share what's provided above, and each has its own
