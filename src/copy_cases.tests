@@ -270,3 +270,42 @@ test "a seat mark outlasts layouts and copies that leave it a seat, even with dr
     expect_kept_for_marks(crew.copy_to("east", mirrored(body)), "A")
   })
 }
+
+// Dee copies "west" to "spare", and lays that out. Returns the status and error that both got.
+fn Crew.try_area(self, bounds: Str) -> Text {
+  replies = [
+    @copy_to("spare", copying("west", bounds)),
+    @dee.put("{@home}/sections/spare", laid_out(bounds, [("B", 4), ("A", 3)])),
+  ]
+
+  answers = replies.map(reply => {
+    if reply.status() == 204 { "204" } else { "{reply.status()} {reply.text_at("error")}" }
+  })
+
+  expect answers[0] == answers[1]
+  answers[0]
+}
+
+test "an area that's off any edge of the grid gets off_grid" {
+  with_server(() => {
+    (crew, most) = (set_up_for_east(), Int.max_value())
+    for bounds in [
+      area(-1, 0, 4, 2),
+      area(1_000, 0, 4, 2),
+      area(4, -1, 4, 2),
+      area(4, 200, 4, 2),
+      area(4, 0, 1_001, 2),
+      area(4, 0, 4, 201),
+      area(most, 0, most, 2),
+    ] {
+      expect crew.try_area(bounds) == "400 off_grid"
+    }
+
+    expect crew.try_area(area(4, 0, 0, 2)) == "400 bad_request"
+    off_left = area(-1, 0, 4, 2)
+    expect crew.ann.post("{crew.home}/sections/spare/copy", copying("west", off_left)).status()
+      == 403
+    expect crew.copy_to("spare", copying("nowhere", off_left)).status() == 404
+    expect crew.get("sections/spare").status() == 404
+  })
+}
