@@ -1,4 +1,6 @@
 // The worked cases for copying a section's seating. Each goes on from the one before.
+import arrays
+import random
 import server/scenarios { Reply, TestClient, kill, start }
 import ./club {
   approval, area, copying, dropping, expect_kept_for_marks, marks, mirrored, paint, sign_up, upload,
@@ -307,5 +309,29 @@ test "an area that's off any edge of the grid gets off_grid" {
       == 403
     expect crew.copy_to("spare", copying("nowhere", off_left)).status() == 404
     expect crew.get("sections/spare").status() == 404
+  })
+}
+
+// Mostly one that suits the grid, and otherwise one near some limit.
+fn any_measure(edit rng: random.Rng) -> Int {
+  odd = [Int.min_value(), -1, 0, 2, 3, 7, 8, 9, 199, 200, 201, 999, 1_000, 1_001, Int.max_value()]
+  if rng.below(3) > 0 { 1 } else { odd[rng.below(odd.size)] }
+}
+
+test "an area is accepted, empty or off the grid, whatever its numbers" (seed: u32) {
+  with_server(() => {
+    var crew = set_up_for_east(), rng = random.new(seed)
+    for _ in 0..30 {
+      [x, y, width, height] = arrays.map([0; 4], _ => any_measure(edit rng))
+      is_inside = x >= 0 and y >= 0 and i128(x) + width <= 8 and i128(y) + height <= 2
+      expect crew.try_area(area(x, y, width, height))
+        == if width < 1 or height < 1 {
+          "400 bad_request"
+        } else if is_inside {
+          "204"
+        } else {
+          "400 off_grid"
+        }
+    }
   })
 }
