@@ -82,6 +82,7 @@
 - A copy's refusals come in this order: 400 for a body that can't be read or a `from` that couldn't
   be a name, 404 for an outsider, 403, `same_section`, a missing source's 404, `off_grid`,
   `bag_packed`, `would_lose_marks` and `too_many_seats`.
+- A number that doesn't fit in 64 bits can't be read, so an area that has one gets `bad_request`.
 - A bag is a count of each color, in no order. If two seats of a row swap colors, the row's cards
   change order and its bag needs no correction.
 - Stock includes the cards in bags, so packing never changes a shortage, and isn't refused for one.

@@ -101,7 +101,9 @@ send the reply's `own_copy` as the next `base`. That copy hasn't seen anyone els
 
 **Seats.** Rows go from top to bottom, and places from left to right, as seen from the pitch. Each
 row is stretched over its section's whole area, and a seat takes the color under its middle. Places
-count from 1 and include aisles, so a mark never moves the picture.
+count from 1 and include aisles, so a mark never moves the picture. In a layout or a copy, an area
+that isn't wholly on the grid gets 400 `off_grid`, and one whose width or height is under 1 gets 400
+`bad_request`.
 
 A layout that would lose an aisle or an unusable seat, by shortening its row or leaving the row out,
 gets 409 `would_lose_marks` and changes nothing. The message names the first such row, in the
@@ -112,8 +114,7 @@ go are gone for good: if the row grows again, its new places are usable seats.
 section `from`, on an `area` of its own. With `"mirror": true` each row is turned left to right,
 though the picture isn't. The source's bags aren't copied, its seat marks are copied as plain seats,
 and the two sections aren't linked. A missing source gets 404, a copy of a section to itself 400
-`same_section`, an area off the grid 400 `off_grid`, and a copy that's over the mosaic's limits 409
-`too_many_seats`.
+`same_section`, and a copy that's over the mosaic's limits 409 `too_many_seats`.
 
 A copy never silently wipes what was done in the section. A row that keeps its name keeps its
 bag, and if the source lacks a packed row, the copy gets 409 `bag_packed`. If it would clear,

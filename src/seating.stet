@@ -21,6 +21,31 @@ pub fn Area.fits(self, grid: Mosaic) -> Bool {
   @x + @width <= grid.width and @y + @height <= grid.height
 }
 
+pub type Span = Int where it >= 1
+
+// An area as it's asked for, which may lie anywhere.
+pub data AreaPlan { x: Int, y: Int, width: Span, height: Span }
+
+pub spec fn AreaPlan.asks_for(self, area: Area) -> Bool {
+  area.x == @x and area.y == @y and area.width == @width and area.height == @height
+}
+
+// Returns none unless it's wholly on the grid.
+pub fn AreaPlan.on(self, grid: Mosaic) -> Area? {
+  claim (result is not none)
+    == (@x >= 0 and @y >= 0 and @x + @width <= grid.width and @y + @height <= grid.height)
+  claim if result is some(area) { @asks_for(area) }
+
+  area = Area {
+    x: try Left.of(@x),
+    y: try Top.of(@y),
+    width: try Width.of(@width),
+    height: try Height.of(@height),
+  }
+
+  if area.fits(grid) { area } else { none }
+}
+
 // `bag` is what a captain last said is in the row's bag, or none if it isn't packed.
 pub data Row { name: Name, places: List<Place>, bag: Tally? = none }
 

@@ -7,7 +7,7 @@ import server/saved_state { Tx }
 import server/verbs { Verbs }
 import ./access { Viewer }
 import ./names { Name }
-import ./seating { Area, Mark, RowPlan, Section }
+import ./seating { Area, AreaPlan, Mark, RowPlan, Section }
 import ./state { State, database, opened }
 
 pub fn add_routes(edit router: http.Router<Text>) {
@@ -42,7 +42,7 @@ fn show(caller: SignedIn<Text>, request: Request, id: Str, name: Name) -> Sectio
 }
 
 type RowPlans = List<RowPlan> where 1 <= it.size <= 200, "must have 1 to 200 rows"
-data Plan is Json { area: Area, rows: RowPlans, drop_marks: Bool = false }
+data Plan is Json { area: AreaPlan, rows: RowPlans, drop_marks: Bool = false }
 
 fn lay_out(caller: SignedIn<Text>, request: Request, id: Str, name: Name, plan: Plan) -> Response {
   row_names = Set.of(plan.rows.map(row => row.name))
@@ -79,7 +79,7 @@ fn save_layout(edit state: State, tx: Tx, id: Str, name: Str, plan: Plan) {
   state.sections.put((id, name), Private(id, section))
 }
 
-data CopyPlan is Json { from: Name, area: Area, mirror: Bool = false, drop_marks: Bool = false }
+data CopyPlan is Json { from: Name, area: AreaPlan, mirror: Bool = false, drop_marks: Bool = false }
 
 fn copy_section(
   caller: SignedIn<Text>,
@@ -102,7 +102,7 @@ fn save_copy(edit state: State, tx: Tx, id: Str, name: Str, plan: CopyPlan) {
     opened((old state).sections.row((id, plan.from))) is some(original)
       and opened(state.sections.row((id, name))) is some(now)
       and now.is_copy_of(original, plan.mirror)
-      and now.area == plan.area
+      and plan.area.asks_for(now.area)
   }
 
   // No bag is lost, nor any mark unless the director says so. The source's bags and seat marks
@@ -136,8 +136,9 @@ fn save_copy(edit state: State, tx: Tx, id: Str, name: Str, plan: CopyPlan) {
 }
 
 // The section's present rows, if it has any, on a new area.
-fn section_on(state: State, writer: Viewer, name: Str, area: Area) -> Section {
-  error.check(area.fits(writer.mosaic(state)), "the area is off the grid", code: "off_grid")
+fn section_on(state: State, writer: Viewer, name: Str, plan: AreaPlan) -> Section {
+  area = plan.on(writer.mosaic(state))
+    else fail error.bad_request("the area is off the grid", code: "off_grid")
   Section { area, rows: writer.find_section(state, name)?.rows else [] }
 }
 
