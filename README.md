@@ -99,6 +99,10 @@ above, or `shift`, with distances `right` and `down` that may be negative. The r
 layer's new `revision`, and how many squares were `contested`. To go on without fetching the layer,
 send the reply's `own_copy` as the next `base`. That copy hasn't seen anyone else's later work.
 
+An artist's own uploads count as unseen work too, unless her `base` has them, since the requests
+can't show whether she has one copy or two. So a second upload from one `base` can be contested by
+her own first. Sending `own_copy` avoids that.
+
 **Seats.** Rows go from top to bottom, and places from left to right, as seen from the pitch. Each
 row is stretched over its section's whole area, and a seat takes the color under its middle. Places
 count from 1 and include aisles, so a mark never moves the picture. In a layout or a copy, an area
@@ -178,6 +182,8 @@ history is full.
 **Proved of a layout,** from the saved section to the saved result: unless it has `drop_marks`, every
 aisle and unusable seat is still there, in a row of the same name. No other section changes.
 
+**Proved of an area** in a layout or a copy: it passes just if it's wholly on the grid.
+
 **Proved of a copy,** from the saved sections to the saved result: the section has the area that was
 asked for, and exactly the source's seating or, if asked, its mirror image. It keeps every bag, and
 every seat mark whose place is still a usable seat, and gains none of either. Unless it has
@@ -250,9 +256,11 @@ mosaics; and a revision that's read has no stamp later than its own number.
   taken, and that the code is in no reply, log or file.
 - That no reply tells an outsider that a mosaic exists. How long a reply takes isn't compared.
 - Which status each role gets, requests that race, and retries after a crash or a bad disk.
-- That small uploads and rulings take little of a layer's history, and that strangers' contests,
-  seats, history and versions don't stay in memory (test/stranger.stet). A member can still fill
-  the disk.
+- How long a token lasts, and which one a login ends.
+- That small uploads and rulings take little of a layer's history, whatever an upload's base is.
+  slow/history.stet, which is run by hand, tries that on the largest grid.
+- That one member's contests, seats, history, versions and appointments don't stay in memory
+  (test/stranger.stet and test/crews.stet). A member can still fill the disk.
 - The largest requests, on the built server (test/largest.stet). With 32 full layers of thin
   stripes on the largest grid, flattening them takes up to a second. That's done for the picture,
   `/changes` and an approval, and for the lists until there's a version. If the layers change during

@@ -1,7 +1,7 @@
 import random
 import tasks
 import server/scenarios { day, kill, start, wait }
-import ./club { fill, paint, shift, upload, with_flag }
+import ./club { derby, fill, paint, shift, sign_up, upload, with_flag, with_server }
 import ./layer { max_history_size }
 import ./sketches { ink, square }
 import ./stripes { by_dee, flag, set_history_size, striped }
@@ -45,6 +45,22 @@ test "an artist goes on from their own copy without fetching the layer" {
     expect club.lines("layers/flag?revision={own_copy}") == "..R... ..R... ..R..."
     expect club.draw(club.bo, own_copy, [fill("B", 2, 0)]).int_at("contested") == 0
     expect club.lines("layers/flag") == "W.B... ..B... ..B..."
+  })
+}
+
+test "an artist's own upload is unseen work, unless her base has it" {
+  sends_own_copy = each(false, true)
+  with_server(() => {
+    ann = sign_up("ann")
+    made = ann.post("/mosaics", derby.replace(`6,"height":3`, `3,"height":1`))
+    layers = "/mosaics/{made.text_at("id")}/layers"
+    expect ann.post(layers, `{"name":"flag"}`).status() == 201
+    first = ann.post("{layers}/flag/strokes", upload(0, [paint("R", 0, 0)]))
+
+    base = if sends_own_copy { first.int_at("own_copy") } else { 0 }
+    second = ann.post("{layers}/flag/strokes", upload(base, [paint("B", 0, 0)]))
+    expect second.int_at("contested") == if sends_own_copy { 0 } else { 1 }
+    expect ann.get("{layers}/flag").text_at("lines.0") == if sends_own_copy { "B.." } else { "R.." }
   })
 }
 
