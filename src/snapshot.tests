@@ -25,7 +25,12 @@ test "a revision that was saved without stamps reads as if nobody had worked on 
 
 // Stripes one square wide, at revision 0.
 fn busy(width: Width, height: Height) -> Edition {
-  first(List.filled(height, "R.".repeat(width / 2)).join(" "))
+  var stripes = Drawing.blank(width, height)
+  for y in 0..height {
+    stripes.paint(List.filled_by(width / 2, i => square(2 * i, y)), ink('R'))
+  }
+
+  Edition.first(stripes)
 }
 
 test "a small patch has just what changed, and the next one repeats it" {
