@@ -2,7 +2,6 @@
 // data has to stay small. It takes a few minutes, so it's run by hand, after `stet build`:
 //
 //     PROGRAM=tmp/main DATA=$(mktemp -d) URL=http://127.0.0.1:8080 stet run slow/history.stet
-import arrays
 import exec
 import io
 import json
@@ -73,11 +72,11 @@ fn dab_from_one_base(club: Int, coats: [List<Text>]) {
 fn main() {
   server = start()
   stripes = coat(200, n => ["W", "R"][n % 2])
-  var pictures = [120, 60, 30].map(lines => [stripes, coat(lines, n => ["B", "W"][n % 2])])
+  var pictures: List<List<List<Text>>> =
+    [120, 60, 30].map(lines => [stripes, coat(lines, n => ["B", "W"][n % 2])])
   var rng = random.new(1)
-  pictures.push(
-    arrays.map([200, 100], lines => coat(lines, _ => ["W", "R", "B", "Y", "K"][rng.below(5)]))
-  )
+  colors = ["W", "R", "B", "Y", "K"]
+  pictures.push([200, 100].map(lines => coat(lines, _ => colors[rng.below(5)])))
 
   for club, coats in pictures { dab_from_one_base(club, coats) }
 

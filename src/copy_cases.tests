@@ -1,5 +1,4 @@
 // The worked cases for copying a section's seating. Each goes on from the one before.
-import arrays
 import random
 import server/scenarios { Reply, TestClient, kill, start }
 import ./club {
@@ -322,7 +321,8 @@ test "an area is accepted, empty or off the grid, whatever its numbers" (seed: u
   with_server(() => {
     var crew = set_up_for_east(), rng = random.new(seed)
     for _ in 0..30 {
-      [x, y, width, height] = arrays.map([0; 4], _ => any_measure(edit rng))
+      (x, y) = (any_measure(edit rng), any_measure(edit rng))
+      (width, height) = (any_measure(edit rng), any_measure(edit rng))
       is_inside = x >= 0 and y >= 0 and i128(x) + width <= 8 and i128(y) + height <= 2
       expect crew.try_area(area(x, y, width, height))
         == if width < 1 or height < 1 {
