@@ -122,7 +122,7 @@ and the two sections aren't linked. A missing source gets 404, a copy of a secti
 
 A copy never silently wipes what was done in the section. A row that keeps its name keeps its
 bag, and if the source lacks a packed row, the copy gets 409 `bag_packed`. If it would clear,
-change or cut off an aisle or an unusable seat, or make one of a place that's marked as a seat, it
+change or cut off an aisle or an unusable seat, or turn a marked seat into either of those, it
 gets 409 `would_lose_marks`, which names the first such row in the section's present order. With
 `"drop_marks": true` it goes ahead whatever marks it replaces, and the other refusals still apply.
 
@@ -187,7 +187,7 @@ aisle and unusable seat is still there, in a row of the same name. No other sect
 **Proved of a copy,** from the saved sections to the saved result: the section has the area that was
 asked for, and exactly the source's seating or, if asked, its mirror image. It keeps every bag, and
 every seat mark whose place is still a usable seat, and gains none of either. Unless it has
-`drop_marks`, it keeps every aisle and unusable seat, and makes no marked seat into one. No other
+`drop_marks`, it keeps every aisle and unusable seat, and turns no marked seat into either. No other
 section changes, and a refused copy changes nothing.
 
 **Proved of joining:** if the service has a join code, an account is only made for a request whose
