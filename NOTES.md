@@ -1,39 +1,30 @@
 # Notes
 
-## Open question
-- Is it enough that a login beyond 100 tokens ends the least recently used of the member's 32
-  oldest? The owner asked for the least recently used of all. The two differ only if each of those
-  32 has been used more recently than some newer token. Stet's accounts library makes that choice,
-  and doesn't let a login list the member's tokens, so the exact rule would mean issuing and
-  checking tokens ourselves.
-
 ## Rules that must always hold
-1. My offline fill affects only the squares that it would have filled on my copy.
+1. An offline fill affects only the squares that it would have filled on its artist's copy.
 2. Nobody's stroke silently overwrites work that they hadn't seen, and no change that an artist
    made to their copy is lost: it's either on the layer or kept for the art director.
-3. Every usable seat gets exactly one card. Aisles and unusable seats get none.
-4. A packed bag, plus its listed additions, less its listed removals, is what its row needs now.
-5. A color is reported short by exactly the cards that the club lacks.
-6. Only a mosaic's crew can see it. Only its artists and directors paint, only a director rules on
-   a contested square or approves a picture, and a captain only marks and packs their own sections.
-7. A director can always settle a contest, and a ruling changes and closes only its own squares.
-8. A packed bag outlasts a new layout, a copy or a mark.
-9. A captain's mark is only lost if someone marks that place again, or a director says `drop_marks`
-   or removes the section. A seat mark also goes when its place does.
-10. While a join code is set, nobody gets an account without it.
-11. The join code appears in no reply and no log.
-12. Once there's a version, no stroke, ruling or change to the layers alters a packing list, a
+3. A director can always settle a contest, and a ruling changes and closes only its own squares.
+4. Every usable seat gets exactly one card. Aisles and unusable seats get none.
+5. A packed bag outlasts a new layout, a copy or a mark. The bag, plus its listed additions, less
+   its listed removals, is what its row needs now.
+6. A color is reported short by exactly the cards that the club lacks.
+7. A captain's mark is only lost if someone marks that place again, or a director says `drop_marks`
+   or removes the section. That includes a seat mark, which no copy otherwise turns into an aisle or
+   an unusable seat, though it also goes when its place does.
+8. A copy that's accepted gives the section exactly the source's seating, or exactly its mirror
+   image, and changes no other section. A copy that's refused changes nothing.
+9. A director approves exactly the picture that she was shown, and a version never changes.
+10. Once there's a version, no stroke, ruling or change to the layers alters a packing list, a
     correction or a shortage until a director approves it.
-13. A director approves exactly the picture that she was shown, and a version never changes.
-14. If nothing else changes meanwhile, the corrections, totals and shortages that `/changes` showed
+11. If nothing else changes meanwhile, the corrections, totals and shortages that `/changes` showed
     are exactly those that follow the approval.
-15. After a copy is accepted, the section's seating is exactly the source's, or exactly its mirror
-    image.
-16. A copy changes no other section, and a refused copy changes nothing.
-17. Small uploads take little of a layer's history, whichever revision they start from.
-18. Unless the director says `drop_marks`, no copy turns a seat that a captain marked into an aisle
-    or an unusable seat.
-19. One member's appointments can't use up the memory that other clubs need.
+12. Only a mosaic's crew can see it. Only its artists and directors paint, only a director rules on
+    a contested square or approves a picture, and a captain only marks and packs their own sections.
+13. While a join code is set, nobody gets an account without it. The code appears in no reply and no
+    log.
+14. Small uploads take little of a layer's history, whichever revision they start from.
+15. One member's appointments can't use up the memory that other clubs need.
 
 ## Other rules
 - A join's code is checked before its name or password, so a join without the right code always gets

@@ -179,7 +179,6 @@ fn Token.expect_working(edit self) {
   @used_at = Clock.now()
 }
 
-// The library only looks at the 32 oldest. See the open question in NOTES.md.
 test "only a login beyond 100 tokens ends one, the least recently used of the 32 oldest" (
   seed: u32,
 ) {
