@@ -12,7 +12,7 @@ import ./layer { Layer }
 import ./mosaic { Mosaic }
 import ./picture { Picture }
 import ./seating { Section }
-import ./snapshot { Ground, SavedRevision, Snapshot }
+import ./snapshot { SavedRevision, Snapshot, Underlay }
 import ./state { State, opened }
 import ./version { SavedPicture, Version }
 
@@ -98,26 +98,23 @@ fn Viewer.stored(self, state: State, name: Str, revision: Int) -> SavedRevision?
   @open(try state.revisions.get((@reader.owner, name, revision)))
 }
 
-fn Viewer.ground_row(self, state: State, name: Str, revision: Int) -> SavedRevision {
-  @stored(state, name, revision) else panic("a patch's ground is saved")
-}
-
 fn Viewer.snapshot(self, state: State, name: Str, revision: Int) -> Snapshot? {
   claim result == state.saved(@mosaic_id(), name, revision)
 
   top = try @stored(state, name, revision)
-  ground = top.ground().map(earlier => @ground_row(state, name, earlier))
-  top.laid_on(ground)
+  underlay = top.ground().map(earlier => {
+    (earlier, @stored(state, name, earlier) else panic("a patch's underlay is saved"))
+  })
+
+  top.laid_on(underlay)
 }
 
-// What to save a new revision on, if it was made from `parent`.
-pub fn Viewer.ground(self, state: State, name: Str, parent: Int) -> Ground {
-  claim state.has_ground(@mosaic_id(), name, result)
+// What to lay a new revision's patch on, if it was made from `parent`.
+pub fn Viewer.next_underlay(self, state: State, name: Str, parent: Int) -> Underlay {
+  claim state.has_underlay(@mosaic_id(), name, result)
 
-  top = @ground_row(state, name, parent)
-  var ground = top.ground().map(earlier => (earlier, @ground_row(state, name, earlier)))
-  ground.push((parent, top))
-  snapshot.next_ground(ground)
+  saved = @snapshot(state, name, parent) else panic("a revision's parent is saved")
+  saved.next_underlay(parent)
 }
 
 pub fn Viewer.drawing(self, state: State, name: Str, revision: Int) -> Drawing? {

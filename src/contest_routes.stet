@@ -61,7 +61,9 @@ spec fn Ruling.names(self, seen: Snapshot, spot: Square) -> Bool {
 
 // Whether each of its squares is contested, and only by proposals that the director has seen.
 spec fn Ruling.is_timely(self, state: State, id: Str, name: Str, seen: Snapshot) -> Bool {
-  every square in @squares { 0 <= square.x < seen.width and 0 <= square.y < seen.height }
+  every square in @squares {
+    0 <= square.x < seen.top.width and 0 <= square.y < seen.top.height
+  }
     and every spot: Square {
       if @names(seen, spot) {
         state.is_contested(id, name, spot) and every revision: Int {
@@ -89,9 +91,9 @@ fn settle(edit state: State, tx: Tx, id: Str, name: Str, ruling: Ruling) -> Int 
     (old state).saved(id, name, ruling.base) is some(seen)
       and (old state).latest(id, name) is some(was)
       and state.latest(id, name) is some(now)
-      and now.offset == was.offset
+      and now.top.offset == was.top.offset
       and every spot: Square {
-        if 0 <= spot.x < was.width and 0 <= spot.y < was.height {
+        if 0 <= spot.x < was.top.width and 0 <= spot.y < was.top.height {
           if ruling.names(seen, spot) {
             now.ink_of(spot) == ruling.color
               and now.stamp_of(spot) > (old state).revision_of(id, name)
@@ -157,8 +159,8 @@ fn settle(edit state: State, tx: Tx, id: Str, name: Str, ruling: Ruling) -> Int 
   var row = writer.layer(state, name)
   layer = ruled(writer.current_edition(state, name), spots, ruling.color)
   state.close_proposals(id, name, open, spots)
-  ground = writer.ground(state, name, row.revision)
-  state.add_revision(id, name, edit row, layer, ground)
+  underlay = writer.next_underlay(state, name, row.revision)
+  state.add_revision(id, name, edit row, layer, underlay)
   prove every spot in spots { not state.is_contested(id, name, spot) }
   row.revision
 }

@@ -1,11 +1,13 @@
 // An edition as it's stored. Every revision of a layer is kept, so that an artist's copy can be
 // rebuilt exactly however long they were away.
 //
-// Most are stored as a patch on the revision that they were made from. Unless it's a small one, a
-// patch also *sweeps* the next few lines, which means that it holds them in full. Once the sweep
-// has been all the way round, the rows from before it needn't be read. That keeps reads quick. So
-// would storing a whole revision now and then, but if one small upload had to do that, so would
-// every other from the same base.
+// Each revision has one row. Most rows are a patch on the revision that they were made from, so
+// reading one also takes the earlier rows that it's laid on, which are its *underlay*.
+//
+// Unless it's a small one, a patch also *sweeps* the next few lines, which means that it holds them
+// in full. Once the sweep has been all the way round, the rows from before it drop out of the
+// underlay. That keeps reads quick. So would storing a whole revision now and then, but if one
+// small upload had to do that, so would every other from the same base.
 import server/store
 import ./color { Ink, clear }
 import ./drawing { Drawing, Square }
@@ -23,7 +25,7 @@ pub data SavedRevision {
 }
 
 pub data Patch {
-  ground: List<Int>,  // the revisions whose rows it's laid on, oldest first
+  ground: List<Int>,  // the revision numbers of its underlay
   runs: List<Run<Ink?>>,
   stamps: List<Run<Size?>>,
   swept: Int,  // how many lines it and the patches before it have swept, since a whole revision
@@ -37,20 +39,16 @@ pub Patch is store.Row {
   }
 }
 
+// A patch as it was saved before there were sweeps. This has to stay, since a row on disk is only
+// upgraded as it's read, and a revision's row is never saved again.
 data PatchV1 { ground: Int, runs: List<Run<Ink?>>, stamps: List<Run<Size?>>, spent: Int }
 pub PatchV1 is store.Row
 
-// A revision's row, along with those that it's laid on.
-pub data Snapshot {
-  width: Width,
-  height: Height,
-  offset: Square,
-  ground: List<SavedRevision>,  // oldest first. Only the first can be whole.
-  top: SavedRevision,
-}
+// Rows with their revision numbers, oldest first. Only the first can be whole.
+pub type Underlay = List<(Int, SavedRevision)>
 
-// The rows to lay a new patch on, with their revisions, oldest first.
-pub type Ground = List<(Int, SavedRevision)>
+// All that it takes to read one revision: its own row, on that row's underlay.
+pub data Snapshot { underlay: Underlay, top: SavedRevision }
 
 // A patch with fewer runs than this isn't worth a read of its own, so the next one repeats it.
 const small_patch = 250
@@ -67,45 +65,47 @@ fn SavedRevision.swept(self) -> Int { @patch?.swept else 0 }
 
 fn Patch.run_count(self) -> Int { @runs.size + @stamps.size }
 
-// Given all of a revision's rows, returns those to lay a patch on it with.
-pub fn next_ground(take rows: Ground) -> Ground {
-  top = rows[rows.size - 1].1
-  (swept, is_small) = (top.swept(), top.patch is some(patch) and patch.run_count() < small_patch)
-  if is_small { _ = rows.pop() }
+pub fn SavedRevision.laid_on(take self, take underlay: Underlay) -> Snapshot {
+  Snapshot { underlay, top: self }
+}
+
+// The underlay for a patch on this snapshot, which is that of `revision`.
+pub fn Snapshot.next_underlay(take self, revision: Int) -> Underlay {
+  (swept, is_small) = (@top.swept(), @top.patch is some(patch) and patch.run_count() < small_patch)
+  var rows = take @underlay
+  if not is_small { rows.push((revision, take @top)) }
   rows.retain(((_, row)) => swept - row.swept() < row.height)
   rows
 }
 
-pub fn SavedRevision.laid_on(take self, take ground: List<SavedRevision>) -> Snapshot {
-  Snapshot { width: @width, height: @height, offset: @offset, ground, top: self }
+fn Snapshot.bottom(self) -> read SavedRevision {
+  if @underlay.is_empty() { @top } else { @underlay[0].1 }
 }
 
-fn Snapshot.bottom(self) -> read SavedRevision { @ground.first() else @top }
-
 pub spec fn Snapshot.ink_of(self, spot: Square) -> Ink {
-  patches = @ground.map(row => row.changed_runs()) + [@top.changed_runs()]
-  runs.last_change_at(patches, @width, spot.x, spot.y)
-    else runs.value_at(@bottom().runs, @width, spot.x, spot.y, clear)
+  patches = @underlay.map(((_, row)) => row.changed_runs()) + [@top.changed_runs()]
+  runs.last_change_at(patches, @top.width, spot.x, spot.y)
+    else runs.value_at(@bottom().runs, @top.width, spot.x, spot.y, clear)
 }
 
 // The spot that lies on a square.
 pub spec fn Snapshot.spot_on(self, square: Square) -> Square {
   Square {
-    x: (square.x - @offset.x).floor_mod(@width),
-    y: (square.y - @offset.y).floor_mod(@height),
+    x: (square.x - @top.offset.x).floor_mod(@top.width),
+    y: (square.y - @top.offset.y).floor_mod(@top.height),
   }
 }
 
 pub spec fn Snapshot.stamp_of(self, spot: Square) -> Int {
-  patches = @ground.map(row => row.changed_stamps()) + [@top.changed_stamps()]
-  runs.last_change_at(patches, @width, spot.x, spot.y)
-    else runs.value_at(@bottom().stamps, @width, spot.x, spot.y, Size(0))
+  patches = @underlay.map(((_, row)) => row.changed_stamps()) + [@top.changed_stamps()]
+  runs.last_change_at(patches, @top.width, spot.x, spot.y)
+    else runs.value_at(@bottom().stamps, @top.width, spot.x, spot.y, Size(0))
 }
 
 pub spec fn Snapshot.shows(self, shown: Drawing) -> Bool {
-  @width == shown.width
-    and @height == shown.height
-    and @offset == shown.offset
+  @top.width == shown.width
+    and @top.height == shown.height
+    and @top.offset == shown.offset
     and every spot: Square {
       if shown.has(spot) { @ink_of(spot) == shown.ink_of(spot) }
     }
@@ -130,27 +130,27 @@ pub fn SavedRevision.of(source: Edition) -> SavedRevision {
   }
 }
 
-// Returns the row to store.
-pub fn SavedRevision.on(ground: Ground, source: Edition) -> SavedRevision {
-  require not ground.is_empty()
+// Returns the row to store: a patch on `underlay`, or else the whole edition if that's no larger.
+pub fn SavedRevision.on(take underlay: Underlay, source: Edition) -> SavedRevision {
+  require not underlay.is_empty()
   claim if result.patch is some(patch) {
-    patch.ground == ground.map(each => each.0)
-      and result.laid_on(ground.map(each => each.1)).holds(source)
+    patch.ground == (old underlay).map(each => each.0)
+      and result.laid_on(old underlay).holds(source)
   } else {
     result.laid_on([]).holds(source)
   }
 
   Drawing { width, height, offset, sheet } = source.drawing
-  bottom = ground[0].1
-  old_inks =
-    runs.decode(bottom.runs, ground.map(each => each.1.changed_runs()), width, height, clear)
-  old_stamps =
-    runs.decode(bottom.stamps, ground.map(each => each.1.changed_stamps()), width, height, Size(0))
+  (ground, swept) = (underlay.map(each => each.0), underlay[underlay.size - 1].1.swept())
+
+  // This is how the revision would read if its row had no changes.
+  unchanged = SavedRevision { width, height, offset, runs: [] }.laid_on(underlay)
+  (old_inks, old_stamps) = (unchanged.inks(), unchanged.stamps())
   var patch = Patch {
-    ground: ground.map(each => each.0),
+    ground,
     runs: runs.encode_changes(old_inks, sheet, width, []),
     stamps: runs.encode_changes(old_stamps, source.stamps, width, []),
-    swept: ground[ground.size - 1].1.swept(),
+    swept,
   }
 
   lines = lines_to_sweep(source, patch) else return SavedRevision.of(source)
@@ -183,29 +183,27 @@ fn lines_to_sweep(source: Edition, patch: Patch) -> List<Int>? {
   lines
 }
 
+fn Snapshot.inks(self) -> List<List<Ink>> {
+  patches = @underlay.map(((_, row)) => row.changed_runs()) + [@top.changed_runs()]
+  runs.decode(@bottom().runs, patches, @top.width, @top.height, clear)
+}
+
+fn Snapshot.stamps(self) -> List<List<Size>> {
+  patches = @underlay.map(((_, row)) => row.changed_stamps()) + [@top.changed_stamps()]
+  runs.decode(@bottom().stamps, patches, @top.width, @top.height, Size(0))
+}
+
 // Just what it shows, which is quicker than restoring all of it.
 pub fn Snapshot.drawing(self) -> Drawing {
   claim @shows(result)
 
-  patches = @ground.map(row => row.changed_runs()) + [@top.changed_runs()]
-  Drawing(@width, @height, runs.decode(@bottom().runs, patches, @width, @height, clear), @offset)
+  Drawing(@top.width, @top.height, @inks(), @top.offset)
 }
 
 pub fn Snapshot.restored(self, revision: Size) -> Edition {
   claim @holds(result) and result.revision == revision
 
-  patches = @ground.map(row => row.changed_stamps()) + [@top.changed_stamps()]
-  Edition(revision, @drawing(), runs.decode(@bottom().stamps, patches, @width, @height, Size(0)))
-}
-
-// What an artist fetched is what their strokes are replayed on.
-pub proof fn reads_back(saved: Edition, spot: Square) {
-  require saved.drawing.has(spot)
-  claim if SavedRevision.of(saved).laid_on([]).restored(saved.revision) returns restored {
-    restored.drawing.is_size_of(saved.drawing)
-      and restored.drawing.offset == saved.drawing.offset
-      and restored.agrees_with(saved, spot)
-  }
+  Edition(revision, @drawing(), @stamps())
 }
 
 // Roughly how many bytes it takes to store.

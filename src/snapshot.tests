@@ -42,8 +42,8 @@ test "a small patch has just what changed, and the next one repeats it" {
   // The patch names its ground, and has one run for its ink and three for its stamps.
   stored = SavedRevision.on([(0, whole)], sketch)
   expect stored.stored_size() == 120
-  expect stored.laid_on([whole]).restored(1) == sketch
-  expect next_ground([(0, whole), (1, stored)]) == [(0, whole)]
+  expect stored.laid_on([(0, whole)]).restored(1) == sketch
+  expect stored.laid_on([(0, whole)]).next_underlay(1) == [(0, whole)]
 }
 
 test "a larger patch sweeps as many runs as it changes, unless the whole is no larger than that" {
@@ -68,26 +68,27 @@ test "a large patch from before there were sweeps reads the same, and isn't repe
   patch = Patch.upgrade(PatchV1 { ground: 0, runs: inks, stamps: [], spent: 300 })
   stored = SavedRevision { ..whole, runs: [], stamps: [], patch }
   expect stored.ground() == [0]
-  expect stored.laid_on([whole]).drawing().lines() == ["B.".repeat(150), "R.".repeat(150)]
-  expect next_ground([(0, whole), (1, stored)]).size == 2
+  expect stored.laid_on([(0, whole)]).drawing().lines() == ["B.".repeat(150), "R.".repeat(150)]
+  expect stored.laid_on([(0, whole)]).next_underlay(1).size == 2
 }
 
 test "a long line of patches reads back exactly, each from a few times its whole size" (seed: u32) {
   var sketch = busy(300, 8), rng = random.new(seed)
-  var ground: Ground = [(0, SavedRevision.of(sketch))]
+  var underlay: Underlay = [(0, SavedRevision.of(sketch))]
   for revision in 1..40 {
     sketch = sketch.renumbered(revision)
     for _ in 0..[1, 1, 10, 200][rng.below(4)] {
       sketch.set_spot(square(rng.below(300), rng.below(8)), ink("RB."[rng.below(3)]), revision)
     }
 
-    stored = SavedRevision.on(ground, sketch)
-    ground.retain(each => stored.ground().has(each.0))
-    expect stored.laid_on(ground.map(each => each.1)).restored(revision) == sketch
+    stored = SavedRevision.on(underlay, sketch)
+    underlay.retain(each => stored.ground().has(each.0))
+    saved = stored.laid_on(underlay)
+    expect saved.restored(revision) == sketch
 
-    ground.push((revision, stored))
-    expect ground.size <= 9
-    expect ground.sum(each => each.1.stored_size()) < 4 * SavedRevision.of(sketch).stored_size()
-    ground = next_ground(ground)
+    rows = underlay.map(each => each.1) + [stored]
+    expect rows.size <= 9
+    expect rows.sum(row => row.stored_size()) < 4 * SavedRevision.of(sketch).stored_size()
+    underlay = saved.next_underlay(revision)
   }
 }

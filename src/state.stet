@@ -13,7 +13,7 @@ import ./edition { Edition }
 import ./layer { Layer }
 import ./mosaic { Mosaic }
 import ./seating { Section }
-import ./snapshot { Ground, SavedRevision, Snapshot }
+import ./snapshot { SavedRevision, Snapshot, Underlay }
 import ./version { SavedPicture, Version }
 
 // A table is on disk unless quotas hold one member's rows in it to a few MB, so that nobody can use
@@ -75,17 +75,17 @@ pub fn State.add_revision(
   name: Str,
   edit row: Layer,
   shown: Edition,
-  ground: Ground,
+  take underlay: Underlay,
 ) {
   require shown.revision == row.revision + 1
-  proved require @has_ground(id, name, ground)
+  proved require @has_underlay(id, name, underlay)
   claim row.revision == shown.revision and opened(@layers.row((id, name))) == some(row)
   claim @saved(id, name, shown.revision) is some(saved) and saved.holds(shown)
   claim @layers.differs_only_at(old @layers, (id, name))
   claim @revisions.differs_only_at(old @revisions, (id, name, shown.revision))
   claim @keeps_revisions_of(old self)
 
-  saved = SavedRevision.on(ground, shown)
+  saved = SavedRevision.on(underlay, shown)
   row.revision = shown.revision
   row.history_size += saved.stored_size()
   @revisions.insert((id, name, row.revision), Private(id, saved))

@@ -11,11 +11,13 @@ pub spec fn State.post_of(self, id: Str, member: Str) -> Post? { @crew.row((id, 
 pub spec fn State.saved(self, id: Str, name: Str, revision: Int) -> Snapshot? {
   top = try opened(@revisions.row((id, name, revision)))
   if any earlier in top.ground() { @revisions.row((id, name, earlier)) is none } { return none }
-  top.laid_on(top.ground().map(earlier => opened(@revisions.row((id, name, earlier))) else top))
+  top.laid_on(
+    top.ground().map(earlier => (earlier, opened(@revisions.row((id, name, earlier))) else top))
+  )
 }
 
-pub spec fn State.has_ground(self, id: Str, name: Str, ground: Ground) -> Bool {
-  every (revision, row) in ground { opened(@revisions.row((id, name, revision))) == some(row) }
+pub spec fn State.has_underlay(self, id: Str, name: Str, underlay: Underlay) -> Bool {
+  every (revision, row) in underlay { opened(@revisions.row((id, name, revision))) == some(row) }
 }
 
 // The number of the revision that a layer shows now, or -1 if there's no such layer.
@@ -62,7 +64,7 @@ pub spec fn State.visible_ink(self, id: Str, name: Str, square: Square) -> Ink {
   opaque
   shown = @latest(id, name) else return clear
   is_hidden = opened(@layers.row((id, name)))?.is_hidden == some(true)
-  is_on_grid = 0 <= square.x < shown.width and 0 <= square.y < shown.height
+  is_on_grid = 0 <= square.x < shown.top.width and 0 <= square.y < shown.top.height
   if is_on_grid and not is_hidden { shown.ink_of(shown.spot_on(square)) } else { clear }
 }
 
@@ -94,7 +96,7 @@ pub spec fn State.respects_work_in(self, before: State, id: Str, name: Str) -> B
   now = @latest(id, name) else return false
   last = before.revision_of(id, name)
   @revision_of(id, name) >= last and every spot: Square {
-    if 0 <= spot.x < was.width and 0 <= spot.y < was.height {
+    if 0 <= spot.x < was.top.width and 0 <= spot.y < was.top.height {
       is_as_it_was =
         now.ink_of(spot) == was.ink_of(spot) and now.stamp_of(spot) == was.stamp_of(spot)
 

@@ -147,12 +147,12 @@ fn land(edit state: State, tx: Tx, id: Str, name: Str, mine: Replay) -> Receipt 
   prove every spot, _ in merged.proposed { strokes.any_inks(mine.steps, spot) }
 
   var row = writer.layer(state, name)
-  own_ground = writer.ground(state, name, mine.base.revision)
-  state.add_revision(id, name, edit row, merged.own_copy, own_ground)
+  own_underlay = writer.next_underlay(state, name, mine.base.revision)
+  state.add_revision(id, name, edit row, merged.own_copy, own_underlay)
   own_copy = row.revision
   if not merged.layer.is_like(merged.own_copy) {
-    ground = writer.ground(state, name, theirs.revision)
-    state.add_revision(id, name, edit row, merged.layer, ground)
+    underlay = writer.next_underlay(state, name, theirs.revision)
+    state.add_revision(id, name, edit row, merged.layer, underlay)
   }
 
   if row.history_size > max_history_size {
@@ -217,6 +217,6 @@ spec fn stamps_what_changes(was: Snapshot, now: Snapshot, last: Int, spot: Squar
 
 spec fn adds_their_shifts(mine: Replay, was: Snapshot, now: Snapshot) -> Bool {
   (from, to) = (mine.base.drawing.offset, mine.drawing.offset)
-  now.offset.x == (was.offset.x + to.x - from.x).floor_mod(was.width)
-    and now.offset.y == (was.offset.y + to.y - from.y).floor_mod(was.height)
+  now.top.offset.x == (was.top.offset.x + to.x - from.x).floor_mod(was.top.width)
+    and now.top.offset.y == (was.top.offset.y + to.y - from.y).floor_mod(was.top.height)
 }
