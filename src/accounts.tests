@@ -1,10 +1,10 @@
-import json
 import random
 import tasks
 import server/scenarios {
   Reply, TestClient, anonymous, as_user, checkpoint, count_writes_containing, day, run_command,
   start, wait,
 }
+import /test/bodies { login }
 import ./club { with_server }
 import ./main
 
@@ -15,10 +15,6 @@ const south_code = "south-stand-1902"
 
 fn with_code(code: Str, scene: fn()) {
   scenarios.run(main.main, settings: ["JOIN_CODE={code}"], scene)
-}
-
-fn login(name: Str) -> json.Writer {
-  json.object().put("name", name).put("password", "a long password")
 }
 
 fn join_without_code(name: Str) -> Reply { anonymous().post("/join", login(name).finish()) }

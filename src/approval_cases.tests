@@ -1,7 +1,10 @@
 // The worked cases for packing against an approved picture. Each goes on from the one before.
 import json
 import server/scenarios { Reply, TestClient, kill, start }
-import ./club { approval, at, marks, paint, restoring, ruling, shift, sign_up, upload, with_server }
+import /test/bodies {
+  approval, area, at, layout, marks, new_mosaic, paint, restoring, ruling, shift, upload,
+}
+import ./club { north, sign_up, with_server }
 
 with scenarios
 
@@ -10,8 +13,7 @@ data Crew { home: Text, dee: TestClient, ann: TestClient, cal: TestClient }
 
 fn set_up() -> Crew {
   (dee, ann, cal) = (sign_up("dee"), sign_up("ann"), sign_up("cal"))
-  grid = `{"title":"Derby","width":6,"height":2,"background":"W",`
-    + `"palette":{"W":{"name":"white","stock":50},"R":{"name":"red","stock":3}}}`
+  grid = new_mosaic(6, 2, white: 50, red: 3)
   home = "/mosaics/{dee.post("/mosaics", grid).text_at("id")}"
   red = [(0, 0), (1, 0), (1, 1), (4, 1)].map(((x, y)) => paint("R", x, y))
   for reply in [
@@ -19,15 +21,8 @@ fn set_up() -> Crew {
     dee.put("{home}/crew/cal", `{"role":"captain","sections":["north","south"]}`),
     ann.post("{home}/layers", `{"name":"flag"}`),
     ann.post("{home}/layers/flag/strokes", upload(0, red)),
-    dee.put(
-      "{home}/sections/north",
-      `{"area":{"x":0,"y":0,"width":4,"height":2},`
-        + `"rows":[{"name":"B","places":4},{"name":"A","places":4}]}`,
-    ),
-    dee.put(
-      "{home}/sections/south",
-      `{"area":{"x":4,"y":1,"width":2,"height":1},"rows":[{"name":"A","places":2}]}`,
-    ),
+    dee.put("{home}/sections/north", layout(area(0, 0, 4, 2), [("B", 4), ("A", 4)])),
+    dee.put("{home}/sections/south", layout(area(4, 1, 2, 1), [("A", 2)])),
     cal.post("{home}/sections/north/marks", marks([("A", 3, 3, "aisle")])),
     cal.put("{home}/sections/north/rows/B/bag", `{"packed":{"R":2,"W":2}}`),
     cal.put("{home}/sections/north/rows/A/bag", `{"packed":{"R":1,"W":2}}`),

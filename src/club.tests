@@ -1,6 +1,6 @@
 // What the tests of the routes share. They run the real server on a simulated network and disk.
-import json
 import server/scenarios { Reply, TestClient, anonymous, as_user }
+import /test/bodies { approval, area, layout, marks, new_mosaic, upload }
 import ./main
 
 pub fn with_server(scene: fn()) { scenarios.run(main.main, scene) }
@@ -10,8 +10,7 @@ pub fn sign_up(name: Str) -> TestClient {
 }
 
 // A white grid of 6 by 3, with 100 cards each of white, red and blue.
-pub const derby = `{"title":"Derby","width":6,"height":3,"background":"W","palette":{`
-  + `"W":{"name":"white","stock":100},"R":{"name":"red","stock":100},"B":{"name":"blue","stock":100}}}`
+pub const derby = new_mosaic(6, 3)
 
 // Dee directs a new mosaic, Ann and Bo are its artists, and Cy is the captain of "north".
 pub data Club { home: Text, dee: TestClient, ann: TestClient, bo: TestClient, cy: TestClient }
@@ -35,28 +34,6 @@ pub fn with_flag(scene: fn(Club)) {
   })
 }
 
-pub fn at(x: Int, y: Int) -> Text { "\{\"x\":{x},\"y\":{y}}" }
-
-pub fn paint(color: Str, x: Int, y: Int) -> Text {
-  "\{\"tool\":\"paint\",\"color\":\"{color}\",\"squares\":[{at(x, y)}]}"
-}
-
-pub fn fill(color: Str, x: Int, y: Int) -> Text {
-  "\{\"tool\":\"fill\",\"color\":\"{color}\",\"at\":{at(x, y)}}"
-}
-
-pub fn shift(right: Int, down: Int) -> Text {
-  json.object().put("tool", "shift").put("right", right).put("down", down).finish()
-}
-
-pub fn upload(base: Int, strokes: [Text]) -> Text {
-  "\{\"base\":{base},\"strokes\":[{strokes.join(",")}]}"
-}
-
-pub fn ruling(base: Int, color: Str, squares: [Text]) -> Text {
-  "\{\"base\":{base},\"color\":\"{color}\",\"squares\":[{squares.join(",")}]}"
-}
-
 pub fn Club.draw(self, artist: TestClient, base: Int, strokes: [Text]) -> Reply {
   artist.post("{@home}/layers/flag/strokes", upload(base, strokes))
 }
@@ -69,31 +46,16 @@ pub fn Club.lines(self, path: Str) -> Text {
 
 pub fn Club.draft(self) -> Text { @cy.get("{@home}/picture").text_at("draft") }
 
-pub fn approval(draft: Str) -> Text { json.object().put("draft", draft).finish() }
-
-pub fn restoring(number: Int) -> Text { json.object().put("restore", number).finish() }
-
 // Dee approves the picture as it is now.
 pub fn Club.approve(self) -> Reply { @dee.post("{@home}/versions", approval(@draft())) }
 
 // A row of a section's packing list, as its own route shows it.
 pub fn with_version(number: Int, row: Str) -> Text { "\{\"version\":{number},{row[1..]}" }
 
+pub const derby_area = area(0, 0, 6, 3)
+
 // A section that shows the whole grid, with rows of 12, 6 and 3 places from the top down.
-pub const north = `{"area":{"x":0,"y":0,"width":6,"height":3},"rows":[`
-  + `{"name":"C","places":12},{"name":"B","places":6},{"name":"A","places":3}]}`
-
-pub fn dropping(body: Str, is_allowed: Bool = true) -> Text {
-  body.replace(`"area"`, "\"drop_marks\":{is_allowed},\"area\"")
-}
-
-pub fn area(x: Int, y: Int, width: Int, height: Int) -> Text {
-  json.object().put("x", x).put("y", y).put("width", width).put("height", height).finish()
-}
-
-pub fn copying(source: Str, bounds: Str) -> Text { "\{\"from\":\"{source}\",\"area\":{bounds}}" }
-
-pub fn mirrored(body: Str) -> Text { body.replace(`"area"`, `"mirror":true,"area"`) }
+pub const north = layout(derby_area, [("C", 12), ("B", 6), ("A", 3)])
 
 // The club with its flag, and that section.
 pub fn with_north(scene: fn(Club)) {
@@ -103,15 +65,7 @@ pub fn with_north(scene: fn(Club)) {
   })
 }
 
-pub fn marks(ranges: [(Str, Int, Int, Str)]) -> Text {
-  each_mark = ranges.map(((row, first, last, kind)) => {
-    json.object().put("row", row).put("first", first).put("last", last).put("kind", kind).finish()
-  })
-
-  "\{\"marks\":[{each_mark.join(",")}]}"
-}
-
-pub fn Club.mark(self, by: TestClient, ranges: [(Str, Int, Int, Str)]) -> Reply {
+pub fn Club.mark(self, by: TestClient, ranges: [(Text, Int, Int, Text)]) -> Reply {
   by.post("{@home}/sections/north/marks", marks(ranges))
 }
 

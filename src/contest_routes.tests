@@ -1,6 +1,7 @@
 import tasks
 import server/scenarios { Reply, TestClient }
-import ./club { Club, at, paint, ruling, shift, with_flag }
+import /test/bodies { at, paint, ruling, shift }
+import ./club { Club, with_flag }
 import ./contests { Proposal }
 import ./layer { max_history_size }
 import ./sketches { ink, square }

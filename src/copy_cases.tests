@@ -1,24 +1,18 @@
 // The worked cases for copying a section's seating. Each goes on from the one before.
 import random
 import server/scenarios { Reply, TestClient, kill, start }
-import ./club {
-  approval, area, copying, dropping, expect_kept_for_marks, marks, mirrored, paint, sign_up, upload,
-  with_server,
+import /test/bodies {
+  approval, area, copying, layout, marks, new_mosaic, numbered_rows, paint, upload,
 }
+import ./club { expect_kept_for_marks, sign_up, with_server }
 
 with scenarios
 
-const grid = `{"title":"Derby","width":8,"height":2,"background":"W",`
-  + `"palette":{"W":{"name":"white","stock":50},"R":{"name":"red","stock":5}}}`
+const grid = new_mosaic(8, 2, white: 50, red: 5)
 
 const left = area(0, 0, 4, 2)
 const right = area(4, 0, 4, 2)
 const whole = area(0, 0, 8, 2)
-
-fn laid_out(bounds: Str, rows: [(Text, Int)]) -> Text {
-  plans = rows.map(((name, places)) => "\{\"name\":\"{name}\",\"places\":{places}}")
-  "\{\"area\":{bounds},\"rows\":[{plans.join(",")}]}"
-}
 
 // Dee directs, Ann is an artist, and Cal is the captain of "west" and "spare".
 data Crew { home: Text, dee: TestClient, ann: TestClient, cal: TestClient }
@@ -32,7 +26,7 @@ fn set_up() -> Crew {
     dee.put("{home}/crew/cal", `{"role":"captain","sections":["west","spare"]}`),
     ann.post("{home}/layers", `{"name":"flag"}`),
     ann.post("{home}/layers/flag/strokes", upload(0, reds.map(((x, y)) => paint("R", x, y)))),
-    dee.put("{home}/sections/west", laid_out(left, [("B", 4), ("A", 3)])),
+    dee.put("{home}/sections/west", layout(left, [("B", 4), ("A", 3)])),
     cal.post("{home}/sections/west/marks", marks([("B", 2, 2, "aisle"), ("A", 3, 3, "unusable")])),
     cal.put("{home}/sections/west/rows/B/bag", `{"packed":{"R":1,"W":2}}`),
   ] {
@@ -91,16 +85,16 @@ fn plain_copy(crew: Crew) {
 }
 
 fn mirror_image(crew: Crew) {
-  expect crew.copy_to("corner", mirrored(copying("west", right))).status() == 204
+  expect crew.copy_to("corner", copying("west", right, mirror: true)).status() == 204
   expect crew.seating("corner") == "B oo_o, A xoo"
   expect crew.cards("corner", "B") == "W1 R2 W4" and crew.cards("corner", "A") == "R2 R3"
   expect crew.red() == (6, 1)
 }
 
 fn copy_over_a_layout(crew: Crew) {
-  expect crew.dee.put("{crew.home}/sections/upper", laid_out(left, [("A", 6), ("Z", 2)])).status()
+  expect crew.dee.put("{crew.home}/sections/upper", layout(left, [("A", 6), ("Z", 2)])).status()
     == 204
-  expect crew.copy_to("upper", mirrored(copying("corner", whole))).status() == 204
+  expect crew.copy_to("upper", copying("corner", whole, mirror: true)).status() == 204
   expect crew.get("sections/upper").json_at("area") == whole
   expect crew.seating("upper") == "B o_oo, A oox"
   expect crew.get("sections/upper/rows/Z").status() == 404
@@ -167,7 +161,7 @@ test "a copy counts toward the quota in place of the section that it replaces" {
   with_server(() => {
     dee = sign_up("dee")
     sections = "/mosaics/{dee.post("/mosaics", grid).text_at("id")}/sections"
-    largest = laid_out(left, List.filled_by(200, i => ("{i}", 1_000)))
+    largest = layout(left, numbered_rows(200, 1_000))
     expect dee.put("{sections}/a", largest).status() == 204
     expect dee.post("{sections}/b/copy", copying("a", left)).status() == 204
 
@@ -185,7 +179,7 @@ fn set_up_for_east() -> Crew {
   for reply in [
     dee.put("{home}/crew/ann", `{"role":"artist"}`),
     dee.put("{home}/crew/cal", `{"role":"captain","sections":["east"]}`),
-    dee.put("{home}/sections/west", laid_out(right, [("B", 4), ("A", 3)])),
+    dee.put("{home}/sections/west", layout(right, [("B", 4), ("A", 3)])),
     dee.post("{home}/sections/west/marks", marks([("B", 2, 2, "aisle"), ("A", 1, 1, "unusable")])),
   ] {
     expect reply.status() == 204
@@ -194,7 +188,7 @@ fn set_up_for_east() -> Crew {
   Crew { home, dee, ann, cal }
 }
 
-fn Crew.mark(self, by: TestClient, name: Str, row: Str, place: Int, kind: Str) {
+fn Crew.mark(self, by: TestClient, name: Str, row: Text, place: Int, kind: Text) {
   expect by.post("{@home}/sections/{name}/marks", marks([(row, place, place, kind)])).status()
     == 204
 }
@@ -206,7 +200,7 @@ fn copy_over_a_seat_mark(crew: Crew) {
   expect crew.cal.put("{crew.home}/sections/east/rows/A/bag", `{"packed":{"W":3}}`).status() == 204
 
   expect_kept_for_marks(crew.copy_to("east", body), "A")
-  expect_kept_for_marks(crew.copy_to("east", dropping(body, false)), "A")
+  expect_kept_for_marks(crew.copy_to("east", copying("west", right, drop_marks: false)), "A")
   kill()
   start([])
   expect_kept_for_marks(crew.copy_to("east", body), "A")
@@ -216,26 +210,27 @@ fn copy_over_a_seat_mark(crew: Crew) {
 }
 
 fn copy_with_drop_marks(crew: Crew) {
-  (body, bag) = (copying("west", right), `{"packed":{"W":3},"add":{},"remove":{"W":1}}`)
-  expect crew.copy_to("east", dropping(body)).status() == 204
+  bag = `{"packed":{"W":3},"add":{},"remove":{"W":1}}`
+  expect crew.copy_to("east", copying("west", right, drop_marks: true)).status() == 204
   expect crew.seating("east") == "B o_oo, A xoo"
   expect crew.get("sections/east/rows/A").json_at("bag") == bag
 
-  expect_kept_for_marks(crew.copy_to("east", mirrored(body)), "B")
-  expect crew.copy_to("east", dropping(mirrored(body))).status() == 204
+  expect_kept_for_marks(crew.copy_to("east", copying("west", right, mirror: true)), "B")
+  expect crew.copy_to("east", copying("west", right, mirror: true, drop_marks: true)).status()
+    == 204
   expect crew.seating("east") == "B oo_o, A oox"
   expect crew.get("sections/east/rows/A").json_at("bag") == bag
 
   before = crew.lists(["east"])
-  expect crew.dee.put("{crew.home}/sections/small", laid_out(right, [("B", 4)])).status() == 204
-  refused = crew.copy_to("east", dropping(copying("small", right)))
+  expect crew.dee.put("{crew.home}/sections/small", layout(right, [("B", 4)])).status() == 204
+  refused = crew.copy_to("east", copying("small", right, drop_marks: true))
   expect refused.status() == 409 and refused.text_at("error") == "bag_packed"
   expect crew.lists(["east"]) == before
 }
 
 fn lasting_seat_marks(crew: Crew) {
   (far, body) = ("{crew.home}/sections/far", copying("west", right))
-  expect crew.dee.put(far, laid_out(right, [("B", 4), ("A", 3)])).status() == 204
+  expect crew.dee.put(far, layout(right, [("B", 4), ("A", 3)])).status() == 204
   crew.mark(crew.dee, "west", "A", 2, "seat")
   expect crew.copy_to("far", body).status() == 204
 
@@ -245,7 +240,7 @@ fn lasting_seat_marks(crew: Crew) {
 
   crew.mark(crew.dee, "west", "B", 4, "aisle")
   expect_kept_for_marks(crew.copy_to("far", body), "B")
-  expect crew.dee.put(far, laid_out(right, [("B", 3), ("A", 3)])).status() == 204
+  expect crew.dee.put(far, layout(right, [("B", 3), ("A", 3)])).status() == 204
   expect crew.copy_to("far", body).status() == 204 and crew.seating("far") == "B o_o_, A xxo"
 }
 
@@ -263,12 +258,13 @@ test "a seat mark outlasts layouts and copies that leave it a seat, even with dr
     (crew, body) = (set_up_for_east(), copying("west", right))
     expect crew.copy_to("east", body).status() == 204
     crew.mark(crew.cal, "east", "A", 2, "seat")
-    reordered = laid_out(right, [("A", 2), ("B", 5)])
-    expect crew.dee.put("{crew.home}/sections/east", dropping(reordered)).status() == 204
-    expect crew.copy_to("east", dropping(mirrored(body))).status() == 204
+    reordered = layout(right, [("A", 2), ("B", 5)], drop_marks: true)
+    expect crew.dee.put("{crew.home}/sections/east", reordered).status() == 204
+    expect crew.copy_to("east", copying("west", right, mirror: true, drop_marks: true)).status()
+      == 204
 
     crew.mark(crew.dee, "west", "A", 2, "aisle")
-    expect_kept_for_marks(crew.copy_to("east", mirrored(body)), "A")
+    expect_kept_for_marks(crew.copy_to("east", copying("west", right, mirror: true)), "A")
   })
 }
 
@@ -276,7 +272,7 @@ test "a seat mark outlasts layouts and copies that leave it a seat, even with dr
 fn Crew.try_area(self, bounds: Str) -> Text {
   replies = [
     @copy_to("spare", copying("west", bounds)),
-    @dee.put("{@home}/sections/spare", laid_out(bounds, [("B", 4), ("A", 3)])),
+    @dee.put("{@home}/sections/spare", layout(bounds, [("B", 4), ("A", 3)])),
   ]
 
   answers = replies.map(reply => {

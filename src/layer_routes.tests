@@ -1,5 +1,6 @@
 import server/scenarios
-import ./club { Club, fill, paint, with_club, with_flag }
+import /test/bodies { fill, new_layer, paint }
+import ./club { Club, with_club, with_flag }
 
 with scenarios
 
@@ -31,7 +32,7 @@ test "a director restacks the layers" {
   with_club(club => {
     layers = "{club.home}/layers"
     for name in ["c", "b", "a"] {
-      expect club.ann.post(layers, "\{\"name\":\"{name}\"}").status() == 201
+      expect club.ann.post(layers, new_layer(name)).status() == 201
     }
 
     expect stack(club) == "c b a"

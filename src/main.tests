@@ -1,30 +1,27 @@
 // Tests that find every route by themselves.
-import json
 import server/access_test { Customer }
 import server/request_search
 import server/scenarios { Reply, TestClient }
 import server/two_worlds
-import ./club {
-  approval, area, at, copying, derby, dropping, fill, marks, mirrored, north, paint, restoring,
-  ruling, shift, sign_up, upload, with_server,
+import /test/bodies {
+  approval, area, at, copying, fill, layout, marks, new_layer, new_mosaic, paint, restoring, ruling,
+  shift, swatch, upload,
 }
+import ./club { derby_area, sign_up, with_server }
 import ./sketches { pictured }
 
 fn set_up_club(name: Str) -> Customer {
   (director, artist, captain) = (sign_up(name), sign_up("{name}-art"), sign_up("{name}-cap"))
   spare = sign_up("{name}-spare")
-  home = "/mosaics/{director.post("/mosaics", derby.replace("Derby", name)).text_at("id")}"
-  stand = north.replace(`"C"`, json.quote("row-of-{name}"))
+  home = "/mosaics/{director.post("/mosaics", new_mosaic(6, 3, title: name)).text_at("id")}"
+  rows: List<(Text, Int)> = [("row-of-{name}", 12), ("B", 6), ("A", 3)]
   for reply in [
     director.put("{home}/crew/{name}-art", `{"role":"artist"}`),
     director.put("{home}/crew/{name}-cap", `{"role":"captain","sections":["north"]}`),
     director.put("{home}/crew/{name}-spare", `{"role":"director"}`),
-    director.put(
-      "{home}/palette/G",
-      json.object().put("name", "{name} green").put("stock", 2).finish(),
-    ),
+    director.put("{home}/palette/G", swatch("{name} green", 2)),
     artist.post("{home}/layers", `{"name":"flag"}`),
-    artist.post("{home}/layers", json.object().put("name", name).finish()),
+    artist.post("{home}/layers", new_layer(name)),
     director.patch("{home}/layers/flag", `{"position":0,"hidden":false}`),
     artist.post("{home}/layers/flag/strokes", upload(0, [
       paint("R", 0, 0),
@@ -33,9 +30,9 @@ fn set_up_club(name: Str) -> Customer {
     ])),
     director.post("{home}/layers/flag/strokes", upload(0, [fill("B", 0, 0)])),
     director.post("{home}/layers/flag/rulings", ruling(3, "R", [at(1, 0)])),
-    director.put("{home}/sections/north", stand),
-    director.put("{home}/sections/{name}", dropping(stand)),
-    director.post("{home}/sections/east/copy", mirrored(copying("north", area(0, 0, 6, 3)))),
+    director.put("{home}/sections/north", layout(derby_area, rows)),
+    director.put("{home}/sections/{name}", layout(derby_area, rows, drop_marks: true)),
+    director.post("{home}/sections/east/copy", copying("north", derby_area, mirror: true)),
     captain.post("{home}/sections/north/marks", marks([("A", 2, 2, "aisle")])),
     captain.put("{home}/sections/north/rows/A/bag", `{"packed":{"R":2}}`),
     director.post("{home}/versions", approval(director.get("{home}/picture").text_at("draft"))),
@@ -90,11 +87,7 @@ fn writes(director: Str) -> List<(Text, Text, Text)> {
     ("POST", "layers/A/strokes", upload(1, [fill(".", 0, 0)])),
     ("POST", "layers/A/strokes", upload(0, [fill("A", 0, 0)])),
     ("POST", "layers/A/rulings", ruling(4, "A", [at(0, 0)])),
-    (
-      "PUT",
-      "sections/A",
-      `{"area":{"x":0,"y":0,"width":1,"height":1},"rows":[{"name":"A","places":1}]}`,
-    ),
+    ("PUT", "sections/A", layout(area(0, 0, 1, 1), [("A", 1)])),
     ("POST", "sections/B/copy", copying("A", area(0, 0, 1, 1))),
     ("POST", "sections/A/marks", marks([("A", 1, 1, "seat")])),
     ("PUT", "sections/A/rows/A/bag", `{"packed":{"A":1}}`),

@@ -1,7 +1,8 @@
 // Runs generated steps on the server and on a slow, plain model, which uses none of its code.
 import random
 import server/scenarios
-import ./club { Club, approval, at, fill, paint, restoring, ruling, shift, upload, with_flag }
+import /test/bodies { approval, at, fill, new_layer, paint, restoring, ruling, shift, upload }
+import ./club { Club, with_flag }
 import ./model_stands { Stadium }
 
 // A square of a layer. Its id goes with it through shifts. `work` names each upload and ruling that
@@ -295,7 +296,7 @@ test "the server agrees with a plain model" (seed: u32) with scenarios {
   set_time_limit(5m)
   with_flag(club => {
     for name in layer_names[1..] {
-      expect club.bo.post("{club.home}/layers", "\{\"name\":\"{name}\"}").status() == 201
+      expect club.bo.post("{club.home}/layers", new_layer(name)).status() == 201
     }
 
     var model = Model { layers: layer_names.map(name => PlainLayer { name }) }

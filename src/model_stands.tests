@@ -2,7 +2,8 @@
 import json { Json }
 import random
 import server/scenarios { Reply }
-import ./club { Club, copying, dropping, marks, mirrored, with_version }
+import /test/bodies { copying, layout, marks, packed, swatch }
+import ./club { Club, with_version }
 
 // `layout` has "o", "_" or "x" for each place, and `bag` has a color for each card.
 data PlainRow {
@@ -35,11 +36,11 @@ fn square_for(place: Int, places: Int, squares: Int) -> Int {
 
 // A row's cards, each with its place.
 fn Stand.cards(self, index: Int, picture: [Text]) -> List<(Int, Text)> {
-  layout = @rows[index].layout
+  places = @rows[index].layout
   y = @area.y + square_for(index, @rows.size, @area.height)
   var cards = List<(Int, Text)>()
-  for place, kind in layout {
-    x = @area.x + square_for(place, layout.size, @area.width)
+  for place, kind in places {
+    x = @area.x + square_for(place, places.size, @area.width)
     if kind == "o" { cards.push((place + 1, picture[y * 6 + x])) }
   }
 
@@ -89,9 +90,8 @@ fn Stadium.lay_out(edit self, club: Club, name: Str, edit rng: random.Rng) {
     }
   })
 
-  plans = rows.map(row => "\{\"name\":\"{row.name}\",\"places\":{row.layout.size}}").join(",")
-  consent = pick(edit rng, ["", `,"drop_marks":false`, `,"drop_marks":true`])
-  body = "\{\"area\":{json.encode(area)},\"rows\":[{plans}]{consent}}"
+  consent = [none, some(false), some(true)][rng.below(3)]
+  body = layout(json.encode(area), rows.map(row => (row.name, Int(row.layout.size))), consent)
   reply = club.dee.put("{club.home}/sections/{name}", body)
 
   losers = earlier.filter(was => {
@@ -100,7 +100,7 @@ fn Stadium.lay_out(edit self, club: Club, name: Str, edit rng: random.Rng) {
 
   if earlier.any(row => row.bag is not none and not names.has(row.name)) {
     expect reply.status() == 409 and reply.text_at("error") == "bag_packed"
-  } else if losers.first() is some(row) and not consent.contains("true") {
+  } else if losers.first() is some(row) and consent != some(true) {
     expect reply.status() == 409 and reply.text_at("error") == "would_lose_marks"
     expect reply.text_at("message").starts_with("row {row.name} ")
   } else {
@@ -125,13 +125,15 @@ fn Stadium.copy_to(edit self, club: Club, name: Str, edit rng: random.Rng) {
   others = stand_names.filter(other => other != name)
   from = if rng.below(8) == 0 { copy name } else { pick(edit rng, others) }
   (area, is_mirrored) = (any_patch(edit rng), rng.below(2) == 0)
-  var body = copying(from, json.encode(area))
   drops_marks = rng.below(3) == 0
-  if drops_marks or rng.below(2) == 0 { body = dropping(body, drops_marks) }
-  reply = club.dee.post(
-    "{club.home}/sections/{name}/copy",
-    if is_mirrored { mirrored(body) } else { body },
+  body = copying(
+    from,
+    json.encode(area),
+    mirror: if is_mirrored { true } else { none },
+    drop_marks: if drops_marks or rng.below(2) == 0 { drops_marks } else { none },
   )
+
+  reply = club.dee.post("{club.home}/sections/{name}/copy", body)
   if from == name or not @stands.has(from) {
     expect reply.status() == if from == name { 400 } else { 404 }
     return
@@ -189,7 +191,7 @@ fn Stand.look_after(edit self, club: Club, name: Str, picture: [Text], edit rng:
         if kind == "seat" { row.seat_marks.push(at) }
       }
 
-      by.post("{path}/marks", marks([(row.name[..], first + 1, last + 1, kind[..])]))
+      by.post("{path}/marks", marks([(row.name, first + 1, last + 1, kind)]))
     }
     2 | 3 => {
       right = @cards(index, picture).map(card => card.1)
@@ -200,7 +202,7 @@ fn Stand.look_after(edit self, club: Club, name: Str, picture: [Text], edit rng:
       }
 
       row.bag = bag
-      by.put("{path}/rows/{row.name}/bag", "\{\"packed\":{json.encode(counted(bag))}}")
+      by.put("{path}/rows/{row.name}/bag", packed(json.encode(counted(bag))))
     }
     else => {
       row.bag = none
@@ -224,8 +226,7 @@ pub fn Stadium.take_any_step(edit self, club: Club, picture: [Text], edit rng: r
   } else if choice == 3 {
     (color, stock) = (pick(edit rng, colors), rng.below(12))
     @stock[color] = stock
-    swatch = json.object().put("name", color).put("stock", stock).finish()
-    expect club.dee.put("{club.home}/palette/{color}", swatch).status() == 204
+    expect club.dee.put("{club.home}/palette/{color}", swatch(color, stock)).status() == 204
   } else {
     @stands[name].look_after(club, name, picture, edit rng)
   }

@@ -1,6 +1,7 @@
 import tasks
 import server/scenarios { Reply, TestClient, power_loss, start }
-import ./club { Club, at, fill, north, paint, restoring, ruling, shift, with_north, with_version }
+import /test/bodies { at, fill, layout, packed, paint, restoring, ruling, shift, swatch }
+import ./club { Club, derby_area, north, with_north, with_version }
 
 with scenarios
 
@@ -23,7 +24,7 @@ test "a packing list follows the picture and the marks" {
 }
 
 fn pack_a(club: Club, by: TestClient, counts: Str) -> Int {
-  by.put("{club.home}/sections/north/rows/A/bag", "\{\"packed\":{counts}}").status()
+  by.put("{club.home}/sections/north/rows/A/bag", packed(counts)).status()
 }
 
 test "a packed bag is corrected against the row's needs now, however often they change" {
@@ -73,10 +74,13 @@ test "a bag outlasts a new layout, and its row can't go until it's unpacked" {
   with_north(club => {
     section = "{club.home}/sections/north"
     expect pack_a(club, club.cy, `{"W":3}`) == 204
-    expect club.dee.put(section, north.replace(`"places":3`, `"places":5`)).status() == 204
+    expect club.dee.put(section, layout(derby_area, [("C", 12), ("B", 6), ("A", 5)])).status()
+      == 204
     expect row_a(club).json_at("bag.add") == `{"W":2}`
 
-    expect club.dee.put(section, north.replace(`"A"`, `"D"`)).text_at("error") == "bag_packed"
+    expect club.dee.put(section, layout(derby_area, [("C", 12), ("B", 6), ("D", 3)]))
+        .text_at("error")
+      == "bag_packed"
     expect club.dee.delete(section).text_at("error") == "bag_packed"
     expect club.cy.delete("{section}/rows/A/bag").status() == 204
     expect club.dee.delete(section).status() == 204
@@ -91,8 +95,7 @@ test "a color is short by what all the sections need beyond its stock, packed or
     expect pack_a(club, club.cy, `{"R":9}`) == 204
 
     for (stock, short) in [(43, 0), (42, 0), (41, 1), (0, 42)] {
-      swatch = json.object().put("name", "red").put("stock", stock).finish()
-      expect club.dee.put("{club.home}/palette/R", swatch).status() == 204
+      expect club.dee.put("{club.home}/palette/R", swatch("red", stock)).status() == 204
       expect club.cy.get(shortages).int_at("colors.1.short") == short
     }
 

@@ -1,10 +1,7 @@
-import json
 import tasks
 import server/scenarios { Reply, TestClient }
-import ./club {
-  Club, area, copying, derby, dropping, expect_kept_for_marks, marks, mirrored, north, with_club,
-  with_north,
-}
+import /test/bodies { area, copying, layout, marks, new_mosaic, numbered_rows }
+import ./club { Club, derby_area, expect_kept_for_marks, north, with_club, with_north }
 
 with scenarios
 
@@ -18,10 +15,11 @@ test "a director lays out a section inside the grid, and removes it" {
     south = "{club.home}/sections/south"
     expect layouts(club) == "oooooooooooo oooooo ooo"
     expect club.cy.put("{club.home}/sections/north", north).status() == 403
-    expect club.dee.put(south, north.replace(`"x":0`, `"x":1`)).text_at("error") == "off_grid"
-    expect club.dee.put(south, north.replace(`"y":0`, `"y":1`)).text_at("error") == "off_grid"
-    expect club.dee.put(south, north.replace(`"A"`, `"B"`)).text_at("error") == "duplicate_row"
-    expect club.dee.put(south, north.replace("12", "0")).status() == 400
+    expect club.dee.put(south, layout(area(1, 0, 6, 3), [("A", 3)])).text_at("error") == "off_grid"
+    expect club.dee.put(south, layout(area(0, 1, 6, 3), [("A", 3)])).text_at("error") == "off_grid"
+    expect club.dee.put(south, layout(derby_area, [("C", 12), ("B", 6), ("B", 3)])).text_at("error")
+      == "duplicate_row"
+    expect club.dee.put(south, layout(derby_area, [("C", 0), ("B", 6), ("A", 3)])).status() == 400
 
     expect club.dee.put(south, north).status() == 204
     expect club.cy.delete("{club.home}/sections/north").status() == 403
@@ -60,33 +58,31 @@ test "marks that are made at once all stay, even if the section is laid out agai
     statuses = simulate(only: [], () => tasks.map_index(3, i => match i {
       0 => club.mark(club.cy, [("A", 1, 1, "aisle")]).status()
       1 => club.mark(club.dee, [("A", 3, 3, "unusable"), ("C", 2, 2, "aisle")]).status()
-      else => club.dee.put(
-        "{club.home}/sections/north",
-        north.replace(`12`, `2`).replace(`"places":3`, `"places":4`),
-      ).status()
+      else => club.dee.put("{club.home}/sections/north", layout(derby_area, [
+        ("C", 2),
+        ("B", 6),
+        ("A", 4),
+      ])).status()
     }))
 
     expect statuses == [204, 204, 204] and layouts(club) == "o_ oooooo _oxo"
   })
 }
 
-// A layout for a grid of 12 by 2.
-fn plan(rows: [(Str, Int)], width: Int = 12) -> Text {
-  listed = rows.map(((name, size)) => json.object().put("name", name).put("places", size).finish())
-  "\{\"area\":{area(0, 0, width, 2)},\"rows\":[{listed.join(",")}]}"
-}
+// The whole grid of `with_marked_row`.
+const wide = area(0, 0, 12, 2)
 
 fn Club.lay_out(self, by: TestClient, body: Str) -> Reply { by.put("{@home}/sections/north", body) }
 
 // The club's second mosaic, where row A of "north" is marked and packed, and row B is neither.
 fn with_marked_row(scene: fn(Club)) {
   with_club(first => {
-    made = first.dee.post("/mosaics", derby.replace(`6,"height":3`, `12,"height":2`))
+    made = first.dee.post("/mosaics", new_mosaic(12, 2))
     club = Club { ..first, home: "/mosaics/{made.text_at("id")}" }
     for reply in [
       club.dee.put("{club.home}/crew/ann", `{"role":"artist"}`),
       club.dee.put("{club.home}/crew/cy", `{"role":"captain","sections":["north"]}`),
-      club.lay_out(club.dee, plan([("A", 12), ("B", 12)])),
+      club.lay_out(club.dee, layout(wide, [("A", 12), ("B", 12)])),
       club.mark(club.cy, [("A", 5, 5, "aisle"), ("A", 10, 11, "unusable")]),
       club.cy.put("{club.home}/sections/north/rows/A/bag", `{"packed":{"W":9}}`),
     ] {
@@ -109,19 +105,22 @@ fn expect_unchanged(club: Club) {
 
 test "a slip in a layout doesn't wipe a captain's marks" {
   with_marked_row(club => {
-    expect_kept_for_marks(club.lay_out(club.dee, plan([("A", 2), ("B", 12)], width: 6)), "A")
+    expect_kept_for_marks(
+      club.lay_out(club.dee, layout(area(0, 0, 6, 2), [("A", 2), ("B", 12)])),
+      "A",
+    )
     expect_unchanged(club)
   })
 }
 
 test "plain seats, and an unpacked row of them, go with no drop_marks" {
   with_marked_row(club => {
-    expect club.lay_out(club.dee, plan([("A", 11), ("B", 14)])).status() == 204
+    expect club.lay_out(club.dee, layout(wide, [("A", 11), ("B", 14)])).status() == 204
     expect layouts(club) == "oooo_ooooxx oooooooooooooo"
     expect bag_of_a(club) == `{"packed":{"W":9},"add":{},"remove":{"W":1}}`
 
-    expect_kept_for_marks(club.lay_out(club.dee, plan([("A", 10), ("B", 14)])), "A")
-    expect club.lay_out(club.dee, plan([("A", 11)])).status() == 204
+    expect_kept_for_marks(club.lay_out(club.dee, layout(wide, [("A", 10), ("B", 14)])), "A")
+    expect club.lay_out(club.dee, layout(wide, [("A", 11)])).status() == 204
     expect layouts(club) == "oooo_ooooxx"
   })
 }
@@ -129,19 +128,20 @@ test "plain seats, and an unpacked row of them, go with no drop_marks" {
 test "a marked row is only left out with drop_marks" {
   with_marked_row(club => {
     expect club.cy.delete("{club.home}/sections/north/rows/A/bag").status() == 204
-    renamed = plan([("a", 12), ("B", 12)])
-    expect_kept_for_marks(club.lay_out(club.dee, renamed), "A")
-    expect club.lay_out(club.dee, dropping(renamed)).status() == 204
+    renamed: List<(Text, Int)> = [("a", 12), ("B", 12)]
+    expect_kept_for_marks(club.lay_out(club.dee, layout(wide, renamed)), "A")
+    expect club.lay_out(club.dee, layout(wide, renamed, drop_marks: true)).status() == 204
     expect layouts(club) == "oooooooooooo oooooooooooo"
   })
 }
 
 test "drop_marks loses the marks that are cut off, for good, and no others" {
   with_marked_row(club => {
-    expect club.lay_out(club.dee, dropping(plan([("A", 6), ("B", 12)]))).status() == 204
+    expect club.lay_out(club.dee, layout(wide, [("A", 6), ("B", 12)], drop_marks: true)).status()
+      == 204
     expect layouts(club) == "oooo_o oooooooooooo"
 
-    expect club.lay_out(club.dee, plan([("A", 12), ("B", 12)])).status() == 204
+    expect club.lay_out(club.dee, layout(wide, [("A", 12), ("B", 12)])).status() == 204
     expect layouts(club) == "oooo_ooooooo oooooooooooo"
     expect bag_of_a(club) == `{"packed":{"W":9},"add":{"W":2},"remove":{}}`
   })
@@ -149,12 +149,13 @@ test "drop_marks loses the marks that are cut off, for good, and no others" {
 
 test "drop_marks doesn't remove a packed row, or let a captain lay out" {
   with_marked_row(club => {
-    for body in [dropping(plan([("B", 12)])), plan([("B", 12)])] {
+    for body in [layout(wide, [("B", 12)], drop_marks: true), layout(wide, [("B", 12)])] {
       reply = club.lay_out(club.dee, body)
       expect reply.status() == 409 and reply.text_at("error") == "bag_packed"
     }
 
-    expect club.lay_out(club.cy, dropping(plan([("A", 6), ("B", 12)]))).status() == 403
+    expect club.lay_out(club.cy, layout(wide, [("A", 6), ("B", 12)], drop_marks: true)).status()
+      == 403
     expect_unchanged(club)
   })
 }
@@ -162,9 +163,9 @@ test "drop_marks doesn't remove a packed row, or let a captain lay out" {
 test "the refusal names the first row in the section's order, unless a later one's bag would go" {
   with_marked_row(club => {
     expect club.mark(club.cy, [("B", 12, 12, "aisle")]).status() == 204
-    expect club.lay_out(club.dee, plan([("B", 12), ("A", 12)])).status() == 204
-    expect_kept_for_marks(club.lay_out(club.dee, plan([("A", 2), ("B", 2)])), "B")
-    expect club.lay_out(club.dee, plan([("B", 2)])).text_at("error") == "bag_packed"
+    expect club.lay_out(club.dee, layout(wide, [("B", 12), ("A", 12)])).status() == 204
+    expect_kept_for_marks(club.lay_out(club.dee, layout(wide, [("A", 2), ("B", 2)])), "B")
+    expect club.lay_out(club.dee, layout(wide, [("B", 2)])).text_at("error") == "bag_packed"
   })
 }
 
@@ -172,7 +173,7 @@ test "if a mark races with a layout that cuts off its place, just one is accepte
   with_marked_row(club => {
     statuses = simulate(only: [], () => tasks.map_index(2, i => match i {
       0 => club.mark(club.cy, [("B", 3, 3, "aisle")]).status()
-      else => club.lay_out(club.dee, plan([("A", 12), ("B", 2)])).status()
+      else => club.lay_out(club.dee, layout(wide, [("A", 12), ("B", 2)])).status()
     }))
 
     expect if statuses[0] == 204 {
@@ -185,29 +186,28 @@ test "if a mark races with a layout that cuts off its place, just one is accepte
 
 test "a layout counts toward the quota in place of the section that it replaces" {
   with_marked_row(club => {
-    names = List.filled_by(200, i => "{i}")
-    (largest, half) =
-      (names.map(name => (name[..], 1_000)), names[..100].map(name => (name[..], 1_000)))
     for name in ["east", "west", "west"] {
-      expect club.dee.put("{club.home}/sections/{name}", plan(largest)).status() == 204
+      expect club.dee.put("{club.home}/sections/{name}", layout(wide, numbered_rows(200, 1_000)))
+          .status()
+        == 204
     }
 
     south = "{club.home}/sections/south"
-    expect club.dee.put(south, plan(half)).text_at("error") == "too_many_seats"
+    expect club.dee.put(south, layout(wide, numbered_rows(100, 1_000))).text_at("error")
+      == "too_many_seats"
     expect club.dee.get(south).status() == 404
   })
 }
 
 // Lays out "south" afresh, with a character for each place, as in "oo_x".
-fn Club.build_south(self, rows: [(Str, Str)]) {
+fn Club.build_south(self, rows: [(Text, Text)]) {
   path = "{@home}/sections/south"
-  expect @dee.put(path, dropping(plan(rows.map(((name, layout)) => (name, Int(layout.size))))))
-      .status()
-    == 204
+  sizes = rows.map(((name, places)) => (name, Int(places.size)))
+  expect @dee.put(path, layout(wide, sizes, drop_marks: true)).status() == 204
 
-  var ranges = List<(Str, Int, Int, Str)>()
-  for (name, layout) in rows {
-    for at, symbol in layout.bytes { ranges.push((name, at + 1, at + 1, kind_of(symbol))) }
+  var ranges = List<(Text, Int, Int, Text)>()
+  for (name, places) in rows {
+    for at, symbol in places.bytes { ranges.push((name, at + 1, at + 1, kind_of(symbol))) }
   }
 
   expect @dee.post("{path}/marks", marks(ranges)).status() == 204
@@ -220,9 +220,8 @@ table kind_of(symbol: u8) -> Str {
 }
 
 // Copies "south" over "north", and halves its area.
-fn Club.copy_south(self, is_mirrored: Bool = false) -> Reply {
-  body = copying("south", area(0, 0, 6, 2))
-  @dee.post("{@home}/sections/north/copy", if is_mirrored { mirrored(body) } else { body })
+fn Club.copy_south(self, mirror: Bool? = none) -> Reply {
+  @dee.post("{@home}/sections/north/copy", copying("south", area(0, 0, 6, 2), mirror))
 }
 
 test "a section that's copied over keeps its own bags, and gets none of the source's" {
@@ -243,8 +242,8 @@ test "a section that's copied over keeps its own bags, and gets none of the sour
 
 test "a copy doesn't clear a mark, change its kind or cut it off" {
   with_marked_row(club => {
-    for layout in ["oooooooooxxo", "ooooxooooxxo", "oooo_oooo_xo", "oooo_oooox"] {
-      club.build_south([("A", layout)])
+    for places in ["oooooooooxxo", "ooooxooooxxo", "oooo_oooo_xo", "oooo_oooox"] {
+      club.build_south([("A", places)])
       expect_kept_for_marks(club.copy_south(), "A")
       expect_unchanged(club)
     }
@@ -270,11 +269,11 @@ test "the marks are compared after the source is mirrored" {
   with_marked_row(club => {
     club.build_south([("A", "oxxoooo_ooo_")])
     expect_kept_for_marks(club.copy_south(), "A")
-    expect club.copy_south(is_mirrored: true).status() == 204
+    expect club.copy_south(mirror: true).status() == 204
     expect layouts(club) == "_ooo_ooooxxo"
 
     club.build_south([("A", "_ooo_ooooxxo")])
-    expect_kept_for_marks(club.copy_south(is_mirrored: true), "A")
+    expect_kept_for_marks(club.copy_south(mirror: true), "A")
   })
 }
 

@@ -1,7 +1,8 @@
 import random
 import tasks
 import server/scenarios { day, kill, start, wait }
-import ./club { derby, fill, paint, shift, sign_up, upload, with_flag, with_server }
+import /test/bodies { fill, new_mosaic, paint, shift, upload }
+import ./club { sign_up, with_flag, with_server }
 import ./layer { max_history_size }
 import ./sketches { ink, square }
 import ./stripes { by_dee, flag, set_history_size, striped }
@@ -52,7 +53,7 @@ test "an artist's own upload is unseen work, unless her base has it" {
   sends_own_copy = each(false, true)
   with_server(() => {
     ann = sign_up("ann")
-    made = ann.post("/mosaics", derby.replace(`6,"height":3`, `3,"height":1`))
+    made = ann.post("/mosaics", new_mosaic(3, 1))
     layers = "/mosaics/{made.text_at("id")}/layers"
     expect ann.post(layers, `{"name":"flag"}`).status() == 201
     first = ann.post("{layers}/flag/strokes", upload(0, [paint("R", 0, 0)]))

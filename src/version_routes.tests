@@ -1,7 +1,8 @@
 import tasks
 import server/private_rows { Private }
 import server/scenarios { day, power_loss, start, wait }
-import ./club { approval, fill, paint, restoring, with_flag }
+import /test/bodies { approval, fill, paint, restoring }
+import ./club { with_flag }
 import ./sketches { pictured }
 import ./stripes { by_dee, flag, striped }
 

@@ -1,12 +1,13 @@
 import tasks
 import server/scenarios
-import ./club { Club, approval, north, paint, with_flag, with_north }
+import /test/bodies { approval, packed, paint }
+import ./club { Club, north, with_flag, with_north }
 
 with scenarios
 
 fn pack(club: Club, section: Str, row: Str, counts: Str) {
   path = "{club.home}/sections/{section}/rows/{row}/bag"
-  expect club.dee.put(path, "\{\"packed\":{counts}}").status() == 204
+  expect club.dee.put(path, packed(counts)).status() == 204
 }
 
 test "a mosaic with no seats has nothing to do" {
