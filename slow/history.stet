@@ -2,29 +2,26 @@
 // data has to stay small. It takes a few minutes, so it's run by hand, after `stet build`:
 //
 //     PROGRAM=tmp/main DATA=$(mktemp -d) URL=http://127.0.0.1:8080 stet run slow/history.stet
-import exec
 import io
 import json
 import random
 import settings
-import /test/client { Site, join, number, start, start_mosaic, verify }
+import /test/bodies { at, paint, paint_all, swatch }
+import /test/client { Site, join, start, start_mosaic, stop, verify }
 
 fn data_size() -> Int {
   folder = settings.path("DATA") else panic("DATA isn't set")
   io.walk(folder, _ => true).sum(entry => entry.stat.size)
 }
 
-// The squares are numbered in reading order.
-fn paint(color: Str, numbers: [Int]) -> Text {
-  squares = numbers.map(n => "\{\"x\":{n % 1_000},\"y\":{n / 1_000}}").join(",")
-  "\{\"tool\":\"paint\",\"color\":\"{color}\",\"squares\":[{squares}]}"
-}
-
-// Strokes that give each square of the top lines a color.
+// Strokes that give each square of the top lines a color, by its number in reading order.
 fn coat(line_count: Int, color_of: fn(Int) -> Text) -> List<Text> {
-  var squares = Map<Text, List<Int>>()
-  for n in 0..line_count * 1_000 { squares.get_or_insert(color_of(n), []).push(n) }
-  squares.map((color, numbers) => paint(color, numbers))
+  var squares = Map<Text, List<Text>>()
+  for n in 0..line_count * 1_000 {
+    squares.get_or_insert(color_of(n), []).push(at(n % 1_000, n / 1_000))
+  }
+
+  squares.map((color, own) => paint_all(color, own))
 }
 
 // A color for each square, in reading order.
@@ -37,34 +34,26 @@ fn dab_from_one_base(club: Int, coats: [List<Text>]) {
   dee = start_mosaic(join("dee-{club}"), 1_000, 200)
   ann = Site { ..dee, api: join("ann-{club}") }
   _ = dee.call("PUT", ["crew", "ann-{club}"], `{"role":"artist"}`)
-  for color in ["G", "Y", "K"] {
-    _ = dee.call("PUT", ["palette", color], `{"name":"card","stock":9}`)
-  }
+  for color in ["G", "Y", "K"] { _ = dee.call("PUT", ["palette", color], swatch("card", 9)) }
 
   dee.add_layer("flag")
   for base, strokes in coats { _ = dee.draw("flag", base, strokes) }
 
   (seen, size_before) = (colors_at(ann, 2), data_size())
-  var receipt = ""
-  for n in 0..2_000 {
-    receipt = ann.call(
-      "POST",
-      ["layers", "flag", "strokes"],
-      "\{\"base\":2,\"strokes\":[{paint("G", [n])}]}",
-    )
-    verify(number(receipt, "contested") == 0, "the square lands")
-  }
+  receipts = List.filled_by(2_000, n => ann.draw("flag", 2, [paint("G", n % 1_000, n / 1_000)]))
+  verify(receipts.all(receipt => receipt.contested == 0), "each square lands")
 
+  last = receipts[1_999]
   growth = data_size() - size_before
   Console.print("the data grew by {growth / 1_000_000} MB")
   verify(growth < 100_000_000, "the data stays small")
   verify(colors_at(ann, 2) == seen, "the base reads as before")
   verify(
-    colors_at(ann, number(receipt, "revision")) == "G".repeat(2_000) + seen[2_000..],
+    colors_at(ann, last.revision) == "G".repeat(2_000) + seen[2_000..],
     "the layer has every square",
   )
   verify(
-    colors_at(ann, number(receipt, "own_copy")) == "{seen[..1_999]}G{seen[2_000..]}",
+    colors_at(ann, last.own_copy) == "{seen[..1_999]}G{seen[2_000..]}",
     "the last copy has just its own",
   )
 }
@@ -80,5 +69,5 @@ fn main() {
 
   for club, coats in pictures { dab_from_one_base(club, coats) }
 
-  verify(exec.stop(server, :term, 60s) is :exited(0), "the server stops cleanly")
+  stop(server, 60s)
 }

@@ -1,17 +1,20 @@
 // What the scripts share. They call the built server over HTTP.
 import error
 import exec
-import json
+import json { Json }
 import settings
 import web
+import ./bodies {
+  approval, area, at, copying, layout, login, new_layer, new_mosaic, numbered_rows, upload,
+}
 
-// Starts the server, and waits until it says that it's ready.
-pub fn start(take variables: List<exec.EnvVar> = []) -> exec.Child {
+// Starts the server, and waits until it says that it's ready. `memory` is a limit, such as "128M".
+pub fn start(memory: Setting? = none) -> exec.Child {
   program = settings.program("PROGRAM") else panic("PROGRAM isn't set")
   options = exec.Start {
     output: :pipe,
     error: :inherit,
-    settings: variables,
+    settings: if memory is some(value) { [exec.EnvVar { name: "STET_MEMORY", value }] } else { [] },
     overrides: exec.any_environment(),
   }
 
@@ -20,11 +23,14 @@ pub fn start(take variables: List<exec.EnvVar> = []) -> exec.Child {
   server
 }
 
+pub fn stop(server: exec.Child, grace: Duration) {
+  verify(exec.stop(server, :term, grace) is :exited(0), "the server stops cleanly")
+}
+
 pub fn join(name: Str) -> web.Client {
   url = settings.url("URL") else panic("URL isn't set")
   var api = web.Client { site: web.site(url), timeout: 60s }
-  form = json.object().put("name", name).put("password", "a long password").finish()
-  joined = api.post("/join", :bytes("application/json", form)).json()
+  joined = api.post("/join", :bytes("application/json", login(name).finish())).json()
   api.auth = web.bearer_from_secret(joined.at("token").text(), url)
   api
 }
@@ -33,10 +39,7 @@ pub fn join(name: Str) -> web.Client {
 pub data Site { api: web.Client, id: Text, width: Int, height: Int }
 
 pub fn start_mosaic(api: web.Client, width: Int, height: Int) -> Site {
-  palette =
-    ["W", "R", "B"].map(color => "\"{color}\":\{\"name\":\"{color}\",\"stock\":9}").join(",")
-  grid = "\"width\":{width},\"height\":{height},\"background\":\"W\",\"palette\":\{{palette}}"
-  made = api.post("/mosaics", :bytes("application/json", "\{\"title\":\"Final\",{grid}}")).json()
+  made = api.post("/mosaics", :bytes("application/json", new_mosaic(width, height))).json()
   Site { api, id: made.at("id").text(), width, height }
 }
 
@@ -66,48 +69,35 @@ pub fn Site.time_to_get(self, path: Str) -> Duration {
   Clock.monotonic() - began
 }
 
-pub fn Site.add_layer(self, name: Str) {
-  _ = @call("POST", ["layers"], json.object().put("name", name).finish())
-}
+pub fn Site.add_layer(self, name: Str) { _ = @call("POST", ["layers"], new_layer(name)) }
 
-// Returns how many squares were contested.
-pub fn Site.draw(self, layer: Str, base: Int, strokes: [Text]) -> Int {
-  body = "\{\"base\":{base},\"strokes\":[{strokes.join(",")}]}"
-  number(@call("POST", ["layers", layer, "strokes"], body), "contested")
+pub data Receipt is Json { revision: Int, own_copy: Int, contested: Int }
+
+pub fn Site.draw(self, layer: Str, base: Int, strokes: [Text]) -> Receipt {
+  json.decode<Receipt>(@call("POST", ["layers", layer, "strokes"], upload(base, strokes)))
 }
 
 pub fn Site.draft(self) -> Text { json.parse(@call("GET", ["picture"])).at("draft").text() }
 
 // Returns the new version's number.
 pub fn Site.approve(self, draft: Str) -> Int {
-  number(@call("POST", ["versions"], json.object().put("draft", draft).finish()), "number")
+  number(@call("POST", ["versions"], approval(draft)), "number")
 }
 
-fn Site.whole_grid(self) -> Text { "\{\"x\":0,\"y\":0,\"width\":{@width},\"height\":{@height}}" }
+fn Site.whole_grid(self) -> Text { area(0, 0, @width, @height) }
 
 // Lays out a section that shows the whole grid.
 pub fn Site.lay_out(self, name: Str, row_count: Int, places: Int) {
-  rows = List.filled_by(row_count, row => "\{\"name\":\"{row}\",\"places\":{places}}")
-  _ = @call("PUT", ["sections", name], "\{\"area\":{@whole_grid()},\"rows\":[{rows.join(",")}]}")
+  _ = @call("PUT", ["sections", name], layout(@whole_grid(), numbered_rows(row_count, places)))
 }
 
 pub fn Site.mirror(self, source: Str, name: Str) {
-  body = "\{\"from\":\"{source}\",\"area\":{@whole_grid()},\"mirror\":true}"
-  _ = @call("POST", ["sections", name, "copy"], body)
+  _ = @call("POST", ["sections", name, "copy"], copying(source, @whole_grid(), mirror: true))
 }
 
 // Every `step`th square, in reading order.
-pub fn Site.every_square(self, step: Int) -> Text {
-  numbers = List.filled_by(@width * @height / step, i => i * step)
-  numbers.map(n => "\{\"x\":{n % @width},\"y\":{n / @width}}").join(",")
-}
-
-pub fn Site.paint(self, color: Str, step: Int) -> Text {
-  "\{\"tool\":\"paint\",\"color\":\"{color}\",\"squares\":[{@every_square(step)}]}"
-}
-
-pub fn fill(color: Str) -> Text {
-  "\{\"tool\":\"fill\",\"color\":\"{color}\",\"at\":\{\"x\":0,\"y\":0}}"
+pub fn Site.every_square(self, step: Int) -> List<Text> {
+  List.filled_by(@width * @height / step, i => at(i * step % @width, i * step / @width))
 }
 
 pub fn number(reply: Str, field: Str) -> Int { json.parse(reply).at(field).int() }

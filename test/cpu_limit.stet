@@ -1,8 +1,8 @@
 // A request has 250 ms of processor time, and a signed-in one may go on past that. A read can pass
 // when it's well under or well over the limit, and fail when it's close. Which sizes are close
 // depends on the machine, so this looks for them, for each read that can take so long.
-import exec
-import ./client { Site, fill, join, start, start_mosaic, verify }
+import ./bodies { fill, paint_all }
+import ./client { Site, join, start, start_mosaic, stop, verify }
 
 // Starts at the largest size, and closes in on the sizes that take about as long as the limit.
 fn read_near_limit<E>(largest: Int, time_at: fn(Int) -> Duration fails E) {
@@ -16,7 +16,7 @@ fn read_near_limit<E>(largest: Int, time_at: fn(Int) -> Duration fails E) {
 // Stripes one square wide take the longest to flatten.
 fn read_stack(site: Site) {
   site.lay_out("kop", 200, 1_000)
-  stripes = site.paint("R", 2)
+  stripes = paint_all("R", site.every_square(2))
   for layer in 0..32 {
     site.add_layer("{layer}")
     _ = site.draw("{layer}", 0, [stripes])
@@ -37,9 +37,9 @@ fn read_stack(site: Site) {
 // The largest page has every proposal that a layer may have.
 fn read_contests(site: Site) {
   site.add_layer("flag")
-  _ = site.draw("flag", 0, [fill("W")])
+  _ = site.draw("flag", 0, [fill("W", 0, 0)])
   for _ in 0..60 {
-    verify(site.draw("flag", 0, [fill("R")]) == 10_000, "the fill is contested")
+    verify(site.draw("flag", 0, [fill("R", 0, 0)]).contested == 10_000, "the fill is contested")
   }
 
   read_near_limit(100, size => site.time_to_get("layers/flag/contests?limit={size * 100}"))
@@ -50,5 +50,5 @@ fn main() {
   director = join("director-with-a-long-name")
   read_stack(start_mosaic(director, 1_000, 200))
   read_contests(start_mosaic(director, 1_000, 10))
-  verify(exec.stop(server, :term, 10s) is :exited(0), "the server stops cleanly")
+  stop(server, 10s)
 }

@@ -3,7 +3,8 @@
 import exec
 import json
 import tasks
-import ./client { Site, fill, join, number, start, start_mosaic, verify }
+import ./bodies { fill, marks, packed, paint, paint_all, restoring, ruling, shift }
+import ./client { Site, join, number, start, start_mosaic, stop, verify }
 
 const width = 1_000
 const height = 200
@@ -11,7 +12,7 @@ const squares = width * height
 
 // Fills the stack with stripes one square wide, which are the worst case for storage.
 fn paint_layers(site: Site) {
-  stripes = site.paint("R", 2)
+  stripes = paint_all("R", site.every_square(2))
   for layer in 0..32 {
     site.add_layer("{layer}")
     if layer > 0 { _ = site.draw("{layer}", 0, [stripes]) }
@@ -19,16 +20,22 @@ fn paint_layers(site: Site) {
 }
 
 fn contest_bottom_layer(site: Site) {
-  verify(site.draw("0", 0, List.filled(25, fill("W"))) == 0, "the first fill lands")
-  verify(site.draw("0", 0, [site.paint("R", 1)]) == squares, "every square is contested")
-  verify(site.draw("0", 0, [fill("B")]) == squares, "and again")
-  verify(site.draw("0", 0, [fill("R")]) == squares, "and again")
-  verify(site.draw("1", 1, List.filled(10_000, fill("R"))) == 0, "10,000 small fills land")
+  verify(site.draw("0", 0, List.filled(25, fill("W", 0, 0))).contested == 0, "the first fill lands")
+  verify(
+    site.draw("0", 0, [paint_all("R", site.every_square(1))]).contested == squares,
+    "every square is contested",
+  )
+  verify(site.draw("0", 0, [fill("B", 0, 0)]).contested == squares, "and again")
+  verify(site.draw("0", 0, [fill("R", 0, 0)]).contested == squares, "and again")
+  verify(
+    site.draw("1", 1, List.filled(10_000, fill("R", 0, 0))).contested == 0,
+    "10,000 small fills land",
+  )
 
   contests = site.call("GET", ["layers", "0", "contests"])
   verify(number(contests, "total") == squares, "every contest is counted")
   base = number(contests, "revision")
-  body = "\{\"base\":{base},\"color\":\"B\",\"squares\":[{site.every_square(1)}]}"
+  body = ruling(base, "B", site.every_square(1))
   _ = site.call("POST", ["layers", "0", "rulings"], body)
 }
 
@@ -58,15 +65,13 @@ fn approve_during_work(site: Site) {
   _ = tasks.map_index(2, i => {
     if i == 0 { return site.approve(draft) }
     _ = tasks.sleep(100ms)
-    site.draw("1", 2, ["\{\"tool\":\"paint\",\"color\":\"B\",\"squares\":[\{\"x\":0,\"y\":0}]}"])
+    site.draw("1", 2, [paint("B", 0, 0)]).contested
   })
 }
 
 // A shift of one square swaps the stripes, so every usable seat changes.
 fn check_changes(site: Site) {
-  for layer in 0..32 {
-    _ = site.draw("{layer}", 0, [`{"tool":"shift","right":1,"down":0}`])
-  }
+  for layer in 0..32 { _ = site.draw("{layer}", 0, [shift(1, 0)]) }
 
   cost = json.parse(site.call("GET", ["changes"]))
   var rows = 0, seats = 0
@@ -80,21 +85,18 @@ fn check_changes(site: Site) {
   left = json.parse(site.call("GET", ["work"]))
   verify(left.at("totals").json() == cost.at("totals").json(), "it cost what was shown")
   verify(left.at("totals").at("unpacked").int() == 20_000 - 1, "all but one row is unpacked")
-  _ = site.call("POST", ["versions"], `{"restore":1}`)
+  _ = site.call("POST", ["versions"], restoring(1))
 }
 
 // The second copy is over a section that has as many bags as it can, and nearly as many marks.
 fn mirror_largest_section(site: Site) {
   site.lay_out("west", 200, 1_000)
   site.lay_out("end", 100, 1_000)
-  aisles = List.filled_by(200, row => {
-    "\{\"row\":\"{row}\",\"first\":2,\"last\":1000,\"kind\":\"aisle\"}"
-  })
-
-  _ = site.call("POST", ["sections", "west", "marks"], "\{\"marks\":[{aisles.join(",")}]}")
+  aisles = marks(List.filled_by(200, row => ("{row}", 2, 1_000, "aisle")))
+  _ = site.call("POST", ["sections", "west", "marks"], aisles)
   site.mirror("west", "east")
   for row in 0..200 {
-    _ = site.call("PUT", ["sections", "east", "rows", "{row}", "bag"], `{"packed":{"W":1}}`)
+    _ = site.call("PUT", ["sections", "east", "rows", "{row}", "bag"], packed(`{"W":1}`))
   }
 
   site.mirror("west", "east")
@@ -111,12 +113,8 @@ fn main() {
   contest_bottom_layer(site)
   lay_out_stadium(site)
   site.mirror("tall-0", "tall-1")
-  _ = site.call(
-    "POST",
-    ["sections", "last", "marks"],
-    `{"marks":[{"row":"0","first":1,"last":1,"kind":"aisle"}]}`,
-  )
-  _ = site.call("PUT", ["sections", "kop", "rows", "0", "bag"], `{"packed":{"R":1000}}`)
+  _ = site.call("POST", ["sections", "last", "marks"], marks([("0", 1, 1, "aisle")]))
+  _ = site.call("PUT", ["sections", "kop", "rows", "0", "bag"], packed(`{"R":1000}`))
   check_packing(site)
   approve_during_work(site)
   check_changes(site)
@@ -127,5 +125,5 @@ fn main() {
   server = start()
   verify(site.call("GET", ["picture"]) == picture, "the picture outlasts a kill")
   check_packing(site)
-  verify(exec.stop(server, :term, 10s) is :exited(0), "the server stops cleanly")
+  stop(server, 10s)
 }
