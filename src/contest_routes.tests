@@ -1,6 +1,6 @@
 import tasks
 import server/scenarios { Reply, TestClient }
-import /test/bodies { at, paint, ruling, shift }
+import /test/bodies { at, paint, shift }
 import ./club { Club, with_flag }
 import ./contests { Proposal }
 import ./layer { max_history_size }
@@ -23,10 +23,6 @@ fn listed(club: Club, query: Str = "") -> Reply {
   club.dee.get("{club.home}/layers/flag/contests{query}")
 }
 
-fn decide(club: Club, by: TestClient, base: Int, color: Str, squares: [Text]) -> Reply {
-  by.post("{club.home}/layers/flag/rulings", ruling(base, color, squares))
-}
-
 test "contests are listed a page at a time, with each side's color" {
   with_contests(club => {
     first = listed(club, "?limit=1")
@@ -41,7 +37,7 @@ test "contests are listed a page at a time, with each side's color" {
 
 test "a ruling settles just its own squares, which can then be painted again" {
   with_contests(club => {
-    expect decide(club, club.dee, 3, "B", [at(0, 0)]).int_at("revision") == 4
+    expect club.rule(club.dee, 3, "B", [at(0, 0)]).int_at("revision") == 4
     expect club.lines("layers/flag") == "B..... .R.... ......"
     expect listed(club).int_at("total") == 1
 
@@ -55,7 +51,7 @@ test "a contest and its ruling follow a shift" {
   with_contests(club => {
     expect club.draw(club.ann, 3, [shift(2, 1)]).status() == 200
     expect listed(club).int_at("contests.0.x") == 2 and listed(club).int_at("contests.0.y") == 1
-    expect decide(club, club.dee, 3, "B", [at(0, 0)]).status() == 200
+    expect club.rule(club.dee, 3, "B", [at(0, 0)]).status() == 200
     expect club.lines("layers/flag") == "...... ..B... ...R.."
   })
 }
@@ -63,18 +59,18 @@ test "a contest and its ruling follow a shift" {
 test "a ruling can't close a proposal that the director hasn't seen" {
   with_contests(club => {
     expect club.draw(club.ann, 3, [paint("W", 0, 0)]).int_at("contested") == 1
-    expect decide(club, club.dee, 3, "B", [at(0, 0)]).text_at("error") == "unseen_proposal"
-    expect decide(club, club.dee, 3, "B", [at(1, 1)]).status() == 200
+    expect club.rule(club.dee, 3, "B", [at(0, 0)]).text_at("error") == "unseen_proposal"
+    expect club.rule(club.dee, 3, "B", [at(1, 1)]).status() == 200
   })
 }
 
 test "a ruling with any fault changes nothing" {
   with_contests(club => {
-    expect decide(club, club.bo, 3, "B", [at(0, 0)]).status() == 403
-    expect decide(club, club.dee, 9, "B", [at(0, 0)]).text_at("error") == "unknown_base"
-    expect decide(club, club.dee, 3, "G", [at(0, 0)]).text_at("error") == "unknown_color"
-    expect decide(club, club.dee, 3, "B", [at(0, 0), at(0, 3)]).text_at("error") == "off_grid"
-    expect decide(club, club.dee, 3, "B", [at(0, 0), at(5, 0)]).text_at("error") == "not_contested"
+    expect club.rule(club.bo, 3, "B", [at(0, 0)]).status() == 403
+    expect club.rule(club.dee, 9, "B", [at(0, 0)]).text_at("error") == "unknown_base"
+    expect club.rule(club.dee, 3, "G", [at(0, 0)]).text_at("error") == "unknown_color"
+    expect club.rule(club.dee, 3, "B", [at(0, 0), at(0, 3)]).text_at("error") == "off_grid"
+    expect club.rule(club.dee, 3, "B", [at(0, 0), at(5, 0)]).text_at("error") == "not_contested"
     expect listed(club).int_at("revision") == 3 and listed(club).int_at("total") == 2
   })
 }
@@ -82,7 +78,7 @@ test "a ruling with any fault changes nothing" {
 test "of two rulings on one square at once, only one stands" {
   with_contests(club => {
     statuses = simulate(only: [], () => tasks.map(["B", "W"], color => {
-      decide(club, club.dee, 3, color, [at(0, 0)]).status()
+      club.rule(club.dee, 3, color, [at(0, 0)]).status()
     }))
 
     expect statuses.sorted() == [200, 409]
@@ -93,7 +89,7 @@ test "of two rulings on one square at once, only one stands" {
 test "an upload can't paint over a ruling that its artist hasn't seen, whatever color that gave" {
   (base, color) = (each(0, 1, 2, 3), each(".", "R", "B"))
   with_contests(club => {
-    expect decide(club, club.dee, 3, color, [at(0, 0)]).int_at("revision") == 4
+    expect club.rule(club.dee, 3, color, [at(0, 0)]).int_at("revision") == 4
     expect club.draw(club.ann, base, [paint("W", 0, 0)]).int_at("contested") == 1
     expect club.lines("layers/flag") == "{color}..... .R.... ......"
   })
@@ -102,7 +98,7 @@ test "an upload can't paint over a ruling that its artist hasn't seen, whatever 
 test "when a ruling and an old upload race for a square, neither wipes out the other" {
   with_contests(club => {
     replies = simulate(only: [], () => tasks.map_index(2, i => match i {
-      0 => decide(club, club.dee, 3, ".", [at(0, 0)])
+      0 => club.rule(club.dee, 3, ".", [at(0, 0)])
       else => club.draw(club.ann, 0, [paint("W", 0, 0)])
     }))
 

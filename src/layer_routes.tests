@@ -5,7 +5,7 @@ import ./club { Club, with_club, with_flag }
 with scenarios
 
 fn stack(club: Club) -> Text {
-  listed = club.cy.get("{club.home}/layers")
+  listed = club.get("layers")
   List.filled_by(listed.int_at("layers.size"), at => listed.text_at("layers.{at}.name")).join(" ")
 }
 
@@ -17,12 +17,11 @@ test "an artist adds a layer, which starts out clear" {
     expect club.ann.post(layers, `{"name":"flag"}`).status() == 201
     expect club.bo.post(layers, `{"name":"flag"}`).status() == 409
 
-    expect club.cy.get("{layers}/flag").body
-      == `{"revision":0,"lines":["......","......","......"]}`
-    expect club.cy.get("{layers}/flag?revision=1").status() == 404
+    expect club.get("layers/flag").body == `{"revision":0,"lines":["......","......","......"]}`
+    expect club.get("layers/flag?revision=1").status() == 404
 
     // The draft is the SHA-256 of the lines, with a newline between them.
-    expect club.cy.get("{club.home}/picture").body
+    expect club.get("picture").body
       == `{"lines":["WWWWWW","WWWWWW","WWWWWW"],`
         + `"draft":"bdd7e6269dfcb8a7fc108dbd55896acf851160846b10d8c786d9fe0f15daff04"}`
   })
@@ -51,7 +50,7 @@ test "the draft changes with the picture's lines, and with nothing else" {
     expect club.draft() == blank
     expect club.draw(club.ann, 1, [paint("R", 5, 2)]).status() == 200
     expect club.draft() != blank
-    expect club.dee.patch("{club.home}/layers/flag", `{"hidden":true}`).status() == 204
+    club.set_hidden(true)
     expect club.draft() == blank
   })
 }

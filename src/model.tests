@@ -2,7 +2,7 @@
 import random
 import server/scenarios
 import /test/bodies { approval, at, fill, new_layer, paint, restoring, ruling, shift, upload }
-import ./club { Club, with_flag }
+import ./club { Club, outcome, with_flag }
 import ./model_stands { Stadium }
 
 // A square of a layer. Its id goes with it through shifts. `work` names each upload and ruling that
@@ -189,7 +189,7 @@ fn Model.packing_picture(self) -> List<Text> { @versions.last() else @picture() 
 fn Model.approve(edit self, club: Club) {
   reply = club.dee.post("{club.home}/versions", approval(@shown.0))
   if @shown.1 != @picture() {
-    expect reply.status() == 409 and reply.text_at("error") == "picture_changed"
+    expect outcome(reply) == "409 picture_changed"
     return
   }
 
@@ -232,14 +232,14 @@ fn Model.expect_changes(self, club: Club, edit rng: random.Rng) {
     query.push("to={to + 1}")
   }
 
-  reply = club.cy.get("{club.home}/changes?{query.join("&")}")
+  reply = club.get("changes?{query.join("&")}")
   @stadium.expect_changes(reply, first, second)
   expect reply.contains(`"draft"`) == is_to_draft
   if is_to_draft { expect reply.text_at("draft") == club.draft() }
 }
 
 fn Model.expect_same(self, club: Club) {
-  listed = club.cy.get("{club.home}/layers")
+  listed = club.get("layers")
   for level, layer in @layers {
     expect listed.text_at("layers.{level}.name") == layer.name
     expect listed.json_at("layers.{level}.hidden") == "{layer.is_hidden}"
@@ -247,7 +247,7 @@ fn Model.expect_same(self, club: Club) {
   }
 
   expect club.lines("picture").replace(" ", "") == @picture().join("")
-  expect club.cy.get("{club.home}/versions").int_at("versions.size") == @versions.size
+  expect club.get("versions").int_at("versions.size") == @versions.size
   @stadium.expect_same(club, @versions.size, @packing_picture())
 }
 

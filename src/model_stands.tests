@@ -2,8 +2,8 @@
 import json { Json }
 import random
 import server/scenarios { Reply }
-import /test/bodies { copying, layout, marks, packed, swatch }
-import ./club { Club, with_version }
+import /test/bodies { copying, layout, swatch }
+import ./club { Club, outcome, with_version }
 
 // `layout` has "o", "_" or "x" for each place, and `bag` has a color for each card.
 data PlainRow {
@@ -92,16 +92,16 @@ fn Stadium.lay_out(edit self, club: Club, name: Str, edit rng: random.Rng) {
 
   consent = [none, some(false), some(true)][rng.below(3)]
   body = layout(json.encode(area), rows.map(row => (row.name, Int(row.layout.size))), consent)
-  reply = club.dee.put("{club.home}/sections/{name}", body)
+  reply = club.lay_out(club.dee, name, body)
 
   losers = earlier.filter(was => {
     was.mark_count() > rows.filter(row => row.name == was.name).sum(row => row.mark_count())
   })
 
   if earlier.any(row => row.bag is not none and not names.has(row.name)) {
-    expect reply.status() == 409 and reply.text_at("error") == "bag_packed"
+    expect outcome(reply) == "409 bag_packed"
   } else if losers.first() is some(row) and consent != some(true) {
-    expect reply.status() == 409 and reply.text_at("error") == "would_lose_marks"
+    expect outcome(reply) == "409 would_lose_marks"
     expect reply.text_at("message").starts_with("row {row.name} ")
   } else {
     expect reply.status() == 204
@@ -133,7 +133,7 @@ fn Stadium.copy_to(edit self, club: Club, name: Str, edit rng: random.Rng) {
     drop_marks: if drops_marks or rng.below(2) == 0 { drops_marks } else { none },
   )
 
-  reply = club.dee.post("{club.home}/sections/{name}/copy", body)
+  reply = club.copy_to(club.dee, name, body)
   if from == name or not @stands.has(from) {
     expect reply.status() == if from == name { 400 } else { 404 }
     return
@@ -158,10 +158,10 @@ fn Stadium.copy_to(edit self, club: Club, name: Str, edit rng: random.Rng) {
   }
 
   if rows.count(row => row.bag is not none) < earlier.count(row => row.bag is not none) {
-    expect reply.status() == 409 and reply.text_at("error") == "bag_packed"
+    expect outcome(reply) == "409 bag_packed"
   } else if not drops_marks
       and earlier.first_where(row => lost.any(mark => mark.0 == row.name)) is some(loser) {
-    expect reply.status() == 409 and reply.text_at("error") == "would_lose_marks"
+    expect outcome(reply) == "409 would_lose_marks"
     expect reply.text_at("message").starts_with("row {loser.name} ")
   } else {
     expect reply.status() == 204
@@ -179,7 +179,7 @@ fn Stadium.remove(edit self, club: Club, name: Str) {
 // Marks, packs or unpacks one row. Cy is the captain of "north" alone.
 fn Stand.look_after(edit self, club: Club, name: Str, picture: [Text], edit rng: random.Rng) {
   (index, is_cy) = (rng.below(@rows.size), rng.below(2) == 0)
-  (by, path) = (if is_cy { club.cy } else { club.dee }, "{club.home}/sections/{name}")
+  by = if is_cy { club.cy } else { club.dee }
   var row = copy @rows[index]
   reply = match rng.below(7) {
     0 | 1 => {
@@ -191,7 +191,7 @@ fn Stand.look_after(edit self, club: Club, name: Str, picture: [Text], edit rng:
         if kind == "seat" { row.seat_marks.push(at) }
       }
 
-      by.post("{path}/marks", marks([(row.name, first + 1, last + 1, kind)]))
+      club.mark(by, name, [(row.name, first + 1, last + 1, kind)])
     }
     2 | 3 => {
       right = @cards(index, picture).map(card => card.1)
@@ -202,11 +202,11 @@ fn Stand.look_after(edit self, club: Club, name: Str, picture: [Text], edit rng:
       }
 
       row.bag = bag
-      by.put("{path}/rows/{row.name}/bag", packed(json.encode(counted(bag))))
+      club.pack(by, name, row.name, json.encode(counted(bag)))
     }
     else => {
       row.bag = none
-      by.delete("{path}/rows/{row.name}/bag")
+      club.unpack(by, name, row.name)
     }
   }
 
@@ -247,8 +247,7 @@ fn expect_corrected(listed: Reply, take bag: List<Text>, cards: [Text]) {
 
 // Returns the colors of all the section's cards.
 fn Stand.expect_same(self, club: Club, name: Str, version: Int, picture: [Text]) -> List<Text> {
-  path = "{club.home}/sections/{name}"
-  (shown, packing) = (club.cy.get(path), club.cy.get("{path}/packing"))
+  (shown, packing) = (club.get("sections/{name}"), club.get("sections/{name}/packing"))
   expect shown.int_at("rows.size") == @rows.size and packing.int_at("rows.size") == @rows.size
   expect packing.int_at("version") == version
   expect shown.json_at("area") == json.encode(@area)
@@ -256,7 +255,7 @@ fn Stand.expect_same(self, club: Club, name: Str, version: Int, picture: [Text])
   var all_cards = List<Text>()
   for index, row in @rows {
     expect shown.text_at("rows.{index}.layout") == row.layout.join("")
-    listed = club.cy.get("{path}/rows/{row.name}")
+    listed = club.row(name, row.name)
     expect with_version(version, packing.json_at("rows.{index}")) == listed.body
 
     cards = @cards(index, picture)
@@ -328,7 +327,7 @@ fn expect_totals(reply: Reply, needs: [Need]) {
 }
 
 fn Stadium.expect_work(self, club: Club, version: Int, picture: [Text]) {
-  (reply, needs) = (club.cy.get("{club.home}/work"), @needs(picture))
+  (reply, needs) = (club.get("work"), @needs(picture))
   left = needs.filter(need => need.status() != "ready")
   expect reply.int_at("version") == version and reply.int_at("rows.size") == left.size
   for i, need in left {
@@ -340,14 +339,14 @@ fn Stadium.expect_work(self, club: Club, version: Int, picture: [Text]) {
 }
 
 pub fn Stadium.expect_same(self, club: Club, version: Int, picture: [Text]) {
-  expect club.cy.get("{club.home}/sections").int_at("sections.size") == @stands.size
+  expect club.get("sections").int_at("sections.size") == @stands.size
   var cards = List<Text>()
   for name, stand in @stands {
     cards.extend(stand.expect_same(club, name, version, picture))
   }
 
   @expect_work(club, version, picture)
-  shortages = club.cy.get("{club.home}/shortages")
+  shortages = club.get("shortages")
   expect shortages.int_at("version") == version
   @expect_colors(shortages, cards)
 }

@@ -23,7 +23,7 @@ test "strokes show in the picture, by the order of the layers that aren't hidden
     expect club.lines("picture") == "WRBRWW WRBRWW WRBRWW"
     expect club.dee.patch("{club.home}/layers/top", `{"position":0}`).status() == 204
     expect club.lines("picture") == "WBBRWW WBBRWW WBBRWW"
-    expect club.dee.patch("{club.home}/layers/flag", `{"hidden":true}`).status() == 204
+    club.set_hidden(true)
     expect club.lines("picture") == "WRWWWW WRWWWW WRWWWW"
   })
 }

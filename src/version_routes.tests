@@ -11,7 +11,7 @@ with scenarios
 test "each approval makes a version, which keeps its lines and who approved it" {
   with_flag(club => {
     versions = "{club.home}/versions"
-    expect club.cy.get(versions).body == `{"versions":[]}`
+    expect club.get("versions").body == `{"versions":[]}`
     expect club.draw(club.ann, 0, [paint("R", 1, 0)]).status() == 200
     for number in 1..=2 { expect club.approve().int_at("number") == number }
     expect club.draw(club.ann, 1, [fill("B", 0, 0)]).status() == 200
@@ -23,10 +23,10 @@ test "each approval makes a version, which keeps its lines and who approved it" 
     expect club.bo.post(versions, restoring(4)).status() == 201
     power_loss()
     start([])
-    expect club.cy.get(versions).json_at("versions")
+    expect club.get("versions").json_at("versions")
       == `[{"number":1,"by":"dee"},{"number":2,"by":"dee"},{"number":3,"by":"dee"},`
         + `{"number":4,"by":"bo","restore":2},{"number":5,"by":"bo","restore":4}]`
-    expect club.cy.get("{versions}/5").body
+    expect club.get("versions/5").body
       == `{"number":5,"by":"bo","restore":4,"lines":["WRWWWW","WWWWWW","WWWWWW"]}`
     expect club.lines("versions/3") == "BRBBBB BBBBBB BBBBBB"
     expect club.lines("picture") == "BRBBBB BBBBBB BBBBBB"
@@ -90,13 +90,13 @@ test "whatever fails, an approval that's acknowledged is kept, and a retry doesn
     (dee, versions) = (club.dee.with_header("idempotency-key", "k"), "{club.home}/versions")
     seen = approval(club.draft())
     reply = simulate(() => dee.post(versions, seen))
-    if reply.end is :status(201) { expect club.cy.get("{versions}/1").status() == 200 }
+    if reply.end is :status(201) { expect club.get("versions/1").status() == 200 }
 
     wait(3 * day)
     expect dee.post(versions, seen).body == `{"number":1}`
     expect club.draw(club.ann, 0, [fill("R", 0, 0)]).status() == 200
     expect dee.post(versions, seen).body == `{"number":1}`
-    expect club.cy.get(versions).int_at("versions.size") == 1
+    expect club.get("versions").int_at("versions.size") == 1
   })
 }
 
