@@ -74,8 +74,10 @@ pub fn Club.lines(self, path: Str) -> Text {
 
 pub fn Club.draft(self) -> Text { @get("picture").text_at("draft") }
 
-// Dee approves the picture as it is now.
-pub fn Club.approve(self) -> Reply { @dee.post("{@home}/versions", approval(@draft())) }
+// Dee sends the body, or with none, approves the picture as it is now.
+pub fn Club.approve(self, body: Text? = none) -> Reply {
+  @dee.post("{@home}/versions", body else approval(@draft()))
+}
 
 pub fn Club.lay_out(self, by: TestClient, section: Str, body: Str) -> Reply {
   by.put("{@home}/sections/{section}", body)
@@ -110,6 +112,21 @@ pub fn Club.seating(self, section: Str) -> Text {
 pub fn Club.row(self, section: Str, row: Str) -> Reply { @get("sections/{section}/rows/{row}") }
 
 pub fn Club.bag(self, section: Str, row: Str) -> Text { @row(section, row).json_at("bag") }
+
+// Each card's color and place, as in "W1 R3".
+pub fn Club.cards(self, section: Str, row: Str) -> Text {
+  list = @row(section, row)
+  cards = List.filled_by(list.int_at("cards.size"), i => {
+    "{list.text_at("cards.{i}.color")}{list.int_at("cards.{i}.place")}"
+  })
+
+  cards.join(" ")
+}
+
+// How many red cards /shortages or /changes says are needed, and how many are short.
+pub fn red(reply: Reply) -> (Int, Int) {
+  (reply.int_at("colors.1.needed"), reply.int_at("colors.1.short"))
+}
 
 // A row of a section's packing list, as its own route shows it.
 pub fn with_version(number: Int, row: Str) -> Text { "\{\"version\":{number},{row[1..]}" }

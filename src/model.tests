@@ -187,7 +187,7 @@ fn Model.picture(self) -> List<Text> {
 fn Model.packing_picture(self) -> List<Text> { @versions.last() else @picture() }
 
 fn Model.approve(edit self, club: Club) {
-  reply = club.dee.post("{club.home}/versions", approval(@shown.0))
+  reply = club.approve(approval(@shown.0))
   if @shown.1 != @picture() {
     expect outcome(reply) == "409 picture_changed"
     return
@@ -198,7 +198,7 @@ fn Model.approve(edit self, club: Club) {
 }
 
 fn Model.restore(edit self, club: Club, number: Int) {
-  reply = club.dee.post("{club.home}/versions", restoring(number))
+  reply = club.approve(restoring(number))
   if not (1 <= number <= @versions.size) {
     expect reply.status() == 404
     return

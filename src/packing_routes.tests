@@ -132,7 +132,7 @@ test "once there's a version, no work on the layers reaches a list until it's ap
 
     expect club.approve().status() == 201
     expect club.bag("north", "A") == `{"packed":{"R":1,"W":2},"add":{"B":2},"remove":{"R":1,"W":1}}`
-    expect club.dee.post("{club.home}/versions", restoring(1)).status() == 201
+    expect club.approve(restoring(1)).status() == 201
     expect all_lists(club) == approved.map(list => list.replace(`"version":1`, `"version":3`))
   })
 }

@@ -42,16 +42,16 @@ test "an approval with any fault makes no version" {
     }
 
     for draft in [stale, ""] {
-      expect club.dee.post(versions, approval(draft)).text_at("error") == "picture_changed"
+      expect club.approve(approval(draft)).text_at("error") == "picture_changed"
     }
 
     for number in [-1, 0, 1] {
-      expect club.dee.post(versions, restoring(number)).status() == 404
+      expect club.approve(restoring(number)).status() == 404
       expect club.dee.get("{versions}/{number}").status() == 404
     }
 
     for body in [`{}`, `{"draft":null}`, `{"draft":"","restore":1}`, `{"restore":"1"}`] {
-      expect club.dee.post(versions, body).status() == 400
+      expect club.approve(body).status() == 400
     }
 
     expect club.dee.get(versions).int_at("versions.size") == 0
@@ -63,7 +63,7 @@ test "an approval that races a stroke saves what the director saw, or nothing" {
   with_flag(club => {
     seen = approval(club.draft())
     replies = simulate(only: [], () => tasks.map_index(2, i => match i {
-      0 => club.dee.post("{club.home}/versions", seen)
+      0 => club.approve(seen)
       else => club.draw(club.ann, 0, [paint(color, 0, 0)])
     }))
 

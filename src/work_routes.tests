@@ -69,7 +69,7 @@ test "whenever a stroke lands, an approval that goes through costs just what was
     outcomes = simulate(only: [], () => tasks.map_index(2, i => {
       if i == 0 { return club.draw(club.ann, 0, [paint("R", 1, 2)]).status() }
       shown = club.dee.get("{club.home}/changes")
-      status = club.dee.post("{club.home}/versions", approval(shown.text_at("draft"))).status()
+      status = club.approve(approval(shown.text_at("draft"))).status()
       if status == 201 {
         expect club.get("work").json_at("totals") == shown.json_at("totals")
         expect club.get("shortages").json_at("colors") == shown.json_at("colors")
