@@ -49,6 +49,31 @@ pub fn with_north(scene: fn(Club)) {
   })
 }
 
+// The whole grid of `with_marked_row`.
+pub const wide = area(0, 0, 12, 2)
+
+// Row A of "north" is marked and packed, and row B is neither.
+pub fn with_marked_row(scene: fn(Club)) {
+  with_club(grid: new_mosaic(12, 2), club => {
+    for reply in [
+      club.lay_out(club.dee, "north", layout(wide, [("A", 12), ("B", 12)])),
+      club.mark(club.cy, "north", [("A", 5, 5, "aisle"), ("A", 10, 11, "unusable")]),
+      club.pack(club.cy, "north", "A", `{"W":9}`),
+    ] {
+      expect reply.status() == 204
+    }
+
+    scene(club)
+  })
+}
+
+// That nothing has changed since `with_marked_row`.
+pub fn expect_unchanged(club: Club) {
+  expect club.get("sections/north").int_at("area.width") == 12
+  expect club.seating("north") == "A oooo_ooooxxo, B oooooooooooo"
+  expect club.bag("north", "A") == `{"packed":{"W":9},"add":{},"remove":{}}`
+}
+
 // Cy does the reading, since a captain has the fewest rights.
 pub fn Club.get(self, path: Str) -> Reply { @cy.get("{@home}/{path}") }
 

@@ -71,14 +71,12 @@ test "a bag outlasts a new layout, and its row can't go until it's unpacked" {
   with_north(club => {
     section = "{club.home}/sections/north"
     expect club.pack(club.cy, "north", "A", `{"W":3}`).status() == 204
-    expect club.lay_out(club.dee, "north", layout(derby_area, [("C", 12), ("B", 6), ("A", 5)]))
-        .status()
-      == 204
+    longer = layout(derby_area, [("C", 12), ("B", 6), ("A", 5)])
+    expect club.lay_out(club.dee, "north", longer).status() == 204
     expect club.row("north", "A").json_at("bag.add") == `{"W":2}`
 
-    expect club.lay_out(club.dee, "north", layout(derby_area, [("C", 12), ("B", 6), ("D", 3)]))
-        .text_at("error")
-      == "bag_packed"
+    renamed = layout(derby_area, [("C", 12), ("B", 6), ("D", 3)])
+    expect club.lay_out(club.dee, "north", renamed).text_at("error") == "bag_packed"
     expect club.dee.delete(section).text_at("error") == "bag_packed"
     expect club.unpack(club.cy, "north", "A").status() == 204
     expect club.dee.delete(section).status() == 204

@@ -1,8 +1,12 @@
-// The worked cases for copying a section's seating. Each goes on from the one before.
-import random
-import server/scenarios { kill, start }
-import /test/bodies { area, copying, layout, new_mosaic, numbered_rows, paint }
-import ./club { Club, expect_kept_for_marks, outcome, red, sign_up, with_club, with_flag }
+// Copying a section's seating. The refusals that a copy shares with a layout are tested in
+// section_refusals.tests.
+import tasks
+import server/scenarios { Reply, kill, start }
+import /test/bodies { area, copying, layout, new_mosaic, paint }
+import ./club {
+  Club, expect_kept_for_marks, expect_unchanged, outcome, red, sign_up, wide, with_club, with_flag,
+  with_marked_row,
+}
 
 with scenarios
 
@@ -34,6 +38,7 @@ fn Club.lists(self, names: [Str]) -> List<(Text, Text)> {
   names.map(name => (@get("sections/{name}").body, @get("sections/{name}/packing").body))
 }
 
+// These are the steps of the next test, and each goes on from the one before.
 fn plain_copy(club: Club) {
   before = club.lists(["west"])
   expect club.copy_to(club.dee, "east", copying("west", right)).status() == 204
@@ -115,19 +120,6 @@ test "a director gets one section right, and copies it to the rest" {
   })
 }
 
-test "a copy counts toward the quota in place of the section that it replaces" {
-  with_club(grid, club => {
-    largest = layout(left, numbered_rows(200, 1_000))
-    expect club.lay_out(club.dee, "a", largest).status() == 204
-    expect club.copy_to(club.dee, "b", copying("a", left)).status() == 204
-
-    refused = club.copy_to(club.dee, "c", copying("a", left))
-    expect outcome(refused) == "409 too_many_seats"
-    expect club.get("sections/c").status() == 404
-    expect club.copy_to(club.dee, "b", copying("a", left)).status() == 204
-  })
-}
-
 // A blank mosaic, in which "west" is marked, and Cy is the captain of "east" instead.
 fn with_marked_west(scene: fn(Club)) {
   with_club(grid, ["east"], club => {
@@ -142,6 +134,7 @@ fn with_marked_west(scene: fn(Club)) {
   })
 }
 
+// The next test has three steps, which also go on from one another.
 fn copy_over_a_seat_mark(club: Club) {
   body = copying("west", right)
   expect club.copy_to(club.dee, "east", body).status() == 204
@@ -149,10 +142,8 @@ fn copy_over_a_seat_mark(club: Club) {
   expect club.pack(club.cy, "east", "A", `{"W":3}`).status() == 204
 
   expect_kept_for_marks(club.copy_to(club.dee, "east", body), "A")
-  expect_kept_for_marks(
-    club.copy_to(club.dee, "east", copying("west", right, drop_marks: false)),
-    "A",
-  )
+  keeping = copying("west", right, drop_marks: false)
+  expect_kept_for_marks(club.copy_to(club.dee, "east", keeping), "A")
   kill()
   start([])
   expect_kept_for_marks(club.copy_to(club.dee, "east", body), "A")
@@ -167,9 +158,8 @@ fn copy_with_drop_marks(club: Club) {
   expect club.bag("east", "A") == bag
 
   expect_kept_for_marks(club.copy_to(club.dee, "east", copying("west", right, mirror: true)), "B")
-  expect club.copy_to(club.dee, "east", copying("west", right, mirror: true, drop_marks: true))
-      .status()
-    == 204
+  dropping = copying("west", right, mirror: true, drop_marks: true)
+  expect club.copy_to(club.dee, "east", dropping).status() == 204
   expect club.seating("east") == "B oo_o, A oox"
   expect club.bag("east", "A") == bag
 
@@ -189,13 +179,13 @@ fn lasting_seat_marks(club: Club) {
   expect club.mark(club.dee, "far", [("B", 4, 4, "seat")]).status() == 204
   expect club.mark(club.dee, "west", [("A", 2, 2, "unusable")]).status() == 204
   expect club.copy_to(club.dee, "far", body).status() == 204
-    and club.seating("far") == "B o_oo, A xxo"
+  expect club.seating("far") == "B o_oo, A xxo"
 
   expect club.mark(club.dee, "west", [("B", 4, 4, "aisle")]).status() == 204
   expect_kept_for_marks(club.copy_to(club.dee, "far", body), "B")
   expect club.lay_out(club.dee, "far", layout(right, [("B", 3), ("A", 3)])).status() == 204
   expect club.copy_to(club.dee, "far", body).status() == 204
-    and club.seating("far") == "B o_o_, A xxo"
+  expect club.seating("far") == "B o_o_, A xxo"
 }
 
 test "a copy doesn't undo a captain's word that a place is a seat" {
@@ -213,71 +203,102 @@ test "a seat mark outlasts layouts and copies that leave it a seat, even with dr
     expect club.mark(club.cy, "east", [("A", 2, 2, "seat")]).status() == 204
     reordered = layout(right, [("A", 2), ("B", 5)], drop_marks: true)
     expect club.lay_out(club.dee, "east", reordered).status() == 204
-    expect club.copy_to(club.dee, "east", copying("west", right, mirror: true, drop_marks: true))
-        .status()
-      == 204
+    dropping = copying("west", right, mirror: true, drop_marks: true)
+    expect club.copy_to(club.dee, "east", dropping).status() == 204
 
     expect club.mark(club.dee, "west", [("A", 2, 2, "aisle")]).status() == 204
     expect_kept_for_marks(club.copy_to(club.dee, "east", copying("west", right, mirror: true)), "A")
   })
 }
 
-// Dee copies "west" to "spare", and lays that out. Returns the status and error that both got.
-fn Club.try_area(self, bounds: Str) -> Text {
-  replies = [
-    @copy_to(@dee, "spare", copying("west", bounds)),
-    @lay_out(@dee, "spare", layout(bounds, [("B", 4), ("A", 3)])),
-  ]
+// Lays out "south" afresh, with a character for each place, as in "oo_x".
+fn Club.build_south(self, rows: [(Text, Text)]) {
+  sizes = rows.map(((name, places)) => (name, Int(places.size)))
+  expect @lay_out(@dee, "south", layout(wide, sizes, drop_marks: true)).status() == 204
 
-  answers = replies.map(outcome)
-  expect answers[0] == answers[1]
-  answers[0]
+  var ranges = List<(Text, Int, Int, Text)>()
+  for (name, places) in rows {
+    for at, symbol in places.bytes { ranges.push((name, at + 1, at + 1, kind_of(symbol))) }
+  }
+
+  expect @mark(@dee, "south", ranges).status() == 204
 }
 
-test "an area that's off any edge of the grid gets off_grid" {
-  with_marked_west(club => {
-    most = Int.max_value()
-    for bounds in [
-      area(-1, 0, 4, 2),
-      area(1_000, 0, 4, 2),
-      area(4, -1, 4, 2),
-      area(4, 200, 4, 2),
-      area(4, 0, 1_001, 2),
-      area(4, 0, 4, 201),
-      area(most, 0, most, 2),
-    ] {
-      expect club.try_area(bounds) == "400 off_grid"
+table kind_of(symbol: u8) -> Str {
+  '_'  => "aisle"
+  'x'  => "unusable"
+  else => "seat"
+}
+
+// Copies "south" over "north", and halves its area.
+fn Club.copy_south(self, mirror: Bool? = none) -> Reply {
+  @copy_to(@dee, "north", copying("south", area(0, 0, 6, 2), mirror))
+}
+
+test "a section that's copied over keeps its own bags, and gets none of the source's" {
+  with_marked_row(club => {
+    club.build_south([("C", "o_"), ("A", "xooo_ooooxx")])
+    for row in ["C", "A"] {
+      expect club.pack(club.dee, "south", row, `{"R":1}`).status() == 204
     }
 
-    expect club.try_area(area(4, 0, 0, 2)) == "400 bad_request"
-    off_left = area(-1, 0, 4, 2)
-    expect club.copy_to(club.ann, "spare", copying("west", off_left)).status() == 403
-    expect club.copy_to(club.dee, "spare", copying("nowhere", off_left)).status() == 404
-    expect club.get("sections/spare").status() == 404
+    expect club.copy_south().status() == 204
+    expect club.seating("north") == "C o_, A xooo_ooooxx"
+    expect club.bag("north", "A") == `{"packed":{"W":9},"add":{},"remove":{"W":2}}`
+    expect not club.row("north", "C").contains(`"bag"`)
   })
 }
 
-// Mostly one that suits the grid, and otherwise one near some limit.
-fn any_measure(edit rng: random.Rng) -> Int {
-  odd = [Int.min_value(), -1, 0, 2, 3, 7, 8, 9, 199, 200, 201, 999, 1_000, 1_001, Int.max_value()]
-  if rng.below(3) > 0 { 1 } else { odd[rng.below(odd.size)] }
+test "a copy doesn't clear a mark, change its kind or cut it off" {
+  with_marked_row(club => {
+    for places in ["oooooooooxxo", "ooooxooooxxo", "oooo_oooo_xo", "oooo_oooox"] {
+      club.build_south([("A", places)])
+      expect_kept_for_marks(club.copy_south(), "A")
+      expect_unchanged(club)
+    }
+
+    expect club.mark(club.dee, "north", [("A", 11, 11, "seat")]).status() == 204
+    expect club.copy_south().status() == 204 and club.seating("north") == "A oooo_oooox"
+  })
 }
 
-test "an area is accepted, empty or off the grid, whatever its numbers" (seed: u32) {
-  with_marked_west(club => {
-    var rng = random.new(seed)
-    for _ in 0..30 {
-      (x, y) = (any_measure(edit rng), any_measure(edit rng))
-      (width, height) = (any_measure(edit rng), any_measure(edit rng))
-      is_inside = x >= 0 and y >= 0 and i128(x) + width <= 8 and i128(y) + height <= 2
-      expect club.try_area(area(x, y, width, height))
-        == if width < 1 or height < 1 {
-          "400 bad_request"
-        } else if is_inside {
-          "204"
-        } else {
-          "400 off_grid"
-        }
+test "a copy doesn't leave out a row that's packed or marked" {
+  with_marked_row(club => {
+    club.build_south([("a", "oooo_ooooxxo")])
+    expect outcome(club.copy_south()) == "409 bag_packed"
+    expect_unchanged(club)
+
+    expect club.unpack(club.cy, "north", "A").status() == 204
+    expect_kept_for_marks(club.copy_south(), "A")
+  })
+}
+
+test "the marks are compared after the source is mirrored" {
+  with_marked_row(club => {
+    club.build_south([("A", "oxxoooo_ooo_")])
+    expect_kept_for_marks(club.copy_south(), "A")
+    expect club.copy_south(mirror: true).status() == 204
+    expect club.seating("north") == "A _ooo_ooooxxo"
+
+    club.build_south([("A", "_ooo_ooooxxo")])
+    expect_kept_for_marks(club.copy_south(mirror: true), "A")
+  })
+}
+
+test "a mark and a bag that race with a copy both stay" {
+  with_marked_row(club => {
+    club.build_south([("A", "oooo_ooooxxo"), ("B", "xoo")])
+    statuses = simulate(only: [], () => tasks.map_index(3, i => match i {
+      0 => club.mark(club.cy, "north", [("B", 3, 3, "aisle")]).status()
+      1 => club.pack(club.cy, "north", "A", `{"W":8}`).status()
+      else => club.copy_south().status()
+    }))
+
+    expect club.bag("north", "A") == `{"packed":{"W":8},"add":{"W":1},"remove":{}}`
+    expect if statuses == [204, 204, 204] {
+      club.seating("north") == "A oooo_ooooxxo, B xo_"
+    } else {
+      statuses == [204, 204, 409] and club.seating("north") == "A oooo_ooooxxo, B oo_ooooooooo"
     }
   })
 }
