@@ -1,6 +1,6 @@
 import tasks
 import server/scenarios { Reply, TestClient }
-import /test/bodies { at, paint, shift }
+import /test/bodies { at, new_mosaic, paint, shift }
 import ./club { Club, with_flag }
 import ./contests { Proposal }
 import ./layer { max_history_size }
@@ -107,6 +107,22 @@ test "when a ruling and an old upload race for a square, neither wipes out the o
     expect replies[1].int_at("contested") == 1
     expect club.lines("layers/flag").starts_with(if was_ruled { "." } else { "R" })
     expect listed(club).text_at("contests.0.proposals.{if was_ruled { 0 } else { 1 }}.color") == "W"
+  })
+}
+
+test "a proposal stays after its artist has left, and is in no picture until it's picked" {
+  with_flag(new_mosaic(3, 1), club => {
+    expect club.draw(club.dee, 0, [paint("R", 0, 0)]).status() == 200
+    expect club.draw(club.ann, 0, [paint("B", 0, 0)]).status() == 200
+    expect club.ann.delete("{club.home}/crew/ann").status() == 204
+    expect club.ann.get("{club.home}/layers/flag/contests").status() == 404
+
+    expect listed(club).int_at("revision") == 3
+    expect listed(club).json_at("contests")
+      == `[{"x":0,"y":0,"current":"R","proposals":[{"artist":"ann","color":"B"}]}]`
+    expect club.lines("picture") == "RWW"
+    expect club.rule(club.dee, 3, "B", [at(0, 0)]).int_at("revision") == 4
+    expect club.lines("picture") == "BWW"
   })
 }
 

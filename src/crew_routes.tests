@@ -1,6 +1,7 @@
 import tasks
 import server/scenarios
-import ./club { with_club }
+import /test/bodies { appointment, area, fill, layout, new_mosaic }
+import ./club { with_club, with_flag }
 
 with scenarios
 
@@ -33,5 +34,22 @@ test "when both directors leave at once, one has to stay" {
     }))
 
     expect statuses.sorted() == [204, 409]
+  })
+}
+
+test "an artist who has a section paints, and marks and packs just that section" {
+  with_flag(new_mosaic(8, 2), club => {
+    seats = layout(area(0, 0, 8, 2), [("A", 4)])
+    for name in ["east", "west"] { expect club.lay_out(club.dee, name, seats).status() == 204 }
+    expect club.dee.put("{club.home}/crew/ann", appointment("artist", ["east"])).status() == 204
+    expect club.draw(club.ann, 0, [fill("R", 0, 0)]).status() == 200
+
+    for (name, status) in [("east", 204), ("west", 403)] {
+      expect club.mark(club.ann, name, [("A", 2, 2, "aisle")]).status() == status
+      expect club.pack(club.ann, name, "A", `{"W":3}`).status() == status
+    }
+
+    expect club.bag("east", "A") == `{"packed":{"W":3},"add":{"R":3},"remove":{"W":3}}`
+    expect club.lay_out(club.ann, "east", seats).status() == 403
   })
 }

@@ -48,3 +48,18 @@ test "a director adds a color and restocks another" {
     expect shown.int_at("palette.G.stock") == 7 and shown.int_at("palette.R.stock") == 0
   })
 }
+
+test "a member starts up to 200 mosaics, which are listed 100 at a time" {
+  with_server(() => {
+    eve = sign_up("eve")
+    started = List.filled_by(200, _ => eve.post("/mosaics", derby).text_at("id"))
+    expect eve.post("/mosaics", derby).status() == 409
+
+    first = eve.get("/mosaics")
+    second = eve.get("/mosaics?from={first.text_at("next")}")
+    expect first.int_at("mosaics.size") == 100 and second.int_at("mosaics.size") == 100
+    expect not second.contains(`"next"`)
+    ids = [first, second].flat_map(page => List.filled_by(100, i => page.text_at("mosaics.{i}.id")))
+    expect ids.sorted() == started.sorted()
+  })
+}

@@ -1,6 +1,6 @@
 // What a layout and a copy are both refused for, and in what order.
 import random
-import server/scenarios
+import server/scenarios { Reply }
 import /test/bodies { area, copying, layout, new_mosaic, numbered_rows }
 import ./club { Club, outcome, wide, with_club, with_marked_row }
 
@@ -18,16 +18,17 @@ fn with_west(scene: fn(Club)) {
   })
 }
 
-// Dee copies "west" to "spare", and lays that out. Returns the status and error that both got.
+fn same_outcome(copied: Reply, laid_out: Reply) -> Text {
+  expect outcome(copied) == outcome(laid_out)
+  outcome(copied)
+}
+
+// Dee copies "west" to "spare", and lays that out.
 fn Club.try_area(self, bounds: Str) -> Text {
-  replies = [
+  same_outcome(
     @copy_to(@dee, "spare", copying("west", bounds)),
     @lay_out(@dee, "spare", layout(bounds, [("B", 4), ("A", 3)])),
-  ]
-
-  answers = replies.map(outcome)
-  expect answers[0] == answers[1]
-  answers[0]
+  )
 }
 
 test "an area that's off any edge of the grid gets off_grid" {
@@ -102,5 +103,32 @@ test "a copy counts toward the quota in place of the section that it replaces" {
     expect outcome(refused) == "409 too_many_seats"
     expect club.get("sections/c").status() == 404
     expect club.copy_to(club.dee, "b", copying("a", left)).status() == 204
+  })
+}
+
+// Dee gives "east" the rows of "big", by a copy and by a layout.
+fn Club.try_big(self, bounds: Str, drop_marks: Bool? = none) -> Text {
+  same_outcome(
+    @copy_to(@dee, "east", copying("big", bounds, drop_marks: drop_marks)),
+    @lay_out(@dee, "east", layout(bounds, numbered_rows(200, 1_000), drop_marks)),
+  )
+}
+
+test "the area comes first, then a packed bag, then the marks and then the quota" {
+  with_club(new_mosaic(8, 2), club => {
+    for name in ["big", "wide"] {
+      expect club.lay_out(club.dee, name, layout(left, numbered_rows(200, 1_000))).status() == 204
+    }
+
+    expect club.lay_out(club.dee, "east", layout(left, [("A", 3)])).status() == 204
+    expect club.mark(club.dee, "east", [("A", 2, 2, "aisle")]).status() == 204
+    expect club.try_big(left) == "409 would_lose_marks"
+    expect club.try_big(left, drop_marks: true) == "409 too_many_seats"
+
+    expect club.pack(club.dee, "east", "A", `{"W":2}`).status() == 204
+    expect club.try_big(left) == "409 bag_packed"
+    expect club.try_big(left, drop_marks: true) == "409 bag_packed"
+    expect club.try_big(area(5, 0, 4, 2)) == "400 off_grid"
+    expect club.seating("east") == "A o_o"
   })
 }

@@ -1,8 +1,8 @@
 import random
 import tasks
 import server/scenarios { day, kill, start, wait }
-import /test/bodies { fill, new_mosaic, paint, shift, upload }
-import ./club { sign_up, with_flag, with_server }
+import /test/bodies { at, fill, new_mosaic, paint, paint_all, shift, swatch, upload }
+import ./club { outcome, sign_up, with_flag, with_server }
 import ./layer { max_history_size }
 import ./sketches { ink, square }
 import ./stripes { by_dee, flag, set_history_size, striped }
@@ -126,6 +126,48 @@ test "whatever fails, a shift that's acknowledged is kept, and a late retry does
     wait(3 * day)
     expect club.draw(ann, 0, strokes).status() == 200
     expect club.lines("layers/flag") == ".R.... ...... ......"
+  })
+}
+
+// The squares of a line of 300 that have an even x.
+fn evens(y: Int) -> List<Text> { List.filled_by(150, i => at(2 * i, y)) }
+
+test "each of a line of patches reads back after a restart, and the first is still a base" {
+  with_flag(new_mosaic(300, 8), club => {
+    expect club.dee.put("{club.home}/palette/G", swatch("green", 9)).status() == 204
+    stripes = List.filled_by(8, y => paint_all("R", evens(y)))
+    expect club.draw(club.dee, 0, stripes).int_at("revision") == 1
+    for y in 0..8 {
+      expect club.draw(club.dee, y + 1, [paint_all("B", evens(y))]).int_at("revision") == y + 2
+    }
+
+    kill()
+    start([])
+    for revision in 1..=9 {
+      lines = List.filled_by(8, y => (if y < revision - 1 { "B." } else { "R." }).repeat(150))
+      expect club.lines("layers/flag?revision={revision}") == lines.join(" ")
+    }
+
+    expect club.draw(club.ann, 1, [paint("G", 0, 0), paint("G", 1, 0)]).body
+      == `{"revision":11,"own_copy":10,"contested":1}`
+    expect club.lines("layers/flag").starts_with("BGB.")
+    expect club.lines("layers/flag?revision=10").starts_with("GGR.")
+  })
+}
+
+test "an upload that fills or contests too many squares changes nothing" {
+  with_flag(new_mosaic(1_000, 200), club => {
+    white = fill("W", 0, 0)
+    expect outcome(club.draw(club.ann, 0, List.filled(26, white))) == "422 too_much_filling"
+    expect club.revision() == 0
+    expect club.draw(club.ann, 0, List.filled(25, white)).status() == 200
+
+    for _ in 0..3 {
+      expect club.draw(club.ann, 0, [fill("R", 0, 0)]).int_at("contested") == 200_000
+    }
+
+    expect outcome(club.draw(club.ann, 0, [paint("B", 0, 0)])) == "409 too_many_contests"
+    expect club.revision() == 7
   })
 }
 
