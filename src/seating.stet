@@ -119,39 +119,27 @@ spec fn Row.follows(self, plan: RowPlan, earlier: Row?) -> Bool {
     }
 }
 
-// Gives the section these rows. One that it already has keeps its marks and its bag, and grows or
-// shrinks at its right end. Returns false if that would drop a row whose bag is packed.
-pub fn Section.lay_out(edit self, plans: [RowPlan]) -> Bool {
+// The section with these rows. One that it already has keeps its marks and its bag, and grows or
+// shrinks at its right end.
+pub fn Section.laid_out(self, plans: [RowPlan]) -> Section {
   require every j in 0..plans.size {
     every i in 0..j { plans[i].name != plans[j].name }
   }
 
-  claim result == every row in old @rows {
-    row.bag is none or any plan in plans { plan.name == row.name }
+  claim result.area == @area and result.rows.size == plans.size
+  claim every at, plan in plans { result.rows[at].follows(plan, @row(plan.name)) }
+  claim if @has_distinct_rows() and not result.lacks_packed_row_of(self) {
+    result.has_bags_of(self) and @has_bags_of(result)
   }
 
-  claim @area == old @area and if not result { identical(@rows, old @rows) }
-  claim if result {
-    @rows.size == plans.size
-      and every at, plan in plans { @rows[at].follows(plan, (old self).row(plan.name)) }
-  }
-
-  claim if result and (old self).has_distinct_rows() {
-    @has_bags_of(old self) and (old self).has_bags_of(self)
-  }
-
-  if @rows.any(row => row.bag is not none and not plans.any(plan => plan.name == row.name)) {
-    return false
-  }
-
-  @rows = plans.map(plan => {
+  rows = plans.map(plan => {
     var row = @row(plan.name) else Row { name: plan.name, places: [] }
     row.places.truncate(plan.places)
     row.places.grow_to(plan.places, :seat)
     row
   })
 
-  true
+  Section { area: @area, rows }
 }
 
 // Whether it has exactly the source's rows and places, or exactly their mirror image.
@@ -167,28 +155,22 @@ pub spec fn Section.is_copy_of(self, source: Section, is_mirrored: Bool) -> Bool
   }
 }
 
-// Gives the section the source's rows, but not their bags or seat marks. A row that it already has
-// keeps its own. Returns false if that would drop a row whose bag is packed.
-pub fn Section.copy_seating(edit self, source: Section, is_mirrored: Bool) -> Bool {
+// The section with the source's rows, but not their bags or seat marks. A row that it already has
+// keeps its own.
+pub fn Section.with_seating_of(self, source: Section, is_mirrored: Bool) -> Section {
   require source.has_distinct_rows()
-  claim result == every row in old @rows {
-    row.bag is none or any theirs in source.rows { theirs.name == row.name }
+  claim result.area == @area and result.is_copy_of(source, is_mirrored)
+  claim result.has_seat_marks_of(self)
+  claim if @has_distinct_rows() and not result.lacks_packed_row_of(self) {
+    result.has_bags_of(self) and @has_bags_of(result)
   }
 
-  claim @area == old @area and if result { @is_copy_of(source, is_mirrored) }
-  claim if result { @has_seat_marks_of(old self) }
-  claim if result and (old self).has_distinct_rows() {
-    @has_bags_of(old self) and (old self).has_bags_of(self)
-  }
-
-  if @rows.any(row => row.bag is not none and source.row(row.name) is none) { return false }
-
-  @rows = source.rows.map(theirs => {
+  rows = source.rows.map(theirs => {
     own = @row(theirs.name) else Row { name: theirs.name, places: [] }
     own.with_seating(if is_mirrored { theirs.places.reversed() } else { theirs.places })
   })
 
-  true
+  Section { area: @area, rows }
 }
 
 fn Row.with_seating(self, seating: [Place]) -> Row {
@@ -198,6 +180,14 @@ fn Row.with_seating(self, seating: [Place]) -> Row {
   })
 
   Row { ..self, places }
+}
+
+pub fn Section.lacks_packed_row_of(self, earlier: Section) -> Bool {
+  claim result == not every row in earlier.rows {
+    row.bag is none or any kept in @rows { kept.name == row.name }
+  }
+
+  earlier.rows.any(row => row.bag is not none and @row(row.name) is none)
 }
 
 // The first row with a mark that `next` loses.

@@ -42,21 +42,23 @@ fn show(caller: SignedIn<Text>, request: Request, id: Str, name: Name) -> Sectio
 }
 
 type RowPlans = List<RowPlan> where 1 <= it.size <= 200, "must have 1 to 200 rows"
-data Plan is Json { area: AreaPlan, rows: RowPlans, drop_marks: Bool = false }
+data LayoutPlan is Json { area: AreaPlan, rows: RowPlans, drop_marks: Bool = false }
 
-fn lay_out(caller: SignedIn<Text>, request: Request, id: Str, name: Name, plan: Plan) -> Response {
+fn lay_out(
+  caller: SignedIn<Text>,
+  request: Request,
+  id: Str,
+  name: Name,
+  plan: LayoutPlan,
+) -> Response {
   row_names = Set.of(plan.rows.map(row => row.name))
   error.check(row_names.size == plan.rows.size, "two rows have one name", code: "duplicate_row")
   database.write(request, caller, (state, tx) => {
-    save_layout(edit state, tx, id, name, plan) catch WouldLoseMarks(e) {
-      return e.response("correct the layout or set drop_marks")
-    }
-
-    http.empty(204)
+    answer("layout", () => save_layout(edit state, tx, id, name, plan))
   })
 }
 
-fn save_layout(edit state: State, tx: Tx, id: Str, name: Str, plan: Plan) {
+fn save_layout(edit state: State, tx: Tx, id: Str, name: Str, plan: LayoutPlan) {
   // No mark is lost unless the director says so, and none in any other section.
   claim if succeeds and not plan.drop_marks {
     if opened((old state).sections.row((id, name))) is some(was) and was.has_distinct_rows() {
@@ -69,14 +71,8 @@ fn save_layout(edit state: State, tx: Tx, id: Str, name: Str, plan: Plan) {
   writer = access.writer_for(state, tx, id)
   writer.permit(:direct)
   earlier = section_on(state, writer, name, plan.area)
-  var section = copy earlier
-  if not section.lay_out(plan.rows) { fail still_packed() }
-  if not plan.drop_marks and earlier.first_to_lose_marks(section) is some(row) {
-    fail WouldLoseMarks { row }
-  }
-
-  check_quota(state, writer, name, section)
-  state.sections.put((id, name), Private(id, section))
+  section = earlier.laid_out(plan.rows)
+  replace_section(edit state, writer, id, name, earlier, section, plan.drop_marks)
 }
 
 data CopyPlan is Json { from: Name, area: AreaPlan, mirror: Bool = false, drop_marks: Bool = false }
@@ -89,11 +85,7 @@ fn copy_section(
   plan: CopyPlan,
 ) -> Response {
   database.write(request, caller, (state, tx) => {
-    save_copy(edit state, tx, id, name, plan) catch WouldLoseMarks(e) {
-      return e.response("correct the copy or set drop_marks")
-    }
-
-    http.empty(204)
+    answer("copy", () => save_copy(edit state, tx, id, name, plan))
   })
 }
 
@@ -125,14 +117,8 @@ fn save_copy(edit state: State, tx: Tx, id: Str, name: Str, plan: CopyPlan) {
   error.check(plan.from != name, "a section can't be copied to itself", code: "same_section")
   source = writer.section(state, plan.from)
   earlier = section_on(state, writer, name, plan.area)
-  var section = copy earlier
-  if not section.copy_seating(source, plan.mirror) { fail still_packed() }
-  if not plan.drop_marks and earlier.first_to_lose_marks(section) is some(row) {
-    fail WouldLoseMarks { row }
-  }
-
-  check_quota(state, writer, name, section)
-  state.sections.put((id, name), Private(id, section))
+  section = earlier.with_seating_of(source, plan.mirror)
+  replace_section(edit state, writer, id, name, earlier, section, plan.drop_marks)
 }
 
 // The section's present rows, if it has any, on a new area.
@@ -140,6 +126,25 @@ fn section_on(state: State, writer: Viewer, name: Str, plan: AreaPlan) -> Sectio
   area = plan.on(writer.mosaic(state))
     else fail error.bad_request("the area is off the grid", code: "off_grid")
   Section { area, rows: writer.find_section(state, name)?.rows else [] }
+}
+
+// Saves the section that a layout or a copy has made of `earlier`, or gives the first refusal.
+fn replace_section(
+  edit state: State,
+  writer: Viewer,
+  id: Str,
+  name: Str,
+  earlier: Section,
+  take section: Section,
+  drop_marks: Bool,
+) {
+  if section.lacks_packed_row_of(earlier) { fail still_packed() }
+  if not drop_marks and earlier.first_to_lose_marks(section) is some(row) {
+    fail WouldLoseMarks { row }
+  }
+
+  check_quota(state, writer, name, section)
+  state.sections.put((id, name), Private(id, section))
 }
 
 // Fails unless the mosaic has room for `section`, in place of any that has its name.
@@ -156,9 +161,15 @@ fn check_quota(state: State, writer: Viewer, name: Str, section: Section) {
 // This isn't an `error.Error`, whose message is logged and so can't have a row's name in it.
 data WouldLoseMarks { row: Name }
 
-fn WouldLoseMarks.response(self, advice: Str) -> Response {
-  message = "row {@row} would lose marks, so {advice}"
-  http.json(409, json.object().put("error", "would_lose_marks").put("message", message).finish())
+// The reply to saving a layout or a copy, where `what` says which it is.
+fn answer(what: Str, save: fn() fails error.Error | WouldLoseMarks) -> Response {
+  save() catch WouldLoseMarks(refusal) {
+    message = "row {refusal.row} would lose marks, so correct the {what} or set drop_marks"
+    body = json.object().put("error", "would_lose_marks").put("message", message)
+    return http.json(409, body.finish())
+  }
+
+  http.empty(204)
 }
 
 fn still_packed() -> error.Error {
