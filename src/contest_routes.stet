@@ -9,6 +9,8 @@ import ./color { Ink, clear }
 import ./contests { Contest }
 import ./drawing { Square }
 import ./edition { Edition }
+import ./history
+import ./lookup
 import ./names { Name }
 import ./snapshot { Snapshot }
 import ./state { State, database, opened }
@@ -30,10 +32,10 @@ data ContestsView is Json { revision: Int, total: Int, contests: List<Contest>, 
 fn list(caller: SignedIn<Text>, request: Request, id: Str, name: Name, wanted: Wanted) -> Response {
   database.read(request, state => {
     viewer = access.viewer_for(state, caller, id)
-    layer = viewer.current_drawing(state, name)
-    page = viewer.contests(state, name).page(layer, wanted.from, wanted.limit)
+    layer = history.current_drawing(state, viewer, name)
+    page = lookup.contests(state, viewer, name).page(layer, wanted.from, wanted.limit)
     http.json_of(200, ContestsView {
-      revision: viewer.layer(state, name).revision,
+      revision: lookup.layer(state, viewer, name).revision,
       total: page.total,
       contests: page.contests,
       next: page.next,
@@ -133,8 +135,8 @@ fn settle(edit state: State, tx: Tx, id: Str, name: Str, ruling: Ruling) -> Int 
 
   writer = access.writer_for(state, tx, id)
   writer.permit(:direct)
-  seen = writer.base_edition(state, name, ruling.base).drawing
-  writer.mosaic(state).check_ink(ruling.color)
+  seen = history.base_edition(state, writer, name, ruling.base).drawing
+  lookup.mosaic(state, writer).check_ink(ruling.color)
   error.check(
     ruling.squares.all(square => seen.has(square)),
     "a square is off the grid",
@@ -144,7 +146,7 @@ fn settle(edit state: State, tx: Tx, id: Str, name: Str, ruling: Ruling) -> Int 
   spots = Set.of(ruling.squares.map(square => seen.spot_on(square)))
   prove state.saved(id, name, ruling.base) is some(saved)
     and every spot: Square { spots.has(spot) == ruling.names(saved, spot) }
-  open = writer.contests(state, name)
+  open = lookup.contests(state, writer, name)
   if open.refusal(spots, ruling.base) is some(refusal) {
     prove state.saved(id, name, ruling.base) is some(saved)
       and not ruling.is_timely(state, id, name, saved)
@@ -156,10 +158,10 @@ fn settle(edit state: State, tx: Tx, id: Str, name: Str, ruling: Ruling) -> Int 
   }
 
   prove every spot in spots { state.is_contested(id, name, spot) }
-  var row = writer.layer(state, name)
-  layer = ruled(writer.current_edition(state, name), spots, ruling.color)
+  var row = lookup.layer(state, writer, name)
+  layer = ruled(history.current_edition(state, writer, name), spots, ruling.color)
   state.close_proposals(id, name, open, spots)
-  underlay = writer.next_underlay(state, name, row.revision)
+  underlay = history.next_underlay(state, writer, name, row.revision)
   state.add_revision(id, name, edit row, layer, underlay)
   prove every spot in spots { not state.is_contested(id, name, spot) }
   row.revision

@@ -7,8 +7,11 @@ import server/verbs { Verbs }
 import ./access
 import ./drawing { Drawing }
 import ./edition { Edition }
+import ./history
 import ./layer { Layer }
+import ./lookup
 import ./names { Name }
+import ./pictures
 import ./snapshot { SavedRevision }
 import ./state { State, database, opened }
 
@@ -35,7 +38,7 @@ fn add(caller: SignedIn<Text>, request: Request, id: Str, new: NewLayer) -> Resp
       fail error.conflict("a layer has that name", code: "name_taken")
     }
 
-    grid = writer.mosaic(state)
+    grid = lookup.mosaic(state, writer)
     row = Layer { position: state.layers.count_under(id) }
     blank = SavedRevision.of(Edition.first(Drawing.blank(grid.width, grid.height)))
     state.layers.insert((id, new.name), Private(id, row))
@@ -47,7 +50,7 @@ fn add(caller: SignedIn<Text>, request: Request, id: Str, new: NewLayer) -> Resp
 data StackView is Json { layers: List<LayerView> }
 
 fn list(caller: SignedIn<Text>, request: Request, id: Str) -> StackView {
-  stack = database.read(request, state => access.viewer_for(state, caller, id).stack(state))
+  stack = database.read(request, state => lookup.stack(state, access.viewer_for(state, caller, id)))
   StackView { layers: stack.map(((name, row)) => view(name, row)) }
 }
 
@@ -57,8 +60,9 @@ data CopyView is Json { revision: Int, lines: List<Text> }
 fn show(caller: SignedIn<Text>, request: Request, id: Str, name: Name, wanted: Wanted) -> CopyView {
   database.read(request, state => {
     viewer = access.viewer_for(state, caller, id)
-    revision = wanted.revision else viewer.layer(state, name).revision
-    CopyView { revision, lines: error.found(viewer.drawing(state, name, revision)).lines() }
+    revision = wanted.revision else lookup.layer(state, viewer, name).revision
+    shown = error.found(history.drawing_at(state, viewer, name, revision))
+    CopyView { revision, lines: shown.lines() }
   })
 }
 
@@ -74,7 +78,7 @@ fn arrange(
   database.write(request, caller, (state, tx) => {
     writer = access.writer_for(state, tx, id)
     writer.permit(:direct)
-    var moved = writer.layer(state, name), stack = writer.stack(state)
+    var moved = lookup.layer(state, writer, name), stack = lookup.stack(state, writer)
     target = change.position else moved.position
     error.check(0 <= target < stack.size, "the stack has no such position", code: "bad_position")
 
@@ -111,7 +115,7 @@ data PictureView is Json { lines: List<Text>, draft: Text }
 
 fn show_picture(caller: SignedIn<Text>, request: Request, id: Str) -> PictureView {
   database.read(request, state => {
-    whole = access.viewer_for(state, caller, id).picture(state)
+    whole = pictures.artists_draft(state, access.viewer_for(state, caller, id))
     PictureView { lines: whole.lines(), draft: whole.draft() }
   })
 }

@@ -6,6 +6,7 @@ import server/private_rows { Private }
 import server/verbs { Verbs }
 import ./access
 import ./color { Color }
+import ./lookup
 import ./mosaic { Height, Mosaic, Swatch, Title, Width }
 import ./state { database }
 
@@ -57,7 +58,7 @@ fn list(caller: SignedIn<Text>, request: Request, wanted: Wanted) -> Listing {
     page = state.mosaics_of(caller.id, wanted.from)
     mosaics = page.items.map(id => Listed {
       id,
-      title: access.viewer_for(state, caller, id).mosaic(state).title,
+      title: lookup.mosaic(state, access.viewer_for(state, caller, id)).title,
     })
 
     Listing { mosaics, next: page.next }
@@ -65,7 +66,9 @@ fn list(caller: SignedIn<Text>, request: Request, wanted: Wanted) -> Listing {
 }
 
 fn show(caller: SignedIn<Text>, request: Request, id: Str) -> MosaicView {
-  database.read(request, state => view(id, access.viewer_for(state, caller, id).mosaic(state)))
+  database.read(request, state => {
+    view(id, lookup.mosaic(state, access.viewer_for(state, caller, id)))
+  })
 }
 
 // A color is never removed, since an offline artist or a packed bag may still have it.
@@ -79,7 +82,7 @@ fn set_swatch(
   database.write(request, caller, (state, tx) => {
     writer = access.writer_for(state, tx, id)
     writer.permit(:direct)
-    var row = writer.mosaic(state)
+    var row = lookup.mosaic(state, writer)
     row.palette[color] = swatch
     state.mosaics.put(id, Private(id, row))
     http.empty(204)

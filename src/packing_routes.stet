@@ -9,9 +9,11 @@ import server/verbs { Verbs }
 import ./access
 import ./cards { Tally }
 import ./color { Color }
+import ./lookup
 import ./mosaic { CardCount }
 import ./names { Name }
 import ./packing { PackingList, RowList, Supply }
+import ./pictures
 import ./seating { Section }
 import ./state { State, database, opened }
 
@@ -35,8 +37,9 @@ fn show_section(
 ) -> Versioned<PackingList> {
   database.read(request, state => {
     viewer = access.viewer_for(state, caller, id)
-    list = packing.section_list(viewer.section(state, name), viewer.packing_picture(state))
-    Versioned { version: viewer.latest_version(state), list: Flat(list) }
+    section = lookup.section(state, viewer, name)
+    list = packing.section_list(section, pictures.to_pack(state, viewer))
+    Versioned { version: lookup.latest_version(state, viewer), list: Flat(list) }
   })
 }
 
@@ -53,9 +56,9 @@ fn show_row(
 ) -> Versioned<RowList> {
   database.read(request, state => {
     viewer = access.viewer_for(state, caller, id)
-    section = viewer.section(state, name)
-    list = packing.row_list(section, find_row(section, row), viewer.packing_picture(state))
-    Versioned { version: viewer.latest_version(state), list: Flat(list) }
+    section = lookup.section(state, viewer, name)
+    list = packing.row_list(section, find_row(section, row), pictures.to_pack(state, viewer))
+    Versioned { version: lookup.latest_version(state, viewer), list: Flat(list) }
   })
 }
 
@@ -104,11 +107,11 @@ fn set_bag(edit state: State, tx: Tx, id: Str, name: Str, row: Str, take bag: Ta
   writer = access.writer_for(state, tx, id)
   writer.permit(:look_after(name))
   if bag is some(packed) {
-    grid = writer.mosaic(state)
+    grid = lookup.mosaic(state, writer)
     for color, _ in packed { grid.check_ink(color) }
   }
 
-  var section = writer.section(state, name)
+  var section = lookup.section(state, writer, name)
   section.rows[find_row(section, row)].bag = bag
   state.sections.put((id, name), Private(id, section))
 }
@@ -118,13 +121,13 @@ data Shortages is Json { version: Int, colors: List<Supply> }
 fn show_shortages(caller: SignedIn<Text>, request: Request, id: Str) -> Shortages {
   database.read(request, state => {
     viewer = access.viewer_for(state, caller, id)
-    sections = viewer.sections(state).map(named => named.1)
+    sections = lookup.sections(state, viewer).map(named => named.1)
     Shortages {
-      version: viewer.latest_version(state),
+      version: lookup.latest_version(state, viewer),
       colors: packing.supplies(
-        viewer.mosaic(state).palette,
+        lookup.mosaic(state, viewer).palette,
         sections,
-        viewer.packing_picture(state),
+        pictures.to_pack(state, viewer),
       ),
     }
   })

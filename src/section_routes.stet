@@ -6,6 +6,7 @@ import server/private_rows { Private }
 import server/saved_state { Tx }
 import server/verbs { Verbs }
 import ./access { Viewer }
+import ./lookup
 import ./names { Name }
 import ./seating { Area, AreaPlan, Mark, RowPlan, Section }
 import ./state { State, database, opened }
@@ -24,7 +25,7 @@ data Listed { name: Text, area: Area }
 
 fn list(caller: SignedIn<Text>, request: Request, id: Str) -> Listing {
   database.read(request, state => {
-    named = access.viewer_for(state, caller, id).sections(state)
+    named = lookup.sections(state, access.viewer_for(state, caller, id))
     Listing { sections: named.map(((name, section)) => Listed { name, area: section.area }) }
   })
 }
@@ -38,7 +39,9 @@ fn view(section: Section) -> SectionView {
 }
 
 fn show(caller: SignedIn<Text>, request: Request, id: Str, name: Name) -> SectionView {
-  database.read(request, state => view(access.viewer_for(state, caller, id).section(state, name)))
+  database.read(request, state => {
+    view(lookup.section(state, access.viewer_for(state, caller, id), name))
+  })
 }
 
 type RowPlans = List<RowPlan> where 1 <= it.size <= 200, "must have 1 to 200 rows"
@@ -115,7 +118,7 @@ fn save_copy(edit state: State, tx: Tx, id: Str, name: Str, plan: CopyPlan) {
   writer = access.writer_for(state, tx, id)
   writer.permit(:direct)
   error.check(plan.from != name, "a section can't be copied to itself", code: "same_section")
-  source = writer.section(state, plan.from)
+  source = lookup.section(state, writer, plan.from)
   earlier = section_on(state, writer, name, plan.area)
   section = earlier.with_seating_of(source, plan.mirror)
   replace_section(edit state, writer, id, name, earlier, section, plan.drop_marks)
@@ -123,9 +126,9 @@ fn save_copy(edit state: State, tx: Tx, id: Str, name: Str, plan: CopyPlan) {
 
 // The section's present rows, if it has any, on a new area.
 fn section_on(state: State, writer: Viewer, name: Str, plan: AreaPlan) -> Section {
-  area = plan.on(writer.mosaic(state))
+  area = plan.on(lookup.mosaic(state, writer))
     else fail error.bad_request("the area is off the grid", code: "off_grid")
-  Section { area, rows: writer.find_section(state, name)?.rows else [] }
+  Section { area, rows: lookup.find_section(state, writer, name)?.rows else [] }
 }
 
 // Saves the section that a layout or a copy has made of `earlier`, or gives the first refusal.
@@ -149,7 +152,7 @@ fn replace_section(
 
 // Fails unless the mosaic has room for `section`, in place of any that has its name.
 fn check_quota(state: State, writer: Viewer, name: Str, section: Section) {
-  others = writer.sections(state).filter(named => named.0 != name).map(named => named.1)
+  others = lookup.sections(state, writer).filter(named => named.0 != name).map(named => named.1)
   if not seating.is_within_quota(others + [section]) {
     fail error.conflict(
       "a mosaic has at most 500 sections, 20,000 rows and 500,000 places",
@@ -180,7 +183,10 @@ fn remove(caller: SignedIn<Text>, request: Request, id: Str, name: Name) -> Resp
   database.write(request, caller, (state, tx) => {
     writer = access.writer_for(state, tx, id)
     writer.permit(:direct)
-    if writer.section(state, name).rows.any(row => row.bag is not none) { fail still_packed() }
+    if lookup.section(state, writer, name).rows.any(row => row.bag is not none) {
+      fail still_packed()
+    }
+
     state.sections.remove((id, name))
     http.empty(204)
   })
@@ -192,7 +198,7 @@ fn mark(caller: SignedIn<Text>, request: Request, id: Str, name: Name, sent: Mar
   database.write(request, caller, (state, tx) => {
     writer = access.writer_for(state, tx, id)
     writer.permit(:look_after(name))
-    var section = writer.section(state, name)
+    var section = lookup.section(state, writer, name)
     for at, each in sent.marks {
       error.check(
         section.mark(each),

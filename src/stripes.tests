@@ -7,6 +7,7 @@ import ./crew { Post }
 import ./drawing { Drawing }
 import ./edition { Edition }
 import ./layer { Layer }
+import ./lookup
 import ./mosaic { Height, Mosaic, Swatch, Width }
 import ./sketches { ink, square }
 import ./snapshot { SavedRevision }
@@ -40,4 +41,6 @@ pub fn set_history_size(edit state: State, history_size: Int) {
   state.layers.put(("m", "flag"), Private("m", Layer { ..flag(state), history_size }))
 }
 
-pub fn flag(state: State) -> Layer { access.writer_for(state, by_dee(), "m").layer(state, "flag") }
+pub fn flag(state: State) -> Layer {
+  lookup.layer(state, access.writer_for(state, by_dee(), "m"), "flag")
+}

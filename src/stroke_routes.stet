@@ -9,7 +9,9 @@ import ./color { Ink }
 import ./contests { Proposal }
 import ./drawing { Square }
 import ./edition { Edition }
+import ./history
 import ./layer { max_history_size }
+import ./lookup
 import ./merge
 import ./names { Name }
 import ./snapshot { Snapshot }
@@ -71,8 +73,8 @@ fn rebuild(state: State, caller: SignedIn<Text>, id: Str, name: Str, sent: Uploa
 
   viewer = access.viewer_for(state, caller, id)
   viewer.permit(:paint)
-  base = viewer.base_edition(state, name, sent.base)
-  grid = viewer.mosaic(state)
+  base = history.base_edition(state, viewer, name, sent.base)
+  grid = lookup.mosaic(state, viewer)
   for stroke in sent.strokes {
     if stroke.ink() is some(ink) { grid.check_ink(ink) }
   }
@@ -140,18 +142,18 @@ fn land(edit state: State, tx: Tx, id: Str, name: Str, mine: Replay) -> Receipt 
 
   writer = access.writer_for(state, tx, id)
   writer.permit(:paint)
-  open = writer.contests(state, name)
-  (theirs, held) = (writer.current_edition(state, name), open.spots())
+  open = lookup.contests(state, writer, name)
+  (theirs, held) = (history.current_edition(state, writer, name), open.spots())
   prove every spot: Square { held.has(spot) == state.is_contested(id, name, spot) }
   merged = merge.merge(mine.base, mine.drawing, theirs, held)
   prove every spot, _ in merged.proposed { strokes.any_inks(mine.steps, spot) }
 
-  var row = writer.layer(state, name)
-  own_underlay = writer.next_underlay(state, name, mine.base.revision)
+  var row = lookup.layer(state, writer, name)
+  own_underlay = history.next_underlay(state, writer, name, mine.base.revision)
   state.add_revision(id, name, edit row, merged.own_copy, own_underlay)
   own_copy = row.revision
   if not merged.layer.is_like(merged.own_copy) {
-    underlay = writer.next_underlay(state, name, theirs.revision)
+    underlay = history.next_underlay(state, writer, name, theirs.revision)
     state.add_revision(id, name, edit row, merged.layer, underlay)
   }
 

@@ -172,7 +172,7 @@ test "an upload that fills or contests too many squares changes nothing" {
 }
 
 fn send(edit state: State, base: Int, stroke: Stroke) -> Receipt {
-  seen = access.writer_for(state, by_dee(), "m").base_edition(state, "flag", base)
+  seen = history.base_edition(state, access.writer_for(state, by_dee(), "m"), "flag", base)
   land(edit state, by_dee(), "m", "flag", replayed(seen, [stroke]))
 }
 
@@ -245,7 +245,7 @@ fn spray(edit rng: random.Rng, width: Int, height: Int) -> Stroke {
 }
 
 fn edition_at(state: State, revision: Int) -> Edition {
-  access.writer_for(state, by_dee(), "m").base_edition(state, "flag", revision)
+  history.base_edition(state, access.writer_for(state, by_dee(), "m"), "flag", revision)
 }
 
 test "a history has room for 40,000 of any dab, whatever its base and whatever came before" (

@@ -6,7 +6,9 @@ import server/saved_state { Tx }
 import server/verbs { Verbs }
 import ./access { Viewer }
 import ./layer { Layer }
+import ./lookup
 import ./picture { Picture }
+import ./pictures
 import ./state { State, database, opened }
 import ./version { SavedPicture, Version, max_versions }
 
@@ -24,7 +26,10 @@ data Listed { number: Int, by: Text, restore: Int? }
 data Listing is Json { versions: List<Listed> }
 
 fn list(caller: SignedIn<Text>, request: Request, id: Str) -> Listing {
-  all = database.read(request, state => access.viewer_for(state, caller, id).versions(state))
+  all = database.read(request, state => {
+    lookup.versions(state, access.viewer_for(state, caller, id))
+  })
+
   Listing {
     versions: all.map(((number, row)) => Listed { number, by: row.by, restore: row.restore }),
   }
@@ -35,8 +40,8 @@ data VersionView is Json { number: Int, by: Text, restore: Int?, lines: List<Tex
 fn show(caller: SignedIn<Text>, request: Request, id: Str, number: Int) -> VersionView {
   database.read(request, state => {
     viewer = access.viewer_for(state, caller, id)
-    row = viewer.version(state, number)
-    lines = viewer.saved_picture(state, number).picture().lines()
+    row = lookup.version(state, viewer, number)
+    lines = lookup.saved_picture(state, viewer, number).picture().lines()
     VersionView { number, by: row.by, restore: row.restore, lines }
   })
 }
@@ -48,7 +53,7 @@ data Approved is Json { number: Int }
 data Flattened { stack: List<(Text, Layer)>, whole: Picture }
 
 fn flatten(state: State, viewer: Viewer) -> Flattened {
-  Flattened { stack: viewer.stack(state), whole: viewer.picture(state) }
+  Flattened { stack: lookup.stack(state, viewer), whole: pictures.artists_draft(state, viewer) }
 }
 
 fn approve(caller: SignedIn<Text>, request: Request, id: Str, sent: Approval) -> Response {
@@ -96,13 +101,13 @@ fn save_version(edit state: State, tx: Tx, id: Str, sent: Approval, earlier: Fla
         fail error.conflict("the picture has changed, so look again", code: "picture_changed")
       }
 
-      SavedPicture.of(whole, writer.mosaic(state))
+      SavedPicture.of(whole, lookup.mosaic(state, writer))
     }
-    (none, some(restored)) => writer.saved_picture(state, restored)
+    (none, some(restored)) => lookup.saved_picture(state, writer, restored)
     else => fail error.bad_request("send either draft or restore")
   }
 
-  number = writer.latest_version(state) + 1
+  number = lookup.latest_version(state, writer) + 1
   if number > max_versions {
     fail error.conflict("a mosaic has at most 1,000 versions", code: "too_many_versions")
   }
@@ -113,9 +118,9 @@ fn save_version(edit state: State, tx: Tx, id: Str, sent: Approval, earlier: Fla
 
 // Flattens the layers again only if someone has worked on them since.
 fn picture_now(state: State, writer: Viewer, earlier: Flattened?) -> Picture {
-  if earlier is some(flat) and flat.stack == writer.stack(state) {
+  if earlier is some(flat) and flat.stack == lookup.stack(state, writer) {
     flat.whole
   } else {
-    writer.picture(state)
+    pictures.artists_draft(state, writer)
   }
 }

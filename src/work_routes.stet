@@ -3,7 +3,9 @@ import json { Json }
 import server/http { Request, Response, SignedIn }
 import server/verbs { Verbs }
 import ./access
+import ./lookup
 import ./packing { Supply }
+import ./pictures
 import ./state { database }
 import ./work { ChangedRow, Totals, UnreadyRow }
 
@@ -18,9 +20,9 @@ data WorkView is Json { version: Int, rows: List<UnreadyRow>, totals: Totals }
 fn show_work(caller: SignedIn<Text>, request: Request, id: Str) -> Response {
   database.read(request, state => {
     viewer = access.viewer_for(state, caller, id)
-    (sections, whole) = (viewer.sections(state), viewer.packing_picture(state))
+    (sections, whole) = (lookup.sections(state, viewer), pictures.to_pack(state, viewer))
     http.json_of(200, WorkView {
-      version: viewer.latest_version(state),
+      version: lookup.latest_version(state, viewer),
       rows: work.unready_rows(sections, whole),
       totals: work.totals(sections, whole),
     })
@@ -40,24 +42,24 @@ fn show_changes(caller: SignedIn<Text>, request: Request, id: Str, wanted: Wante
   database.read(request, state => {
     viewer = access.viewer_for(state, caller, id)
     second = match wanted.to {
-      some(number) => viewer.saved_picture(state, number).picture()
-      none => viewer.picture(state)
+      some(number) => lookup.saved_picture(state, viewer, number).picture()
+      none => pictures.artists_draft(state, viewer)
     }
 
     // With no version, it's the draft that's being packed, and that needn't be flattened twice.
-    latest = viewer.latest_version(state)
+    latest = lookup.latest_version(state, viewer)
     first = if latest == 0 and wanted.since is none {
       copy second
     } else {
-      viewer.saved_picture(state, wanted.since else latest).picture()
+      lookup.saved_picture(state, viewer, wanted.since else latest).picture()
     }
 
-    sections = viewer.sections(state)
+    sections = lookup.sections(state, viewer)
     http.json_of(200, ChangesView {
       rows: work.changed_rows(sections, first, second),
       totals: work.totals(sections, second),
       colors: packing.supplies(
-        viewer.mosaic(state).palette,
+        lookup.mosaic(state, viewer).palette,
         sections.map(named => named.1),
         second,
       ),
