@@ -53,7 +53,7 @@ pub data Section { area: Area, rows: List<Row> }
 
 pub fn Section.row(self, name: Str) -> read Row? { @rows.first_where(row => row.name == name) }
 
-// The next four are for the rules in src/state.stet.
+// The next four are for the rules in src/state_rules.stet.
 pub fn Section.has_distinct_rows(self) -> Bool {
   every j in 0..@rows.size {
     every i in 0..j { @rows[i].name != @rows[j].name }
