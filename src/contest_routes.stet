@@ -126,6 +126,9 @@ fn settle(edit state: State, tx: Tx, id: Str, name: Str, ruling: Ruling) -> Int 
   }
 
   claim if succeeds { state.keeps_other_layers(old state, id, name) }
+
+  // `State.rules` needs this of every layer. No proof of that is found unless the layer that's
+  // ruled on is claimed first, by itself.
   claim if succeeds { state.respects_work_in(old state, id, name) }
   claim if succeeds {
     every other_id: Text {

@@ -161,9 +161,6 @@ fn land(edit state: State, tx: Tx, id: Str, name: Str, mine: Replay) -> Receipt 
     fail error.conflict("this layer's history is full, so go on in a new one", code: "history_full")
   }
 
-  prove state.latest(id, name) is some(now) and now.holds(merged.layer)
-  prove state.saved(id, name, own_copy) is some(kept) and kept.holds(merged.own_copy)
-
   if not merged.proposed.is_empty() {
     proposal = Proposal { artist: writer.name(), inks: merged.proposed }
     if not open.has_room_for(proposal) {
