@@ -4,7 +4,7 @@ import json { Json }
 import server/http { Created, Reply, Request, Response, SignedIn }
 import server/private_rows { Private }
 import server/verbs { Verbs }
-import ./access
+import ./access { Viewer }
 import ./drawing { Drawing }
 import ./edition { Edition }
 import ./history
@@ -78,30 +78,41 @@ fn arrange(
   database.write(request, caller, (state, tx) => {
     writer = access.writer_for(state, tx, id)
     writer.permit(:direct)
-    var moved = lookup.layer(state, writer, name), stack = lookup.stack(state, writer)
-    target = change.position else moved.position
-    error.check(0 <= target < stack.size, "the stack has no such position", code: "bad_position")
-
-    moved.is_hidden = change.hidden else moved.is_hidden
-    _ = stack.remove(moved.position)
-    stack.insert(target, (name, moved))
+    stack = rearranged(state, writer, name, change)
     restack(edit state, id, stack)
     http.empty(204)
   })
 }
 
+// The layers from the bottom up, as they'll be after the change.
+fn rearranged(state: State, writer: Viewer, name: Str, change: Arrangement) -> List<(Text, Layer)> {
+  claim if succeeds { has_saved_revisions(state, writer.mosaic_id(), result) }
+
+  var moved = lookup.layer(state, writer, name), stack = lookup.stack(state, writer)
+  target = change.position else moved.position
+  error.check(0 <= target < stack.size, "the stack has no such position", code: "bad_position")
+
+  moved.is_hidden = change.hidden else moved.is_hidden
+  _ = stack.remove(moved.position)
+  stack.insert(target, (name, moved))
+  stack
+}
+
 // Saves the layers in this order, from the bottom up.
 fn restack(edit state: State, id: Str, stack: [(Text, Layer)]) {
-  proved require every (name, row) in stack {
-    opened(state.layers.row((id, name)))?.revision == some(row.revision)
-  }
-
+  proved require has_saved_revisions(state, id, stack)
   claim has_same_revisions(state, old state)
 
   for position, (name, row) in stack {
     invariant has_same_revisions(state, old state)
 
     state.layers.put((id, name), Private(id, Layer { ..row, position }))
+  }
+}
+
+spec fn has_saved_revisions(state: State, id: Str, stack: [(Text, Layer)]) -> Bool {
+  every (name, row) in stack {
+    opened(state.layers.row((id, name)))?.revision == some(row.revision)
   }
 }
 

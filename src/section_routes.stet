@@ -121,6 +121,12 @@ fn save_copy(edit state: State, tx: Tx, id: Str, name: Str, plan: CopyPlan) {
   source = lookup.section(state, writer, plan.from)
   earlier = section_on(state, writer, name, plan.area)
   section = earlier.with_seating_of(source, plan.mirror)
+
+  // Without this step, the claim about marks takes a long search.
+  prove if opened(state.sections.row((id, name))) is some(was) {
+    section.has_marks_of(was) == section.has_marks_of(earlier)
+  }
+
   replace_section(edit state, writer, id, name, earlier, section, plan.drop_marks)
 }
 
