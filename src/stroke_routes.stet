@@ -146,6 +146,8 @@ fn land(edit state: State, tx: Tx, id: Str, name: Str, mine: Replay) -> Receipt 
   (theirs, held) = (history.current_edition(state, writer, name), open.spots())
   prove every spot: Square { held.has(spot) == state.is_contested(id, name, spot) }
   merged = merge.merge(mine.base, mine.drawing, theirs, held)
+
+  // A proposal is a change to the artist's copy, and only a stroke makes one of those.
   prove every spot, _ in merged.proposed { strokes.any_inks(mine.steps, spot) }
 
   var row = lookup.layer(state, writer, name)
