@@ -108,6 +108,34 @@ pub spec fn Section.has_seat_marks_of(self, other: Section) -> Bool {
 pub type RowLength = Int where 1 <= it <= 1_000
 pub data RowPlan { name: Name, places: RowLength }
 
+// The rows that a layout or a copy gives a section.
+pub type Seating = planned(List<RowPlan>) | copied(source: Section, is_mirrored: Bool)
+
+fn Seating.has_row(self, name: Str) -> Bool {
+  claim result == match self {
+    :planned(plans) => any plan in plans { plan.name == name }
+    :copied(source, _) => any theirs in source.rows { theirs.name == name }
+  }
+
+  match self {
+    :planned(plans) => plans.any(plan => plan.name == name)
+    :copied(source, _) => source.row(name) is not none
+  }
+}
+
+pub fn Seating.has_packed_rows_of(self, section: Section) -> Bool {
+  claim result == every row in section.rows { row.bag is none or @has_row(row.name) }
+
+  section.rows.all(row => row.bag is none or @has_row(row.name))
+}
+
+pub fn Section.reseated(self, seating: Seating) -> Section {
+  match seating {
+    :planned(plans) => @laid_out(plans)
+    :copied(source, is_mirrored) => @with_seating_of(source, is_mirrored)
+  }
+}
+
 // Whether this is the row that `plan` asks for, where `earlier` is the one that had its name.
 spec fn Row.follows(self, plan: RowPlan, earlier: Row?) -> Bool {
   @name == plan.name
@@ -121,14 +149,14 @@ spec fn Row.follows(self, plan: RowPlan, earlier: Row?) -> Bool {
 
 // The section with these rows. One that it already has keeps its marks and its bag, and grows or
 // shrinks at its right end.
-pub fn Section.laid_out(self, plans: [RowPlan]) -> Section {
+fn Section.laid_out(self, plans: [RowPlan]) -> Section {
   require every j in 0..plans.size {
     every i in 0..j { plans[i].name != plans[j].name }
   }
 
   claim result.area == @area and result.rows.size == plans.size
   claim every at, plan in plans { result.rows[at].follows(plan, @row(plan.name)) }
-  claim if @has_distinct_rows() and not result.lacks_packed_row_of(self) {
+  claim if @has_distinct_rows() and Seating.planned(plans).has_packed_rows_of(self) {
     result.has_bags_of(self) and @has_bags_of(result)
   }
 
@@ -157,37 +185,29 @@ pub spec fn Section.is_copy_of(self, source: Section, is_mirrored: Bool) -> Bool
 
 // The section with the source's rows, but not their bags or seat marks. A row that it already has
 // keeps its own.
-pub fn Section.with_seating_of(self, source: Section, is_mirrored: Bool) -> Section {
+fn Section.with_seating_of(self, source: Section, is_mirrored: Bool) -> Section {
   require source.has_distinct_rows()
   claim result.area == @area and result.is_copy_of(source, is_mirrored)
   claim result.has_seat_marks_of(self)
-  claim if @has_distinct_rows() and not result.lacks_packed_row_of(self) {
+  claim if @has_distinct_rows() and Seating.copied(source, is_mirrored).has_packed_rows_of(self) {
     result.has_bags_of(self) and @has_bags_of(result)
   }
 
   rows = source.rows.map(theirs => {
     own = @row(theirs.name) else Row { name: theirs.name, places: [] }
-    own.with_seating(if is_mirrored { theirs.places.reversed() } else { theirs.places })
+    own.with_places(if is_mirrored { theirs.places.reversed() } else { theirs.places })
   })
 
   Section { area: @area, rows }
 }
 
-fn Row.with_seating(self, seating: [Place]) -> Row {
-  places = List.filled_by(seating.size, at => {
-    if not seating[at].is_usable { return seating[at] }
+fn Row.with_places(self, theirs: [Place]) -> Row {
+  places = List.filled_by(theirs.size, at => {
+    if not theirs[at].is_usable { return theirs[at] }
     if @places.get(at) == some(Place.marked_seat) { Place.marked_seat } else { Place.seat }
   })
 
   Row { ..self, places }
-}
-
-pub fn Section.lacks_packed_row_of(self, earlier: Section) -> Bool {
-  claim result == not every row in earlier.rows {
-    row.bag is none or any kept in @rows { kept.name == row.name }
-  }
-
-  earlier.rows.any(row => row.bag is not none and @row(row.name) is none)
 }
 
 // The first row with a mark that `next` loses.

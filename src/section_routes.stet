@@ -8,7 +8,7 @@ import server/verbs { Verbs }
 import ./access { Viewer }
 import ./lookup
 import ./names { Name }
-import ./seating { Area, AreaPlan, Mark, RowPlan, Section }
+import ./seating { Area, AreaPlan, Mark, RowPlan, Seating, Section }
 import ./state { State, database, opened }
 
 pub fn add_routes(edit router: http.Router<Text>) {
@@ -73,9 +73,7 @@ fn save_layout(edit state: State, tx: Tx, id: Str, name: Str, plan: LayoutPlan) 
 
   writer = access.writer_for(state, tx, id)
   writer.permit(:direct)
-  earlier = section_on(state, writer, name, plan.area)
-  section = earlier.laid_out(plan.rows)
-  replace_section(edit state, writer, id, name, earlier, section, plan.drop_marks)
+  save_seating(edit state, writer, id, name, plan.area, :planned(plan.rows), plan.drop_marks)
 }
 
 data CopyPlan is Json { from: Name, area: AreaPlan, mirror: Bool = false, drop_marks: Bool = false }
@@ -118,36 +116,28 @@ fn save_copy(edit state: State, tx: Tx, id: Str, name: Str, plan: CopyPlan) {
   writer = access.writer_for(state, tx, id)
   writer.permit(:direct)
   error.check(plan.from != name, "a section can't be copied to itself", code: "same_section")
-  source = lookup.section(state, writer, plan.from)
-  earlier = section_on(state, writer, name, plan.area)
-  section = earlier.with_seating_of(source, plan.mirror)
-
-  // Without this step, the claim about marks takes a long search.
-  prove if opened(state.sections.row((id, name))) is some(was) {
-    section.has_marks_of(was) == section.has_marks_of(earlier)
-  }
-
-  replace_section(edit state, writer, id, name, earlier, section, plan.drop_marks)
+  copied = Seating.copied(lookup.section(state, writer, plan.from), plan.mirror)
+  save_seating(edit state, writer, id, name, plan.area, copied, plan.drop_marks)
 }
 
-// The section's present rows, if it has any, on a new area.
-fn section_on(state: State, writer: Viewer, name: Str, plan: AreaPlan) -> Section {
-  area = plan.on(lookup.mosaic(state, writer))
-    else fail error.bad_request("the area is off the grid", code: "off_grid")
-  Section { area, rows: lookup.find_section(state, writer, name)?.rows else [] }
-}
-
-// Saves the section that a layout or a copy has made of `earlier`, or gives the first refusal.
-fn replace_section(
+// Saves a layout or a copy, or gives the first refusal that applies.
+fn save_seating(
   edit state: State,
   writer: Viewer,
   id: Str,
   name: Str,
-  earlier: Section,
-  take section: Section,
+  bounds: AreaPlan,
+  wanted: Seating,
   drop_marks: Bool,
 ) {
-  if section.lacks_packed_row_of(earlier) { fail still_packed() }
+  claim state.sections.differs_only_at((old state).sections, (id, name))
+
+  area = bounds.on(lookup.mosaic(state, writer))
+    else fail error.bad_request("the area is off the grid", code: "off_grid")
+  earlier = Section { area, rows: lookup.find_section(state, writer, name)?.rows else [] }
+  if not wanted.has_packed_rows_of(earlier) { fail still_packed() }
+
+  section = earlier.reseated(wanted)
   if not drop_marks and earlier.first_to_lose_marks(section) is some(row) {
     fail WouldLoseMarks { row }
   }
